@@ -1,0 +1,104 @@
+// The live records are stored once. Every other state, whether it's an old snapshot or the result
+// of a scenario, is a patch that's read over them.
+import sorted { SortedMap }
+import ./values { Id, Key, Row }
+
+pub type Records { rows: SortedMap<Key, Row> }
+
+pub fn Records.new() -> Records { Records { rows: SortedMap.new() } }
+
+pub fn Records.get(self, key: Key) -> read Row? { @rows.get(key) }
+
+pub fn Records.apply(edit self, patch: Patch) {
+  for entry in patch.changes.iter() {
+    match entry.value {
+      :written(row) => _ = @rows.put(entry.key, row)
+      :deleted => _ = @rows.remove(entry.key)
+    }
+  }
+}
+
+pub type Change = written(Row) | deleted
+
+pub fn Change.to_row(self) -> read Row? {
+  match self {
+    :written(row) => row
+    :deleted => none
+  }
+}
+
+pub fn Change.of_row(row: read Row?) -> Change {
+  if row is some(found) { :written(found) } else { :deleted }
+}
+
+// What some records become. It says nothing about the others.
+pub type Patch { changes: SortedMap<Key, Change> }
+
+pub fn Patch.new() -> Patch { Patch { changes: SortedMap.new() } }
+
+pub fn Patch.is_empty(self) -> Bool { @changes.is_empty() }
+
+pub fn Patch.keys(self) -> List<Key> { @changes.keys() }
+
+pub fn Patch.put(edit self, take key: Key, take change: Change) { _ = @changes.put(key, change) }
+
+// Adds a later patch, which wins wherever both have a key.
+pub fn Patch.merge(edit self, later: Patch) {
+  for entry in later.changes.iter() { @put(entry.key, entry.value) }
+}
+
+// The live records as they look through a patch.
+pub data View { live: read Records, patch: read Patch }
+
+pub fn View.get(self, key: Key) -> read Row? {
+  if @patch.changes.get(key) is some(change) { change.to_row() } else { @live.get(key) }
+}
+
+// Returns the records of one table, in order of id.
+pub fn View.scan(self, table_name: Str) -> Scan {
+  first = Key { table_name, id: Id.lowest() }
+
+  // No name sorts between this one and the table's own.
+  end = Key { table_name: "{table_name}\0", id: Id.lowest() }
+  Scan.new(
+    @live.rows.iter().at_least(first).less_than(end),
+    @patch.changes.iter().at_least(first).less_than(end),
+  )
+}
+
+// Returns every record, in order of table and id.
+pub fn View.scan_all(self) -> Scan { Scan.new(@live.rows.iter(), @patch.changes.iter()) }
+
+pub data Record { key: read Key, row: read Row }
+
+// Merges a range of the live records with the same range of a patch.
+pub type Scan {
+  rows: sorted.Iter<Key, Row>,
+  changes: sorted.Iter<Key, Change>,
+  next_row: read sorted.Entry<Key, Row>?,
+  next_change: read sorted.Entry<Key, Change>?,
+}
+
+fn Scan.new(take rows: sorted.Iter<Key, Row>, take changes: sorted.Iter<Key, Change>) -> Scan {
+  next_row = rows.next()
+  next_change = changes.next()
+  Scan { rows, changes, next_row, next_change }
+}
+
+pub Scan is Iterator {
+  fn next(edit self) -> Record? {
+    while @next_change is some(change) {
+      if @next_row is some(row) {
+        if row.key < change.key { break }
+        if row.key == change.key { @next_row = @rows.next() }
+      }
+
+      @next_change = @changes.next()
+      if change.value is :written(row) { return Record { key: change.key, row } }
+    }
+
+    row = try @next_row
+    @next_row = @rows.next()
+    Record { key: row.key, row: row.value }
+  }
+}
