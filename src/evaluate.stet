@@ -6,23 +6,29 @@ import ./values { Id, Key, Row, Value }
 
 pub type Problem =
   | no_record(Key)
+  | already_exists(Key)
   | no_field(Key, name: Text)
   | wrong_kind(expected: Text, found: Value)
   | incomparable(Value, Value)
   | overflow
   | division_by_zero
   | nothing_selected(table_name: Text)
+  | false_assumption
+  | false_comparison(Value, Comparison, Value)
 
 pub Problem is Shown {
   fn text(self) -> Text {
     match self {
       :no_record(key) => "there's no {key}"
+      :already_exists(key) => "{key} already exists"
       :no_field(key, name) => "{key} has no field {name}"
       :wrong_kind(expected, found) => "expected {expected}, but found {found}"
       :incomparable(left, right) => "{left} can't be compared with {right}"
       :overflow => "a number is out of range"
       :division_by_zero => "division by zero"
       :nothing_selected(table_name) => "no record of {table_name} is selected"
+      :false_assumption => "it's false"
+      :false_comparison(left, comparison, right) => "{left} {comparison.symbol} {right} is false"
     }
   }
 }
@@ -52,6 +58,13 @@ pub fn Scope.value(self, expression: Expression) -> Value {
     :disjunction(choices) => :truth(choices.any(choice => @truth(choice)))
     :aggregate(aggregate, selection, body) => @aggregate(aggregate, selection, body)
   }
+}
+
+// Fails unless the assumption is true. For a comparison, the problem has both of its sides.
+pub fn Scope.check(self, assumption: Expression) {
+  if @truth(assumption) { return }
+  :compare(left, comparison, right) = assumption else fail Problem.false_assumption
+  fail Problem.false_comparison(@value(left), comparison, @value(right))
 }
 
 pub fn Scope.truth(self, expression: Expression) -> Bool {

@@ -1,4 +1,4 @@
-// The expression language, and its parser. README.md describes it for users.
+// The language of commands and expressions, and its parser. README.md describes it for users.
 import json
 import scan
 import ./values { Value }
@@ -43,10 +43,29 @@ pub data Address { table_name: Text, id: Expression }
 // `o in order where …`, which binds the next variable to each record that passes.
 pub data Selection { table_name: Text, filter: Expression }
 
+pub type Command =
+  | insert(Address, List<Assignment>)
+  | put(Address, List<Assignment>)
+  | update(Target, List<Assignment>)
+  | delete(Target)
+  | assume(Expression)
+
+// Either way, the record that's being changed is the only variable.
+pub type Target = one(Address) | selected(Selection)
+
+pub data Assignment { field: Text, value: Expression }
+
+// An editing command or an assumption, with the line that it was written as.
+pub type Step { pub readonly text: Text, pub readonly command: Command }
+
 pub data SyntaxError { message: Text, column: Int }
 
 pub SyntaxError is Shown {
   fn text(self) -> Text { "column {@column}: {@message}" }
+}
+
+pub fn parse_step(line: Str) -> Step {
+  Step { text: line.trim(), command: parse_whole(line, (edit parser) => parser.command()) }
 }
 
 pub fn parse_expression(text: Str) -> Expression {
@@ -57,7 +76,7 @@ fn parse_whole<T: Owned>(
   text: Str,
   rule: fn(edit Parser) -> T fails scan.ParseError | TooDeep,
 ) -> T {
-  var parser = Parser { input: scan.new(text) }
+  var parser = Parser { input: scan.new(text, scan.Comments { line: "#" }) }
   {
     parsed = rule(edit parser)
     parser.input.expect_end()
@@ -89,6 +108,48 @@ fn Parser.name(edit self, expected: Str) -> Text {
   }
 
   name
+}
+
+fn Parser.command(edit self) -> Command {
+  if @eat_keyword("insert") {
+    return :insert(@address(@name("a table's name")), @assignments())
+  }
+
+  if @eat_keyword("put") {
+    return :put(@address(@name("a table's name")), @assignments())
+  }
+
+  if @eat_keyword("update") { return :update(@target(), @assignments()) }
+  if @eat_keyword("delete") { return :delete(@target()) }
+  if @eat_keyword("assume") { return :assume(@expression()) }
+  fail @input.error("expected insert, put, update, delete or assume")
+}
+
+// Leaves the record's variable in scope, which is `it` for a single record.
+fn Parser.target(edit self) -> Target {
+  name = @name("a record or a variable")
+  if @input.skip_to_token() != '[' { return :selected(@selection(name)) }
+  address = @address(name)
+  @variables.push("it")
+  :one(address)
+}
+
+fn Parser.assignments(edit self) -> List<Assignment> {
+  @input.expect_token("\{")
+  var assignments = List<Assignment>()
+  while not @input.eat_token("}") {
+    if not assignments.is_empty() and not @input.eat_token(",") {
+      fail @input.error("expected `,` or `}`")
+    }
+
+    field = @name("a field's name")
+    if field == "id" { fail @input.error("a record's id can't be set as a field") }
+    if assignments.any(other => other.field == field) { fail @input.error("{field} is set twice") }
+    @input.expect_token(":")
+    assignments.push(Assignment { field, value: @expression() })
+  }
+
+  assignments
 }
 
 fn Parser.expression(edit self) -> Expression {

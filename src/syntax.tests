@@ -33,4 +33,30 @@ test "a mistake is reported with its column" {
   }
 }
 
-test "any text is parsed or refused, without a panic" (text: Text) { _ = error_of(text) }
+fn step_error_of(line: Str) -> Text {
+  _ = parse_step(line) catch e { return "{e}" }
+  "no error"
+}
+
+test "a step keeps its comment" {
+  step = parse_step(`  assume "#" != "" # the dye is in stock `)
+  expect step.text == `assume "#" != "" # the dye is in stock`
+  expect step.command == parse_step(`assume "#" != ""`).command
+}
+
+test "a mistake in a command is reported with its column" {
+  expect step_error_of("deleted a[1]") == "column 1: expected insert, put, update, delete or assume"
+  expect step_error_of(`put a[1] { id: 2 }`) == "column 14: a record's id can't be set as a field"
+  expect step_error_of(`put a[1] { n: 1, n: 2 }`) == "column 19: n is set twice"
+  expect step_error_of(`put a[1] { n: 1 m: 2 }`) == "column 17: expected `,` or `}`"
+  expect step_error_of(`put a[1] { n: it.n }`) == "column 17: there's no variable it"
+  expect step_error_of("delete order") == "column 13: expected `in`"
+  expect parse_step("delete o in order wher o.done") fails SyntaxError { .. }
+}
+
+test "a damaged command is parsed or refused, without a panic" (at: u8, length: u8, noise: Text) {
+  line = `update j in job where not exists(a["é\""].b) or -j.n < 3 { n: max(k in job: k.n % 2) }`
+  cut = line.first_bytes(Int(at))
+  _ = step_error_of("{cut}{noise}{line.last_bytes(Int(length))}")
+  _ = error_of(noise)
+}
