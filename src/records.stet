@@ -34,9 +34,21 @@ pub fn Change.of_row(row: read Row?) -> Change {
 // What some records become. It says nothing about the others.
 pub type Patch { changes: SortedMap<Key, Change> }
 
+pub Patch is StandIn {
+  fn stand_in(self) -> List<(Key, Change)> { @changes.iter().map((key, change) => (key, change)) }
+
+  fn from_stand_in(take pairs: List<(Key, Change)>) -> Patch? {
+    var patch = Patch.new()
+    for (key, change) in take pairs { patch.put(key, change) }
+    patch
+  }
+}
+
 pub fn Patch.new() -> Patch { Patch { changes: SortedMap.new() } }
 
 pub fn Patch.is_empty(self) -> Bool { @changes.is_empty() }
+
+pub fn Patch.size(self) -> Size { @changes.size }
 
 pub fn Patch.keys(self) -> List<Key> { @changes.keys() }
 

@@ -1,8 +1,11 @@
 // What a record is made of: a key, and a row of named values. Each prints as it's written in a
 // command, so that output can be fed back in.
+import bytes { Bytes }
 import json
 
 pub type Value = truth(Bool) | number(Int) | text(Text)
+
+pub Value is Bytes
 
 pub Value is Shown {
   fn text(self) -> Text {
@@ -18,6 +21,7 @@ pub Value is Shown {
 pub type Id { is_text: Bool = false, number: Int = 0, text: Text = "" }
 
 pub Id is Ordered
+pub Id is Bytes
 
 pub fn Id.of_value(take value: Value) -> Id? {
   match take value {
@@ -36,6 +40,7 @@ pub fn Id.to_value(self) -> Value {
 pub data Key { table_name: Text, id: Id }
 
 pub Key is Ordered
+pub Key is Bytes
 
 pub Key is Shown {
   fn text(self) -> Text { "{@table_name}[{@id.to_value()}]" }
@@ -46,6 +51,8 @@ pub data Field { name: Text, value: Value }
 // The fields are sorted by name, so rows with the same contents are equal. They're frozen so that
 // the live records, snapshots and scenarios can share a row.
 pub type Row { fields: Frozen<List<Field>> }
+
+pub Row is Bytes
 
 pub fn Row.empty() -> Row { Row { fields: Frozen.of(List<Field>()) } }
 

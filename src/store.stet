@@ -1,0 +1,61 @@
+// Keeps a database in a folder, as a write-ahead log of commits that begins with a checkpoint.
+import bytes
+import io
+import server/wal
+import ./database { Commit, Database }
+
+const log_name = "trials"
+
+pub data NoStore {}
+
+// The log is rewritten once it has grown by `checkpoint_bytes`, and by its last checkpoint's size.
+pub data Store { folder: Path, checkpoint_bytes: Size }
+
+// Makes an empty store, unless there's one already.
+pub fn Store.create(self) {
+  io.make_folders(@folder)
+  _lock = io.lock("{@folder}/")
+  _ = wal.open_blocking(@folder, log_name, _ => true)
+}
+
+// The lock is released before this returns, so a slow query or a slow reader holds nobody up.
+pub fn Store.read(self) -> Database {
+  _lock = @lock()
+  var database = Database.new()
+  _ = @open_log(edit database)
+  database
+}
+
+// Saves the commit that `decide` returns, and returns the database with it applied. No other run
+// can change the store in between.
+pub fn Store.change<E>(self, decide: fn(Database) -> Commit fails E) -> Database {
+  _lock = @lock()
+  var database = Database.new()
+  var log = @open_log(edit database)
+  commit = decide(database)
+  if commit.is_empty() { return database }
+
+  log.append(bytes.encode(commit))
+  database.apply(commit)
+  log.set_checkpoint_size(@checkpoint_bytes)
+  log.checkpoint_if_due(put => database.dump(part => put(bytes.encode(part))))
+  database
+}
+
+// Readers take turns too. Opening the log may repair it, which makes sure that what a reader is
+// shown after a kill will also survive a power cut.
+fn Store.lock(self) -> io.Lock {
+  // Opening a missing log would make a new one, and hide a mistyped path.
+  if not io.exists("{@folder}/{log_name}.0") and not io.exists("{@folder}/{log_name}.1") {
+    fail NoStore {}
+  }
+
+  io.lock("{@folder}/")
+}
+
+fn Store.open_log(self, edit database: Database) -> wal.BlockingLog {
+  wal.open_blocking(@folder, log_name, saved => {
+    database.apply(bytes.try_decode<Commit>(saved) else return false)
+    true
+  })
+}
