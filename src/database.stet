@@ -2,26 +2,72 @@
 // back, so that the two can't disagree.
 import bytes { Bytes }
 import ./records { Patch, Records, View }
+import ./steps { Outcome }
+import ./syntax { Step }
 
-pub type Database { pub readonly live: Records }
+pub type Name = Text
+
+// A snapshot holds just the records in which it differs from the live ones.
+pub type Base = snapshot(Patch)
+
+// `outcome` is always what `steps` do when they're run on the base.
+pub data Scenario { base: Base, steps: List<Step>, outcome: Outcome }
+
+pub type Database { pub readonly live: Records, pub readonly scenarios: Map<Name, Scenario> }
 
 // One atomic change. It holds results and not requests, so reading the log reruns nothing.
-pub data Commit { records: Patch }
+// A scenario that's none is closed. A snapshot here is over the live records before the commit.
+pub data Commit { scenarios: Map<Name, Scenario?> = Map(), records: Patch = Patch.new() }
 
 pub Commit is Bytes { is_saved = true }
 
-pub fn Commit.is_empty(self) -> Bool { @records.is_empty() }
+pub fn Commit.is_empty(self) -> Bool { @scenarios.is_empty() and @records.is_empty() }
 
-pub fn Database.new() -> Database { Database { live: Records.new() } }
+pub fn Database.new() -> Database { Database { live: Records.new(), scenarios: Map() } }
 
-pub fn Database.apply(edit self, take commit: Commit) { @live.apply(commit.records) }
+pub fn Database.apply(edit self, take commit: Commit) {
+  for name, changed in commit.scenarios {
+    if changed is some(scenario) {
+      @scenarios[name] = scenario
+    } else {
+      @scenarios.swap_remove(name)
+    }
+  }
+
+  for _, edit scenario in @scenarios {
+    if edit scenario.base is :snapshot(snapshot) { snapshot.preserve(@live, commit.records) }
+  }
+
+  @live.apply(commit.records)
+}
+
+pub fn Database.view(self, patch: Patch) -> View { View { live: @live, patch } }
+
+// Returns the snapshot that a scenario sits on.
+pub fn Database.snapshot_of(self, name: Str) -> read Patch {
+  :snapshot(snapshot) = @scenarios[name].base
+  snapshot
+}
+
+// Returns the patch that shows what a scenario's steps run on.
+pub fn Database.base_of(self, name: Str) -> Patch { @snapshot_of(name) }
+
+// Returns the patch that shows a scenario's records.
+pub fn Database.patch_of(self, name: Str) -> Patch {
+  @base_of(name).merged(@scenarios[name].outcome.changes)
+}
+
+// Returns how many live records differ from the snapshot that a scenario sits on.
+pub fn Database.behind(self, name: Str) -> Size {
+  @view(@snapshot_of(name)).differences(@view(Patch.new())).size
+}
 
 const records_per_dumped_commit = 4096
 
 // Emits commits that rebuild this database from an empty one.
 pub fn Database.dump(self, emit: fn(Commit)) {
   var batch = Patch.new()
-  for record in (View { live: @live, patch: Patch.new() }).scan_all() {
+  for record in @view(Patch.new()).scan_all() {
     batch.put(record.key, :written(record.row))
     if batch.size() == records_per_dumped_commit {
       emit(Commit { records: replace(edit batch, Patch.new()) })
@@ -29,4 +75,7 @@ pub fn Database.dump(self, emit: fn(Commit)) {
   }
 
   emit(Commit { records: batch })
+
+  // These come last, or their snapshots would take the records above for later changes.
+  for name, scenario in @scenarios { emit(Commit { scenarios: Map.of_pairs([(name, scenario)]) }) }
 }

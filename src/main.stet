@@ -3,9 +3,9 @@ import cli
 import error
 import io
 import system
+import ./database { Commit, Database }
 import ./evaluate { Problem, Scope }
 import ./planning { Refusal }
-import ./records { Patch, View }
 import ./report
 import ./store { NoStore, Store }
 import ./syntax { Expression, Step }
@@ -14,10 +14,15 @@ import ./syntax { Expression, Step }
 data Options { store: cli.File, action: Action }
 
 type Action =
-  | init                          // make an empty store
-  | change(commands: List<Text>)  // run commands, or else standard input's lines
-  | show(table_name: Text?)       // print the records
-  | get(expression: Text)         // print an expression's value
+  | init              // make an empty store
+  | open(name: Text)  // start a scenario
+  // run commands, or else standard input, in NAME or live
+  | change(name: Text, commands: List<Text>)
+  | discard(name: Text)                  // close a scenario without promoting it
+  | list                                 // print the open scenarios
+  | steps(name: Text)                    // print a scenario's commands and assumptions
+  | show(name: Text, table_name: Text?)  // print the records of NAME or live
+  | get(name: Text, expression: Text)    // print an expression's value in NAME or live
 
 Options is cli.Cli { store as "STORE", action as "COMMAND" }
 Action is cli.Cli { change as "edit" }
@@ -38,21 +43,39 @@ fn perform(store: Store, action: Action) -> Text {
       store.create()
       ""
     }
-    :change(commands) => {
+    :open(name) => replan(store, database => planning.open(database, name))
+    :change(name, commands) => {
       added = read_steps(commands)
-      _ = store.change(database => planning.edit_live(database, added))
-      ""
+      replan(store, database => {
+        if name == planning.live_name { return planning.edit_live(database, added) }
+        planning.append(database, name, added)
+      })
     }
-    :show(table_name) => {
+    :discard(name) => replan(store, database => planning.discard(database, name))
+    :list => report.scenarios(store.read())
+    :steps(name) => report.steps(name, planning.find(store.read(), name))
+    :show(name, table_name) => {
       database = store.read()
-      report.records(View { live: database.live, patch: Patch.new() }, table_name)
+      report.records(database.view(planning.patch_named(database, name)), table_name)
     }
-    :get(text) => {
+    :get(name, text) => {
       expression = read_expression(text)
       database = store.read()
-      "{Scope { view: View { live: database.live, patch: Patch.new() } }.value(expression)}\n"
+      "{Scope { view: database.view(planning.patch_named(database, name)) }.value(expression)}\n"
     }
   }
+}
+
+// Saves a commit, and returns the flags of the scenarios that it changed.
+fn replan(store: Store, decide: fn(Database) -> Commit fails Refusal) -> Text {
+  var flags = ""
+  store.change(database => {
+    commit = decide(database)
+    flags = report.flags(commit)
+    commit
+  })
+
+  flags
 }
 
 // Call this before the store is locked, since standard input may be slow.

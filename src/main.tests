@@ -22,41 +22,90 @@ const orders = """
 fn with_mill(scene: fn()) {
   scenarios.run(main, autostart: false, () => {
     expect run_command("mill init").exit_code == 0
-    _ = trials("edit", orders)
+    _ = trials("edit live", orders)
     scene()
   })
 }
 
 test "live records are edited, shown and queried" with scenarios {
   with_mill(() => {
-    _ = trials(`edit 'put loom["A"] {}' 'delete order[2]'`)
-    _ = trials("edit", "# More came in.\r\n\r\nupdate order[1] \{ meters: it.meters + 50 }")
-    expect trials("show order") == "put order[1] \{ loom: \"A\", meters: 550 }\n"
-    expect trials("show") == "put loom[\"A\"] \{}\n" + trials("show order")
-    expect trials("get 'sum(o in order: o.meters)'") == "550\n"
-    expect_error("get order[2].meters", 1, "there's no order[2]")
+    _ = trials(`edit live 'put loom["A"] {}' 'delete order[2]'`)
+    _ = trials("edit live", "# More came in.\r\n\r\nupdate order[1] \{ meters: it.meters + 50 }")
+    expect trials("show live order") == "put order[1] \{ loom: \"A\", meters: 550 }\n"
+    expect trials("show live") == "put loom[\"A\"] \{}\n" + trials("show live order")
+    expect trials("get live 'sum(o in order: o.meters)'") == "550\n"
+    expect_error("get live order[2].meters", 1, "there's no order[2]")
   })
 }
 
 test "an edit of the live records is refused whole" with scenarios {
   with_mill(() => {
     expect_error(
-      "edit 'delete order[1]' 'delete order[3]'",
+      "edit live 'delete order[1]' 'delete order[3]'",
       1,
       "delete order[3]: there's no order[3]",
     )
-    expect_error("edit 'delete order[1]' 'assume 1 > 2'", 1, "assume 1 > 2: 1 > 2 is false")
-    expect_error("edit 'delete order[1]' 'assume'", 2, "line 2, column 7: expected a value")
-    expect run_command("mill edit", input: [0xff]).exit_code == 2
-    expect trials("show") == orders
+    expect_error("edit live 'delete order[1]' 'assume 1 > 2'", 1, "assume 1 > 2: 1 > 2 is false")
+    expect_error("edit live 'delete order[1]' 'assume'", 2, "line 2, column 7: expected a value")
+    expect run_command("mill edit live", input: [0xff]).exit_code == 2
+    expect trials("show live") == orders
   })
 }
 
 test "only init makes a store, and it keeps one that's there" with scenarios {
   with_mill(() => {
-    expect run_command("mil edit 'assume true'")
+    expect run_command("mil edit live 'assume true'")
       == CommandResult { exit_code: 3, stderr: "trials: there's no store at mil\n" }
     _ = trials("init")
-    expect trials("show") == orders
+    expect trials("show live") == orders
+  })
+}
+
+test "a scenario's edits stay inside it" with scenarios {
+  with_mill(() => {
+    _ = trials("open rush") + trials("open other")
+    _ = trials(`edit rush 'delete order[1]' 'update order[2] { loom: "A" }'`)
+    expect trials("show rush") == "put order[2] \{ loom: \"A\", meters: 300 }\n"
+    expect trials("show live") == orders and trials("show other") == orders
+
+    _ = trials("discard rush")
+    expect_error("show rush", 1, "there's no open scenario rush")
+    expect trials("show live") == orders
+  })
+}
+
+test "a scenario keeps its snapshot while the live records change" with scenarios {
+  with_mill(() => {
+    _ = trials("open rush")
+    _ = trials(`edit live 'delete order[1]' 'put order[2] {}' 'put order[3] {}'`)
+    _ = trials(`edit live 'put order[2] { meters: 1 }'`)
+    expect trials("show rush") == orders
+    expect trials("list") == "rush\ton=live\tsteps=0\tflagged=0\tbehind=3\n"
+
+    _ = trials("edit live", orders)
+    expect trials("list") == "rush\ton=live\tsteps=0\tflagged=0\tbehind=1\n"
+  })
+}
+
+test "a false assumption is recorded, and a command that can't run isn't" with scenarios {
+  with_mill(() => {
+    _ = trials("open rush")
+    expect_error(
+      "edit rush 'assume true' 'delete order[3]'",
+      1,
+      "delete order[3]: there's no order[3]",
+    )
+    flag = "rush\t2\tassume order[2].meters > 400\tFLAGGED: 300 > 400 is false\n"
+    expect trials("edit rush", "delete\torder[1]\nassume order[2].meters > 400") == flag
+    expect trials("steps rush") == "rush\t1\tdelete order[1]\tok\n{flag}"
+  })
+}
+
+test "a name is plain, and is used once" with scenarios {
+  with_mill(() => {
+    _ = trials("open week-2.b_1")
+    expect_error("open week-2.b_1", 1, "the name week-2.b_1 is taken")
+    expect_error("open live", 1, "the name live is taken")
+    for name in ["'a b'", "''", "-- -a"] { expect run_command("mill open {name}").exit_code == 1 }
   })
 }

@@ -50,13 +50,25 @@ pub fn Patch.is_empty(self) -> Bool { @changes.is_empty() }
 
 pub fn Patch.size(self) -> Size { @changes.size }
 
-pub fn Patch.keys(self) -> List<Key> { @changes.keys() }
-
 pub fn Patch.put(edit self, take key: Key, take change: Change) { _ = @changes.put(key, change) }
 
 // Adds a later patch, which wins wherever both have a key.
 pub fn Patch.merge(edit self, later: Patch) {
   for entry in later.changes.iter() { @put(entry.key, entry.value) }
+}
+
+pub fn Patch.merged(self, later: Patch) -> Patch {
+  var both = copy self
+  both.merge(later)
+  both
+}
+
+// Call this just before `coming` is applied to the live records, to keep showing what they were.
+pub fn Patch.preserve(edit self, live: Records, coming: Patch) {
+  for entry in coming.changes.iter() {
+    shown = Change.of_row(View { live, patch: self }.get(entry.key))
+    if shown == entry.value { _ = @changes.remove(entry.key) } else { @put(entry.key, shown) }
+  }
 }
 
 // The live records as they look through a patch.
@@ -80,6 +92,11 @@ pub fn View.scan(self, table_name: Str) -> Scan {
 
 // Returns every record, in order of table and id.
 pub fn View.scan_all(self) -> Scan { Scan.new(@live.rows.iter(), @patch.changes.iter()) }
+
+// Returns the keys of the records that differ, in order. Both views are of the same live records.
+pub fn View.differences(self, other: View) -> List<Key> {
+  @patch.merged(other.patch).changes.keys().filter(key => @get(key) != other.get(key))
+}
 
 pub data Record { key: read Key, row: read Row }
 

@@ -57,3 +57,15 @@ test "a view shows the last write to each key, in order" (
     expect listed(view.scan(name.name)) == expected.filter(pair => pair.0.table_name == name.name)
   }
 }
+
+test "a preserved patch shows the same records after the live ones change" (
+  first: List<Write>,
+  own: List<Write>,
+  later: List<Write>,
+) {
+  var live = records_of(first), patch = patch_of(own)
+  before = listed(View { live, patch }.scan_all())
+  patch.preserve(live, patch_of(later))
+  live.apply(patch_of(later))
+  expect listed(View { live, patch }.scan_all()) == before
+}

@@ -1,4 +1,6 @@
-// What the commands print.
+// What the commands print. Tables have a line for each row, and tabs between their columns.
+import printf
+import ./database { Commit, Database, Scenario }
 import ./records { View }
 
 // Prints each record as the command that would write it, so that `edit` can read it back.
@@ -7,4 +9,49 @@ pub fn records(view: View, table_name: Text?) -> Text {
   var lines = ""
   for record in copy scan { lines.add("put {record.key} {record.row}\n") }
   lines
+}
+
+pub fn scenarios(database: Database) -> Text {
+  var lines = ""
+  for name in database.scenarios.keys().sorted() {
+    scenario = database.scenarios[name]
+    flagged = scenario.outcome.flags.count(flag => flag is not none)
+    lines.add(row([
+      name,
+      "on=live",
+      "steps={scenario.steps.size}",
+      "flagged={flagged}",
+      "behind={database.behind(name)}",
+    ]))
+  }
+
+  lines
+}
+
+pub fn steps(name: Str, scenario: Scenario) -> Text {
+  var lines = ""
+  for at in 0..scenario.steps.size { lines.add(step_row(name, scenario, at)) }
+  lines
+}
+
+// Prints the flagged steps of the scenarios that a commit saves.
+pub fn flags(commit: Commit) -> Text {
+  var lines = ""
+  for name, changed in commit.scenarios {
+    scenario = changed else continue
+    for at, flag in scenario.outcome.flags {
+      if flag is not none { lines.add(step_row(name, scenario, at)) }
+    }
+  }
+
+  lines
+}
+
+fn step_row(name: Str, scenario: Scenario, at: Size) -> Text {
+  status = if scenario.outcome.flags[at] is some(reason) { "FLAGGED: {reason}" } else { "ok" }
+  row([name, "{at + 1}", scenario.steps[at].text, status])
+}
+
+fn row(cells: [Text]) -> Text {
+  cells.map(cell => printf.replace_control_chars(cell.replace("\t", " "))).join("\t") + "\n"
 }

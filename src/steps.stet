@@ -7,10 +7,12 @@ import ./values { Field, Row }
 // What some steps did to their base. `flags` has an item for each step, which says why it failed.
 pub data Outcome { changes: Patch, flags: List<Text?> }
 
+pub fn Outcome.empty() -> Outcome { Outcome { changes: Patch.new(), flags: [] } }
+
 // A step that fails is flagged and changes nothing, and the rest still run, so that a planner sees
 // every failure at once.
 pub fn run(steps: [Step], base: View) -> Outcome {
-  var outcome = Outcome { changes: Patch.new(), flags: [] }, patch = copy base.patch
+  var outcome = Outcome.empty(), patch = copy base.patch
   for step in steps {
     match attempt(step.command, View { live: base.live, patch }) {
       :done(changes) => {

@@ -26,20 +26,18 @@ pub fn Store.read(self) -> Database {
   database
 }
 
-// Saves the commit that `decide` returns, and returns the database with it applied. No other run
-// can change the store in between.
-pub fn Store.change<E>(self, decide: fn(Database) -> Commit fails E) -> Database {
+// Saves the commit that `decide` returns. No other run can change the store in between.
+pub fn Store.change<E>(self, decide: fn(Database) -> Commit fails E) {
   _lock = @lock()
   var database = Database.new()
   var log = @open_log(edit database)
   commit = decide(database)
-  if commit.is_empty() { return database }
+  if commit.is_empty() { return }
 
   log.append(bytes.encode(commit))
   database.apply(commit)
   log.set_checkpoint_size(@checkpoint_bytes)
   log.checkpoint_if_due(put => database.dump(part => put(bytes.encode(part))))
-  database
 }
 
 // Readers take turns too. Opening the log may repair it, which makes sure that what a reader is

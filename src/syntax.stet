@@ -58,6 +58,15 @@ pub data Assignment { field: Text, value: Expression }
 // An editing command or an assumption, with the line that it was written as.
 pub type Step { pub readonly text: Text, pub readonly command: Command }
 
+// A step is saved as its text.
+pub Step is StandIn {
+  fn stand_in(self) -> Text { @text }
+
+  fn from_stand_in(take text: Text) -> Step? {
+    parse_step(text) catch _ { return none }
+  }
+}
+
 pub data SyntaxError { message: Text, column: Int }
 
 pub SyntaxError is Shown {

@@ -3,11 +3,11 @@
 set -eu
 
 "$PROGRAM" mill init
-"$PROGRAM" mill edit 'put order[1] { fabric: "dénim \"raw\"\n", meters: -5, rush: true }'
+"$PROGRAM" mill edit live 'put order[1] { fabric: "dénim \"raw\"\n", meters: -5, rush: true }'
 
 # What `show` prints can be loaded into another store.
-"$PROGRAM" mill show > dump
+"$PROGRAM" mill show live > dump
 "$PROGRAM" copy init
-"$PROGRAM" copy edit < dump
-"$PROGRAM" copy show | diff dump -
-[ "$("$PROGRAM" copy get 'order[1].meters')" = -5 ]
+"$PROGRAM" copy edit live < dump
+"$PROGRAM" copy show live | diff dump -
+[ "$("$PROGRAM" copy get live 'order[1].meters')" = -5 ]
