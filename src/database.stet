@@ -7,11 +7,14 @@ import ./syntax { Step }
 
 pub type Name = Text
 
-// A snapshot holds just the records in which it differs from the live ones.
-pub type Base = snapshot(Patch)
+// A snapshot holds just the records in which it differs from the live ones. A stacked scenario has
+// none of its own: its base is whatever its parent shows. A parent is always open, and older.
+pub type Base = snapshot(Patch) | parent(Name)
 
 // `outcome` is always what `steps` do when they're run on the base.
 pub data Scenario { base: Base, steps: List<Step>, outcome: Outcome }
+
+pub fn Scenario.sits_on(self, name: Str) -> Bool { @base is :parent(parent) and parent == name }
 
 pub type Database { pub readonly live: Records, pub readonly scenarios: Map<Name, Scenario> }
 
@@ -43,21 +46,57 @@ pub fn Database.apply(edit self, take commit: Commit) {
 
 pub fn Database.view(self, patch: Patch) -> View { View { live: @live, patch } }
 
-// Returns the snapshot that a scenario sits on.
-pub fn Database.snapshot_of(self, name: Str) -> read Patch {
-  :snapshot(snapshot) = @scenarios[name].base
+// Returns the scenarios beneath this one, from the bottom up, and then this one.
+pub fn Database.lineage(self, name: Str) -> List<Name> {
+  var names: List<Name> = [name]
+  while @scenarios[names[names.size - 1]].base is :parent(parent) { names.push(parent) }
+  names.reverse()
+  names
+}
+
+// Returns this scenario and all those on top of it, each after its parent.
+pub fn Database.family(self, name: Str) -> List<Name> {
+  var names: List<Name> = [name], done = 0
+  while done < names.size {
+    names.append(@children(names[done]))
+    done += 1
+  }
+
+  names
+}
+
+pub fn Database.children(self, name: Str) -> List<Name> {
+  var names = List<Name>()
+  for child, scenario in @scenarios {
+    if scenario.sits_on(name) { names.push(child) }
+  }
+
+  names.sort()
+  names
+}
+
+// Returns the snapshot at the bottom of a scenario's stack.
+fn Database.snapshot_of(self, name: Str) -> Patch {
+  :snapshot(snapshot) = @scenarios[@lineage(name)[0]].base else panic("a stack ends in a snapshot")
   snapshot
 }
 
 // Returns the patch that shows what a scenario's steps run on.
-pub fn Database.base_of(self, name: Str) -> Patch { @snapshot_of(name) }
+pub fn Database.base_of(self, name: Str) -> Patch {
+  match @scenarios[name].base {
+    :snapshot(snapshot) => snapshot
+    :parent(parent) => @patch_of(parent)
+  }
+}
 
 // Returns the patch that shows a scenario's records.
 pub fn Database.patch_of(self, name: Str) -> Patch {
-  @base_of(name).merged(@scenarios[name].outcome.changes)
+  var patch = @snapshot_of(name)
+  for member in @lineage(name) { patch.merge(@scenarios[member].outcome.changes) }
+  patch
 }
 
-// Returns how many live records differ from the snapshot that a scenario sits on.
+// Returns how many live records differ from the snapshot at the bottom of a scenario's stack.
 pub fn Database.behind(self, name: Str) -> Size {
   @view(@snapshot_of(name)).differences(@view(Patch.new())).size
 }

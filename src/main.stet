@@ -14,15 +14,23 @@ import ./syntax { Expression, Step }
 data Options { store: cli.File, action: Action }
 
 type Action =
-  | init              // make an empty store
-  | open(name: Text)  // start a scenario
+  | init                       // make an empty store
+  | open(name: Text, Opening)  // start a scenario
   // run commands, or else standard input, in NAME or live
   | change(name: Text, commands: List<Text>)
-  | discard(name: Text)                  // close a scenario without promoting it
+  | discard(name: Text, Discarding)      // close a scenario without promoting it
   | list                                 // print the open scenarios
   | steps(name: Text)                    // print a scenario's commands and assumptions
   | show(name: Text, table_name: Text?)  // print the records of NAME or live
   | get(name: Text, expression: Text)    // print an expression's value in NAME or live
+
+data Opening {
+  on: Text = planning.live_name,  // the scenario to stack it on
+}
+
+data Discarding {
+  recursive: Bool,  // close the scenarios on top of it too
+}
 
 Options is cli.Cli { store as "STORE", action as "COMMAND" }
 Action is cli.Cli { change as "edit" }
@@ -43,7 +51,7 @@ fn perform(store: Store, action: Action) -> Text {
       store.create()
       ""
     }
-    :open(name) => replan(store, database => planning.open(database, name))
+    :open(name, opening) => replan(store, database => planning.open(database, name, opening.on))
     :change(name, commands) => {
       added = read_steps(commands)
       replan(store, database => {
@@ -51,7 +59,9 @@ fn perform(store: Store, action: Action) -> Text {
         planning.append(database, name, added)
       })
     }
-    :discard(name) => replan(store, database => planning.discard(database, name))
+    :discard(name, discarding) => {
+      replan(store, database => planning.discard(database, name, discarding.recursive))
+    }
     :list => report.scenarios(store.read())
     :steps(name) => report.steps(name, planning.find(store.read(), name))
     :show(name, table_name) => {

@@ -109,3 +109,44 @@ test "a name is plain, and is used once" with scenarios {
     for name in ["'a b'", "''", "-- -a"] { expect run_command("mill open {name}").exit_code == 1 }
   })
 }
+
+// Each of these appends its own digit to order 1's meters, which so show what ran, and in which
+// order. `night` and `day` sit on `rush`, and `late` sits on `night`.
+fn open_stack() {
+  for (name, on, digit) in [
+    ("rush", "live", 1),
+    ("night", "rush", 2),
+    ("late", "night", 3),
+    ("day", "rush", 4),
+  ] {
+    _ = trials("open {name} --on {on}")
+    _ = trials("edit {name} 'update order[1] \{ meters: it.meters * 10 + {digit} }'")
+  }
+}
+
+fn meters(names: Str) -> Text {
+  names.words().map(name => trials("get {name} order[1].meters").replace("\n", "")).join(" ")
+}
+
+test "an edit passes down to the scenarios on top, and to no other" with scenarios {
+  with_mill(() => {
+    open_stack()
+    expect meters("live rush night late day") == "500 5001 50012 500123 50014"
+
+    _ = trials("edit late 'assume order[1].meters > 100'")
+    expect trials(`edit night 'update order[1] { meters: 7 }'`)
+      == "late\t2\tassume order[1].meters > 100\tFLAGGED: 73 > 100 is false\n"
+    expect meters("live rush night late day") == "500 5001 7 73 50014"
+    expect trials("list").contains("late\ton=night\tsteps=2\tflagged=1\tbehind=0\n")
+  })
+}
+
+test "a parent is only discarded along with the scenarios on top of it" with scenarios {
+  with_mill(() => {
+    open_stack()
+    expect_error("open more --on nothing", 1, "there's no open scenario nothing")
+    expect_error("discard night", 1, "late sits on night, so it takes --recursive to discard it")
+    _ = trials("discard night --recursive")
+    expect trials("list").lines().map(line => line.cut('\t').0) == ["day", "rush"]
+  })
+}

@@ -1,6 +1,6 @@
 // What a user can do to a database. Each action only reads it, and returns the commit that would
 // carry it out, so one that's refused has changed nothing.
-import ./database { Commit, Database, Name, Scenario }
+import ./database { Base, Commit, Database, Name, Scenario }
 import ./records { Patch }
 import ./steps { Outcome }
 import ./syntax { Step }
@@ -12,6 +12,7 @@ pub type Refusal =
   | bad_name(Text)
   | name_taken(Name)
   | no_scenario(Name)
+  | has_child(Name, child: Name)
   | step_failed(step: Text, reason: Text)
 
 pub Refusal is Shown {
@@ -20,6 +21,7 @@ pub Refusal is Shown {
       :bad_name(name) => "\"{name}\" isn't a name of letters, digits, '_', '-' and '.'"
       :name_taken(name) => "the name {name} is taken"
       :no_scenario(name) => "there's no open scenario {name}"
+      :has_child(name, child) => "{child} sits on {name}, so it takes --recursive to discard it"
       :step_failed(step, reason) => "{step}: {reason}"
     }
   }
@@ -53,22 +55,29 @@ fn is_name(name: Str) -> Bool {
   not name.is_empty() and not name.starts_with("-") and name.bytes.all(c => name_bytes.has(c))
 }
 
-pub fn open(database: Database, name: Str) -> Commit {
+// `on` names the parent, or the live records.
+pub fn open(database: Database, name: Str, on: Str) -> Commit {
   if not is_name(name) { fail Refusal.bad_name(name) }
   if name == live_name or database.scenarios.has(name) { fail Refusal.name_taken(name) }
-  saving(name, Scenario { base: :snapshot(Patch.new()), steps: [], outcome: Outcome.empty() })
+  if on != live_name { _ = find(database, on) }
+
+  base: Base = if on == live_name { :snapshot(Patch.new()) } else { :parent(on) }
+  var commit = Commit {}
+  commit.scenarios[name] = Scenario { base, steps: [], outcome: Outcome.empty() }
+  commit
 }
 
 // Adds steps at a scenario's end. The earlier ones don't have to run again.
 pub fn append(database: Database, name: Str, added: [Step]) -> Commit {
   var scenario = copy find(database, name)
-  outcome = steps.run(added, database.view(database.patch_of(name)))
+  base = database.base_of(name)
+  outcome = steps.run(added, database.view(base.merged(scenario.outcome.changes)))
   check_commands_ran(added, outcome.flags)
 
   scenario.steps.extend(added)
   scenario.outcome.flags.extend(outcome.flags)
   scenario.outcome.changes.merge(outcome.changes)
-  saving(name, scenario)
+  pass_down(database, name, scenario, base)
 }
 
 // A new command that can't run is a mistake. A new assumption may be one that's yet to come true.
@@ -80,13 +89,34 @@ fn check_commands_ran(added: [Step], flags: [Text?]) {
   }
 }
 
-pub fn discard(database: Database, name: Str) -> Commit {
-  _ = find(database, name)
-  saving(name, none)
+// Saves a scenario that has just run on `base`, and reruns all those on top of it.
+fn pass_down(database: Database, name: Str, take scenario: Scenario, base: Patch) -> Commit {
+  var commit = Commit {}, shown = Map<Name, Patch>()
+  shown[name] = base.merged(scenario.outcome.changes)
+  commit.scenarios[name] = scenario
+  for member in database.family(name)[1..] {
+    child = database.scenarios[member]
+    :parent(parent) = child.base else panic("a descendant has a parent")
+    outcome = steps.run(child.steps, database.view(shown[parent]))
+
+    // Most scenarios have no children, and a copy of the parent's records for each would be large.
+    if not database.children(member).is_empty() {
+      shown[member] = shown[parent].merged(outcome.changes)
+    }
+
+    commit.scenarios[member] = Scenario { ..child, outcome }
+  }
+
+  commit
 }
 
-fn saving(name: Str, take scenario: Scenario?) -> Commit {
+// Those on top of a scenario may be someone else's work, so they only go if that's asked for.
+pub fn discard(database: Database, name: Str, recursive: Bool) -> Commit {
+  _ = find(database, name)
+  family = database.family(name)
+  if family.size > 1 and not recursive { fail Refusal.has_child(name, family[1]) }
+
   var commit = Commit {}
-  commit.scenarios[name] = scenario
+  for member in family { commit.scenarios[member] = none }
   commit
 }

@@ -1,6 +1,7 @@
 // What the commands print. Tables have a line for each row, and tabs between their columns.
 import printf
 import ./database { Commit, Database, Scenario }
+import ./planning
 import ./records { View }
 
 // Prints each record as the command that would write it, so that `edit` can read it back.
@@ -15,10 +16,11 @@ pub fn scenarios(database: Database) -> Text {
   var lines = ""
   for name in database.scenarios.keys().sorted() {
     scenario = database.scenarios[name]
+    parent = if scenario.base is :parent(on) { on[..] } else { planning.live_name }
     flagged = scenario.outcome.flags.count(flag => flag is not none)
     lines.add(row([
       name,
-      "on=live",
+      "on={parent}",
       "steps={scenario.steps.size}",
       "flagged={flagged}",
       "behind={database.behind(name)}",
