@@ -82,8 +82,8 @@ fn Database.snapshot_of(self, name: Str) -> Patch {
 }
 
 // Returns the patch that shows what a scenario's steps run on.
-pub fn Database.base_of(self, name: Str) -> Patch {
-  match @scenarios[name].base {
+pub fn Database.patch_of_base(self, base: Base) -> Patch {
+  match base {
     :snapshot(snapshot) => snapshot
     :parent(parent) => @patch_of(parent)
   }

@@ -18,6 +18,7 @@ type Action =
   | open(name: Text, Opening)  // start a scenario
   // run commands, or else standard input, in NAME or live
   | change(name: Text, commands: List<Text>)
+  | refresh(name: Text?)                 // rerun a scenario, or all of them, on the current records
   | discard(name: Text, Discarding)      // close a scenario without promoting it
   | list                                 // print the open scenarios
   | steps(name: Text)                    // print a scenario's commands and assumptions
@@ -59,6 +60,8 @@ fn perform(store: Store, action: Action) -> Text {
         planning.append(database, name, added)
       })
     }
+    :refresh(some(name)) => replan(store, database => planning.refresh(database, name))
+    :refresh(none) => replan(store, database => planning.refresh_all(database))
     :discard(name, discarding) => {
       replan(store, database => planning.discard(database, name, discarding.recursive))
     }

@@ -150,3 +150,36 @@ test "a parent is only discarded along with the scenarios on top of it" with sce
     expect trials("list").lines().map(line => line.cut('\t').0) == ["day", "rush"]
   })
 }
+
+test "a refresh reruns the commands on newer records, all the way up the stack" with scenarios {
+  with_mill(() => {
+    open_stack()
+    _ = trials("open other") + trials(`edit live 'update order[1] { meters: 9 }'`)
+    expect_error("refresh late", 1, "late is on top of rush, so refresh rush")
+    expect meters("live rush night late day other") == "9 5001 50012 500123 50014 500"
+
+    expect trials("refresh rush") == "" and trials("refresh night") == ""
+    expect meters("live rush night late day other") == "9 91 912 9123 914 500"
+
+    _ = trials(`edit live 'update order[1] { meters: 8 }'`) + trials("refresh")
+    expect meters("live rush night late day other") == "8 81 812 8123 814 8"
+  })
+}
+
+test "a refresh flags what fails, and clears the flags that no longer do" with scenarios {
+  with_mill(() => {
+    _ = trials("open rush") + trials("open night --on rush")
+    _ = trials(`edit rush 'assume exists(order[2])' 'update order[2] { loom: "C" }' 'put a[1] {}'`)
+    _ = trials(`edit night 'assume any(o in order: o.loom == "C")'`)
+    _ = trials("edit live 'delete order[2]'")
+    expect trials("refresh rush").lines() == [
+      "rush\t1\tassume exists(order[2])\tFLAGGED: it's false",
+      "rush\t2\tupdate order[2] \{ loom: \"C\" }\tFLAGGED: there's no order[2]",
+      "night\t1\tassume any(o in order: o.loom == \"C\")\tFLAGGED: it's false",
+    ]
+    expect trials("show night a") == "put a[1] \{}\n"
+
+    _ = trials("edit live", orders)
+    expect trials("refresh rush") == ""
+  })
+}

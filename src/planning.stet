@@ -13,6 +13,7 @@ pub type Refusal =
   | name_taken(Name)
   | no_scenario(Name)
   | has_child(Name, child: Name)
+  | parent_is_behind(Name, bottom: Name)
   | step_failed(step: Text, reason: Text)
 
 pub Refusal is Shown {
@@ -22,6 +23,7 @@ pub Refusal is Shown {
       :name_taken(name) => "the name {name} is taken"
       :no_scenario(name) => "there's no open scenario {name}"
       :has_child(name, child) => "{child} sits on {name}, so it takes --recursive to discard it"
+      :parent_is_behind(name, bottom) => "{name} is on top of {bottom}, so refresh {bottom}"
       :step_failed(step, reason) => "{step}: {reason}"
     }
   }
@@ -70,7 +72,7 @@ pub fn open(database: Database, name: Str, on: Str) -> Commit {
 // Adds steps at a scenario's end. The earlier ones don't have to run again.
 pub fn append(database: Database, name: Str, added: [Step]) -> Commit {
   var scenario = copy find(database, name)
-  base = database.base_of(name)
+  base = database.patch_of_base(scenario.base)
   outcome = steps.run(added, database.view(base.merged(scenario.outcome.changes)))
   check_commands_ran(added, outcome.flags)
 
@@ -87,6 +89,39 @@ fn check_commands_ran(added: [Step], flags: [Text?]) {
       fail Refusal.step_failed(step.text, reason)
     }
   }
+}
+
+// Reruns a scenario on the current records, and then those on top of it. A stacked one can't move
+// to newer records by itself, since that would change the scenarios beneath it.
+pub fn refresh(database: Database, name: Str) -> Commit {
+  scenario = find(database, name)
+  if scenario.base is :snapshot(_) {
+    return rerun(database, name, :snapshot(Patch.new()), scenario.steps)
+  }
+
+  if database.behind(name) > 0 {
+    fail Refusal.parent_is_behind(name, database.lineage(name)[0])
+  }
+
+  rerun(database, name, scenario.base, scenario.steps)
+}
+
+pub fn refresh_all(database: Database) -> Commit {
+  var commit = Commit {}
+  for name in database.scenarios.keys().sorted() {
+    if database.scenarios[name].base is :parent(_) { continue }
+    for member, scenario in refresh(database, name).scenarios {
+      commit.scenarios[member] = scenario
+    }
+  }
+
+  commit
+}
+
+fn rerun(database: Database, name: Str, base: Base, all_steps: [Step]) -> Commit {
+  patch = database.patch_of_base(base)
+  outcome = steps.run(all_steps, database.view(patch))
+  pass_down(database, name, Scenario { base, steps: all_steps, outcome }, patch)
 }
 
 // Saves a scenario that has just run on `base`, and reruns all those on top of it.
