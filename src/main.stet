@@ -4,7 +4,6 @@ import error
 import io
 import system
 import ./database { Commit, Database }
-import ./evaluate { Problem, Scope }
 import ./planning { Refusal }
 import ./report
 import ./store { NoStore, Store }
@@ -18,12 +17,14 @@ type Action =
   | open(name: Text, Opening)  // start a scenario
   // run commands, or else standard input, in NAME or live
   | change(name: Text, commands: List<Text>)
-  | refresh(name: Text?)                 // rerun a scenario, or all of them, on the current records
-  | discard(name: Text, Discarding)      // close a scenario without promoting it
-  | list                                 // print the open scenarios
-  | steps(name: Text)                    // print a scenario's commands and assumptions
+  | refresh(name: Text?)  // rerun a scenario, or all of them, on the current records
+  | discard(name: Text, Discarding)  // close a scenario without promoting it
+  | list  // print the open scenarios
+  | steps(name: Text)  // print a scenario's commands and assumptions
   | show(name: Text, table_name: Text?)  // print the records of NAME or live
-  | get(name: Text, expression: Text)    // print an expression's value in NAME or live
+  | get(name: Text, expression: Text)  // print an expression's value in NAME or live
+  | compare(expression: Text, names: List<Text>)  // print it for several scenarios, or for all
+  | diff(name: Text, other: Text?)  // print what NAME changes, or how OTHER differs from it
 
 data Opening {
   on: Text = planning.live_name,  // the scenario to stack it on
@@ -73,8 +74,25 @@ fn perform(store: Store, action: Action) -> Text {
     }
     :get(name, text) => {
       expression = read_expression(text)
+      "{planning.value_in(store.read(), name, expression)}\n"
+    }
+    :compare(text, names) => {
+      expression = read_expression(text)
       database = store.read()
-      "{Scope { view: database.view(planning.patch_named(database, name)) }.value(expression)}\n"
+      every_name = database.scenarios.keys().sorted()
+      report.comparison(database, expression, if names.is_empty() { every_name } else { names })
+    }
+    :diff(name, none) => {
+      database = store.read()
+      base = database.patch_of_base(planning.find(database, name).base)
+      report.differences(database.view(base), database.view(database.patch_of(name)))
+    }
+    :diff(name, some(other)) => {
+      database = store.read()
+      report.differences(
+        database.view(planning.patch_named(database, name)),
+        database.view(planning.patch_named(database, other)),
+      )
     }
   }
 }
@@ -123,7 +141,6 @@ fn run(checkpoint_bytes: Size) -> u8 {
   output = perform(store, options.action) catch e {
     return match e {
       Refusal(refusal) => stop(:refused, "{refusal}")
-      Problem(problem) => stop(:refused, "{problem}")
       BadInput(bad) => stop(:bad_input, bad.message)
       NoStore(_) => stop(:store_error, "there's no store at {options.store.text()}")
       io.Error(error) => stop(:store_error, "{error}")

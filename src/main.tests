@@ -34,7 +34,7 @@ test "live records are edited, shown and queried" with scenarios {
     expect trials("show live order") == "put order[1] \{ loom: \"A\", meters: 550 }\n"
     expect trials("show live") == "put loom[\"A\"] \{}\n" + trials("show live order")
     expect trials("get live 'sum(o in order: o.meters)'") == "550\n"
-    expect_error("get live order[2].meters", 1, "there's no order[2]")
+    expect_error("get live order[2].meters", 1, "in live, there's no order[2]")
   })
 }
 
@@ -181,5 +181,32 @@ test "a refresh flags what fails, and clears the flags that no longer do" with s
 
     _ = trials("edit live", orders)
     expect trials("refresh rush") == ""
+  })
+}
+
+test "scenarios are compared by an expression" with scenarios {
+  with_mill(() => {
+    open_stack()
+    _ = trials("edit night 'assume false' 'delete order[2]'") + trials(`edit live 'put a[1] {}'`)
+    expect trials("compare 'count(o in order)'").lines() == [
+      "day\t2\tflagged=0\tbehind=1",
+      "late\t1\tflagged=1\tbehind=1",
+      "night\t1\tflagged=1\tbehind=1",
+      "rush\t2\tflagged=0\tbehind=1",
+    ]
+    expect trials("compare order[1].meters live day")
+      == "live\t500\tflagged=0\tbehind=0\nday\t50014\tflagged=0\tbehind=1\n"
+    expect_error("compare order[2].meters", 1, "in late, there's no order[2]")
+  })
+}
+
+test "a scenario is compared with its base, or with another, record by record" with scenarios {
+  with_mill(() => {
+    _ = trials("open rush") + trials(`edit rush 'update order[1] {}' 'put order[2] {}'`)
+    _ = trials(`edit live 'put order[3] {}'`)
+    own_change = "- order[2] \{ loom: \"B\", meters: 300 }\n+ order[2] \{}\n"
+    expect trials("diff rush") == own_change
+    expect trials("diff live rush") == own_change + "- order[3] \{}\n"
+    expect trials("diff rush rush") == ""
   })
 }

@@ -1,9 +1,11 @@
 // What a user can do to a database. Each action only reads it, and returns the commit that would
 // carry it out, so one that's refused has changed nothing.
 import ./database { Base, Commit, Database, Name, Scenario }
+import ./evaluate { Problem, Scope }
 import ./records { Patch }
 import ./steps { Outcome }
-import ./syntax { Step }
+import ./syntax { Expression, Step }
+import ./values { Value }
 
 // Commands take this in place of a scenario's name, to mean the live records.
 pub const live_name = "live"
@@ -14,6 +16,7 @@ pub type Refusal =
   | no_scenario(Name)
   | has_child(Name, child: Name)
   | parent_is_behind(Name, bottom: Name)
+  | no_value(Name, Problem)
   | step_failed(step: Text, reason: Text)
 
 pub Refusal is Shown {
@@ -24,6 +27,7 @@ pub Refusal is Shown {
       :no_scenario(name) => "there's no open scenario {name}"
       :has_child(name, child) => "{child} sits on {name}, so it takes --recursive to discard it"
       :parent_is_behind(name, bottom) => "{name} is on top of {bottom}, so refresh {bottom}"
+      :no_value(name, problem) => "in {name}, {problem}"
       :step_failed(step, reason) => "{step}: {reason}"
     }
   }
@@ -38,6 +42,13 @@ pub fn patch_named(database: Database, name: Str) -> Patch {
   if name == live_name { return Patch.new() }
   _ = find(database, name)
   database.patch_of(name)
+}
+
+pub fn value_in(database: Database, name: Str, expression: Expression) -> Value {
+  patch = patch_named(database, name)
+  Scope { view: database.view(patch) }.value(expression) catch problem {
+    fail Refusal.no_value(name, problem)
+  }
 }
 
 // Here an assumption is a precondition: if it fails, so does the whole edit.

@@ -1,8 +1,9 @@
 // What the commands print. Tables have a line for each row, and tabs between their columns.
 import printf
-import ./database { Commit, Database, Scenario }
+import ./database { Commit, Database, Name, Scenario }
 import ./planning
 import ./records { View }
+import ./syntax { Expression }
 
 // Prints each record as the command that would write it, so that `edit` can read it back.
 pub fn records(view: View, table_name: Text?) -> Text {
@@ -12,17 +13,45 @@ pub fn records(view: View, table_name: Text?) -> Text {
   lines
 }
 
+// Prints each record that differs, as it is before and then after.
+pub fn differences(before: View, after: View) -> Text {
+  var lines = ""
+  for key in before.differences(after) {
+    if before.get(key) is some(row) { lines.add("- {key} {row}\n") }
+    if after.get(key) is some(row) { lines.add("+ {key} {row}\n") }
+  }
+
+  lines
+}
+
+// Prints a row for each name. A value is only as good as the scenario that it comes from, so the
+// row also counts the flags in it and beneath it, and says how stale its snapshot is.
+pub fn comparison(database: Database, expression: Expression, names: [Name]) -> Text {
+  var lines = ""
+  for name in names {
+    value = planning.value_in(database, name, expression)
+    var flagged = 0, behind = 0
+    if name != planning.live_name {
+      flagged = database.lineage(name).sum(member => database.scenarios[member].outcome.flagged())
+      behind = database.behind(name)
+    }
+
+    lines.add("{name}\t{value}\tflagged={flagged}\tbehind={behind}\n")
+  }
+
+  lines
+}
+
 pub fn scenarios(database: Database) -> Text {
   var lines = ""
   for name in database.scenarios.keys().sorted() {
     scenario = database.scenarios[name]
     parent = if scenario.base is :parent(on) { on[..] } else { planning.live_name }
-    flagged = scenario.outcome.flags.count(flag => flag is not none)
     lines.add(row([
       name,
       "on={parent}",
       "steps={scenario.steps.size}",
-      "flagged={flagged}",
+      "flagged={scenario.outcome.flagged()}",
       "behind={database.behind(name)}",
     ]))
   }

@@ -9,6 +9,8 @@ pub data Outcome { changes: Patch, flags: List<Text?> }
 
 pub fn Outcome.empty() -> Outcome { Outcome { changes: Patch.new(), flags: [] } }
 
+pub fn Outcome.flagged(self) -> Size { @flags.count(flag => flag is not none) }
+
 // A step that fails is flagged and changes nothing, and the rest still run, so that a planner sees
 // every failure at once.
 pub fn run(steps: [Step], base: View) -> Outcome {
