@@ -5,6 +5,7 @@ import io
 import system
 import ./database { Commit, Database }
 import ./planning { Refusal }
+import ./records { Patch }
 import ./report
 import ./store { NoStore, Store }
 import ./syntax { Expression, Step }
@@ -18,6 +19,7 @@ type Action =
   // run commands, or else standard input, in NAME or live
   | change(name: Text, commands: List<Text>)
   | refresh(name: Text?)  // rerun a scenario, or all of them, on the current records
+  | promote(name: Text, Promoting)  // make a scenario live, if its assumptions hold
   | discard(name: Text, Discarding)  // close a scenario without promoting it
   | list  // print the open scenarios
   | steps(name: Text)  // print a scenario's commands and assumptions
@@ -28,6 +30,10 @@ type Action =
 
 data Opening {
   on: Text = planning.live_name,  // the scenario to stack it on
+}
+
+data Promoting {
+  dry_run: Bool,  // only print what it would change
 }
 
 data Discarding {
@@ -63,6 +69,21 @@ fn perform(store: Store, action: Action) -> Text {
     }
     :refresh(some(name)) => replan(store, database => planning.refresh(database, name))
     :refresh(none) => replan(store, database => planning.refresh_all(database))
+    :promote(name, promoting) if promoting.dry_run => {
+      database = store.read()
+      commit = planning.promote(database, name)
+      report.differences(database.view(Patch.new()), database.view(commit.records))
+    }
+    :promote(name, _) => {
+      var promoted = ""
+      store.change(database => {
+        commit = planning.promote(database, name)
+        promoted = report.promoted(database.lineage(name))
+        commit
+      })
+
+      promoted
+    }
     :discard(name, discarding) => {
       replan(store, database => planning.discard(database, name, discarding.recursive))
     }
@@ -140,7 +161,13 @@ fn run(checkpoint_bytes: Size) -> u8 {
   store = Store { folder: options.store.path(), checkpoint_bytes }
   output = perform(store, options.action) catch e {
     return match e {
-      Refusal(refusal) => stop(:refused, "{refusal}")
+      Refusal(refusal) => {
+        if refusal is :plan_fails(_, flagged) {
+          Console.print(report.obstacles(flagged).trim_end())
+        }
+
+        stop(:refused, "{refusal}")
+      }
       BadInput(bad) => stop(:bad_input, bad.message)
       NoStore(_) => stop(:store_error, "there's no store at {options.store.text()}")
       io.Error(error) => stop(:store_error, "{error}")

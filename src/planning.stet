@@ -16,8 +16,11 @@ pub type Refusal =
   | no_scenario(Name)
   | has_child(Name, child: Name)
   | parent_is_behind(Name, bottom: Name)
+  | plan_fails(Name, List<FlaggedStep>)
   | no_value(Name, Problem)
   | step_failed(step: Text, reason: Text)
+
+pub data FlaggedStep { scenario: Name, at: Size, step: Step, reason: Text }
 
 pub Refusal is Shown {
   fn text(self) -> Text {
@@ -27,6 +30,9 @@ pub Refusal is Shown {
       :no_scenario(name) => "there's no open scenario {name}"
       :has_child(name, child) => "{child} sits on {name}, so it takes --recursive to discard it"
       :parent_is_behind(name, bottom) => "{name} is on top of {bottom}, so refresh {bottom}"
+      :plan_fails(name, flagged) => {
+        "{name} can't be promoted, as {flagged.size.with_noun("step fails", "steps fail")} on the current records"
+      }
       :no_value(name, problem) => "in {name}, {problem}"
       :step_failed(step, reason) => "{step}: {reason}"
     }
@@ -154,6 +160,49 @@ fn pass_down(database: Database, name: Str, take scenario: Scenario, base: Patch
   }
 
   commit
+}
+
+// Runs the steps of a scenario and those beneath it on the current records, whatever their snapshot
+// and flags were, and closes them all.
+pub fn promote(database: Database, name: Str) -> Commit {
+  _ = find(database, name)
+  lineage = database.lineage(name)
+  plan = lineage.flat_map(member => database.scenarios[member].steps)
+  outcome = steps.run(plan, database.view(Patch.new()))
+  if outcome.flagged() > 0 {
+    fail Refusal.plan_fails(name, flagged_steps(database, lineage, outcome.flags))
+  }
+
+  var commit = Commit { records: outcome.changes }
+
+  // A scenario that loses its parent keeps what it sat on as its snapshot. The parent's steps are
+  // in the live records from now on, so a refresh won't run them again.
+  for member in lineage {
+    for child in database.children(member) {
+      if lineage.has(child) { continue }
+      base = Base.snapshot(database.patch_of(member))
+      commit.scenarios[child] = Scenario { ..database.scenarios[child], base }
+    }
+  }
+
+  for member in lineage { commit.scenarios[member] = none }
+  commit
+}
+
+// `flags` has an item for each step of each of these scenarios, in order.
+fn flagged_steps(database: Database, names: [Name], flags: [Text?]) -> List<FlaggedStep> {
+  var flagged = List<FlaggedStep>(), position = 0
+  for scenario in names {
+    for at, step in database.scenarios[scenario].steps {
+      if flags[position] is some(reason) {
+        flagged.push(FlaggedStep { scenario, at, step, reason })
+      }
+
+      position += 1
+    }
+  }
+
+  flagged
 }
 
 // Those on top of a scenario may be someone else's work, so they only go if that's asked for.

@@ -1,9 +1,9 @@
 // What the commands print. Tables have a line for each row, and tabs between their columns.
 import printf
 import ./database { Commit, Database, Name, Scenario }
-import ./planning
+import ./planning { FlaggedStep }
 import ./records { View }
-import ./syntax { Expression }
+import ./syntax { Expression, Step }
 
 // Prints each record as the command that would write it, so that `edit` can read it back.
 pub fn records(view: View, table_name: Text?) -> Text {
@@ -61,7 +61,10 @@ pub fn scenarios(database: Database) -> Text {
 
 pub fn steps(name: Str, scenario: Scenario) -> Text {
   var lines = ""
-  for at in 0..scenario.steps.size { lines.add(step_row(name, scenario, at)) }
+  for at, step in scenario.steps {
+    lines.add(step_row(name, at, step, scenario.outcome.flags[at]))
+  }
+
   lines
 }
 
@@ -71,16 +74,21 @@ pub fn flags(commit: Commit) -> Text {
   for name, changed in commit.scenarios {
     scenario = changed else continue
     for at, flag in scenario.outcome.flags {
-      if flag is not none { lines.add(step_row(name, scenario, at)) }
+      if flag is not none { lines.add(step_row(name, at, scenario.steps[at], flag)) }
     }
   }
 
   lines
 }
 
-fn step_row(name: Str, scenario: Scenario, at: Size) -> Text {
-  status = if scenario.outcome.flags[at] is some(reason) { "FLAGGED: {reason}" } else { "ok" }
-  row([name, "{at + 1}", scenario.steps[at].text, status])
+pub fn obstacles(flagged: [FlaggedStep]) -> Text {
+  flagged.map(each => step_row(each.scenario, each.at, each.step, each.reason)).join("")
+}
+
+pub fn promoted(names: [Name]) -> Text { names.map(name => "promoted {name}\n").join("") }
+
+fn step_row(name: Str, at: Size, step: Step, flag: Text?) -> Text {
+  row([name, "{at + 1}", step.text, if flag is some(reason) { "FLAGGED: {reason}" } else { "ok" }])
 }
 
 fn row(cells: [Text]) -> Text {
