@@ -17,7 +17,8 @@ type Action =
   | init                       // make an empty store
   | open(name: Text, Opening)  // start a scenario
   // run commands, or else standard input, in NAME or live
-  | change(name: Text, commands: List<Text>)
+  | change(name: Text, commands: List<Text>, Placing)
+  | drop(name: Text, number: Int)  // remove one of a scenario's steps
   | refresh(name: Text?)  // rerun a scenario, or all of them, on the current records
   | promote(name: Text, Promoting)  // make a scenario live, if its assumptions hold
   | discard(name: Text, Discarding)  // close a scenario without promoting it
@@ -32,6 +33,11 @@ data Opening {
   on: Text = planning.live_name,  // the scenario to stack it on
 }
 
+data Placing {
+  before: Int?,      // put them before step N, and not at the end
+  instead_of: Int?,  // put them in the place of step N
+} where before is none or instead_of is none, "--before and --instead-of can't be used together"
+
 data Promoting {
   dry_run: Bool,  // only print what it would change
 }
@@ -42,6 +48,7 @@ data Discarding {
 
 Options is cli.Cli { store as "STORE", action as "COMMAND" }
 Action is cli.Cli { change as "edit" }
+Opening is cli.Cli { on as "--on PARENT" }
 
 table Exit    | code: u8 {
   refused     | 1
@@ -60,12 +67,12 @@ fn perform(store: Store, action: Action) -> Text {
       ""
     }
     :open(name, opening) => replan(store, database => planning.open(database, name, opening.on))
-    :change(name, commands) => {
+    :change(name, commands, placing) => {
       added = read_steps(commands)
-      replan(store, database => {
-        if name == planning.live_name { return planning.edit_live(database, added) }
-        planning.append(database, name, added)
-      })
+      replan(store, database => add_steps(database, name, added, placing))
+    }
+    :drop(name, number) => {
+      replan(store, database => planning.revise(database, name, number, [], replaces: true))
     }
     :refresh(some(name)) => replan(store, database => planning.refresh(database, name))
     :refresh(none) => replan(store, database => planning.refresh_all(database))
@@ -115,6 +122,16 @@ fn perform(store: Store, action: Action) -> Text {
         database.view(planning.patch_named(database, other)),
       )
     }
+  }
+}
+
+fn add_steps(database: Database, name: Str, added: [Step], placing: Placing) -> Commit {
+  if (placing.before else placing.instead_of) is some(number) {
+    planning.revise(database, name, number, added, replaces: placing.instead_of is not none)
+  } else if name == planning.live_name {
+    planning.edit_live(database, added)
+  } else {
+    planning.append(database, name, added)
   }
 }
 

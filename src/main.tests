@@ -257,3 +257,25 @@ test "those left on a promoted scenario keep their records, and never rerun its 
     expect meters("live late day") == "912 9123 9124"
   })
 }
+
+test "steps are inserted, replaced and dropped, without a refresh" with scenarios {
+  with_mill(() => {
+    open_stack()
+    _ = trials(`edit live 'update order[1] { meters: 9 }'`)
+    _ = trials(`edit rush --before 1 'update order[1] { meters: it.meters + 7 }'`)
+    expect meters("rush late") == "5071 507123"
+    _ = trials(`edit rush --instead-of 2 'update order[1] { meters: it.meters * 2 }'`)
+    expect meters("rush late") == "1014 101423"
+    _ = trials("drop rush 1")
+    expect meters("live rush late") == "9 1000 100023"
+
+    expect_error("drop rush 0", 1, "rush has no step 0")
+    expect_error("drop rush 2", 1, "rush has no step 2")
+    expect_error("edit day --before 1 'delete a[1]'", 1, "delete a[1]: there's no a[1]")
+    expect_error("edit live --before 1 'assume true'", 1, "there's no open scenario live")
+    expect run_command("mill edit rush --before 1 --instead-of 1 'assume true'").exit_code == 2
+
+    // An old command that a new one breaks is flagged, and doesn't stop the edit.
+    expect trials("edit day --before 1 'delete order[1]'").starts_with("day\t2\t")
+  })
+}

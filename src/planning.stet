@@ -14,6 +14,7 @@ pub type Refusal =
   | bad_name(Text)
   | name_taken(Name)
   | no_scenario(Name)
+  | no_step(Name, number: Int)
   | has_child(Name, child: Name)
   | parent_is_behind(Name, bottom: Name)
   | plan_fails(Name, List<FlaggedStep>)
@@ -28,6 +29,7 @@ pub Refusal is Shown {
       :bad_name(name) => "\"{name}\" isn't a name of letters, digits, '_', '-' and '.'"
       :name_taken(name) => "the name {name} is taken"
       :no_scenario(name) => "there's no open scenario {name}"
+      :no_step(name, number) => "{name} has no step {number}"
       :has_child(name, child) => "{child} sits on {name}, so it takes --recursive to discard it"
       :parent_is_behind(name, bottom) => "{name} is on top of {bottom}, so refresh {bottom}"
       :plan_fails(name, flagged) => {
@@ -97,6 +99,20 @@ pub fn append(database: Database, name: Str, added: [Step]) -> Commit {
   scenario.outcome.flags.extend(outcome.flags)
   scenario.outcome.changes.merge(outcome.changes)
   pass_down(database, name, scenario, base)
+}
+
+// Puts steps before the one with this number, or in its place, and reruns the scenario on the base
+// that it has. Steps are numbered from 1.
+pub fn revise(database: Database, name: Str, number: Int, added: [Step], replaces: Bool) -> Commit {
+  scenario = find(database, name)
+  if number < 1 or number > scenario.steps.size { fail Refusal.no_step(name, number) }
+
+  at = number - 1
+  revised = scenario.steps[..at] + added + scenario.steps[if replaces { at + 1 } else { at }..]
+  base = database.patch_of_base(scenario.base)
+  outcome = steps.run(revised, database.view(base))
+  check_commands_ran(added, outcome.flags[at..at + added.size])
+  pass_down(database, name, Scenario { ..scenario, steps: revised, outcome }, base)
 }
 
 // A new command that can't run is a mistake. A new assumption may be one that's yet to come true.
