@@ -1,0 +1,138 @@
+import bytes
+import ./model { Line, Mill, World }
+import ./syntax
+
+// Chooses among the open scenarios, or among a scenario's steps.
+type Pick = Int where 0 <= it <= 5
+
+type Move =
+  | edit_live(Line, Line)
+  | open(name: Pick, parent: Pick?)
+  | append(Pick, Line, Line?)
+  | revise(Pick, at: Pick, Line?, replaces: Bool)
+  | refresh(Pick)
+  | refresh_all
+  | promote(Pick)
+  | discard(Pick, recursive: Bool)
+  | checkpoint
+
+fn parsed(lines: [Line]) -> List<Step> {
+  lines.map(line => syntax.parse_step(line.source()) catch e { panic("{e}") })
+}
+
+fn listed(line: Line?) -> List<Line> {
+  if line is some(one) { [one] } else { [] }
+}
+
+// Applies a commit as a later run would, from its saved bytes.
+fn replay(edit database: Database, commit: Commit) {
+  database.apply(bytes.try_decode<Commit>(bytes.encode(commit)) else panic("it doesn't read back"))
+}
+
+// Expects the program to allow just what the model allowed, and applies that.
+fn follow(edit database: Database, is_allowed: Bool, act: fn(Database) -> Commit fails Refusal) {
+  commit = act(database) catch _ {
+    expect not is_allowed
+    return
+  }
+
+  expect is_allowed
+  replay(edit database, commit)
+}
+
+fn play(edit database: Database, edit mill: Mill, move: Move) {
+  names = mill.plans.keys()
+  match move {
+    :edit_live(first, second) => {
+      lines = [first, second]
+      follow(edit database, mill.edit_live(lines), db => edit_live(db, parsed(lines)))
+    }
+    :open(number, pick) => {
+      parent = names.get(pick else -1).map(name => copy name)
+      name = "s{number}"
+      follow(edit database, mill.open(name, parent), db => open(db, name, parent else "live"))
+    }
+    :refresh_all => {
+      for name in names { _ = mill.refresh(name) }
+      follow(edit database, true, db => refresh_all(db))
+    }
+    :checkpoint => {
+      var rebuilt = Database.new()
+      database.dump(commit => replay(edit rebuilt, commit))
+      database = rebuilt
+    }
+    _ if names.is_empty() => {}
+    :append(pick, first, second) => {
+      name = names[pick % names.size]
+      lines = [first] + listed(second)
+      is_allowed = mill.splice(name, mill.plans[name].lines.size, 0, lines)
+      follow(edit database, is_allowed, db => append(db, name, parsed(lines)))
+    }
+    :revise(pick, at, line, replaces) => {
+      name = names[pick % names.size]
+      is_allowed = at < mill.plans[name].lines.size
+        and mill.splice(name, at, if replaces { 1 } else { 0 }, listed(line))
+      follow(
+        edit database,
+        is_allowed,
+        db => revise(db, name, at + 1, parsed(listed(line)), replaces),
+      )
+    }
+    :refresh(pick) => {
+      name = names[pick % names.size]
+      follow(edit database, mill.refresh(name), db => refresh(db, name))
+    }
+    :promote(pick) => {
+      name = names[pick % names.size]
+      follow(edit database, mill.promote(name), db => promote(db, name))
+    }
+    :discard(pick, recursive) => {
+      name = names[pick % names.size]
+      follow(edit database, mill.discard(name, recursive), db => discard(db, name, recursive))
+    }
+  }
+}
+
+fn expect_shows(database: Database, name: Str, world: World) {
+  patch = patch_named(database, name) catch e { panic("{e}") }
+  var expected = List<Text>()
+  for slot, number in world {
+    if number is some(n) { expected.push("t[{slot}] \{ n: {n} }") }
+  }
+
+  expect database.view(patch).scan_all().map(record => "{record.key} {record.row}") == expected
+}
+
+fn expect_agreement(database: Database, mill: Mill) {
+  expect_shows(database, "live", mill.live)
+  expect database.scenarios.keys().sorted() == mill.plans.keys().sorted()
+  for name, scenario in database.scenarios {
+    run = mill.look(name)
+    expect_shows(database, name, run.world)
+    expect scenario.steps.map(step => step.text)
+      == mill.plans[name].lines.map(line => line.source())
+    expect scenario.outcome.flags.map(flag => flag is not none) == run.failed
+    expect database.behind(name) == mill.behind(name)
+  }
+}
+
+// A short run starts with a stack that has three levels and a fork, so that it has some to act on.
+const opening: List<Move> = [
+  :open(0, none),
+  :open(1, 0),
+  :open(2, 1),
+  :open(3, 0),
+  :append(0, :mix(0, 1), :assume_exists(1)),
+  :append(1, :mix(1, 0), none),
+  :append(2, :raise_below(4), none),
+  :append(3, :insert(2, 1), none),
+]
+
+test "every record, flag and refusal matches the model's" (early: List<Move>, late: List<Move>) {
+  var database = Database.new(), mill = Mill {}
+  follow(edit database, true, db => edit_live(db, parsed([:put(0, 1), :put(1, 2)])))
+  for move in opening + early + opening + late {
+    play(edit database, edit mill, move)
+    expect_agreement(database, mill)
+  }
+}
