@@ -1,5 +1,7 @@
 // These tests run the real main on a simulated machine.
-import server/scenarios { CommandResult, run_command }
+import server/scenarios {
+  CommandResult, check_all_or_nothing, check_concurrent, run_command, read_file_bytes, write_file,
+}
 
 // Runs a command on the store `mill`, expects it to succeed, and returns what it printed.
 fn trials(arguments: Str, input: Str = "") -> Text {
@@ -277,5 +279,87 @@ test "steps are inserted, replaced and dropped, without a refresh" with scenario
 
     // An old command that a new one breaks is flagged, and doesn't stop the edit.
     expect trials("edit day --before 1 'delete order[1]'").starts_with("day\t2\t")
+  })
+}
+
+// This makes a checkpoint whenever the log has doubled, so that small tests meet them.
+fn main_with_checkpoints() -> u8 { run(checkpoint_bytes: 1) }
+
+fn with_busy_mill(scene: fn()) {
+  scenarios.run(main_with_checkpoints, autostart: false, () => {
+    expect run_command("mill init").exit_code == 0
+    _ = trials("edit live", orders) + trials("open rush") + trials("open night --on rush")
+    _ = trials("edit rush 'assume exists(order[2])' 'update order[1] \{ meters: it.meters + 1 }'")
+    _ = trials("edit night 'update order[1] \{ meters: it.meters * 2 }'")
+    _ = trials("edit live 'update order[1] \{ meters: 600 }'")
+    scene()
+  })
+}
+
+const state_reads: List<Text> = ["mill show live", "mill list", "mill compare order[1].meters"]
+
+table Writer | arguments: Text {
+  edit_live  | "edit live 'delete order[2]' 'put order[1] \{ meters: 7 }'"
+  // This outgrows the last checkpoint, and so is followed by a new one.
+  long_edit  | "edit live 'put order[1] \{ meters: 8, note: \"{"x".repeat(5000)}\" }'"
+  open       | "open day --on rush"
+  edit_rush  | "edit rush 'update order[1] \{ meters: it.meters + 10 }'"
+  refresh    | "refresh"
+  promote    | "promote rush"
+  discard    | "discard rush --recursive"
+}
+
+test "whatever fails, a command happens completely or not at all" with scenarios {
+  writer = each(Writer.all)
+  with_busy_mill(() => check_all_or_nothing("mill {writer.arguments}", reads: state_reads))
+}
+
+test "whatever fails, init can be run again" with scenarios {
+  scenarios.run(main, autostart: false, () => {
+    _ = simulate(() => run_command("mill init"))
+    expect run_command("mill init").exit_code == 0
+    _ = trials("edit live", orders)
+    expect trials("show live") == orders
+  })
+}
+
+test "a command that meets a promotion acts as if it came before or after" with scenarios {
+  other = each(Writer.all.map(writer => writer.arguments) + ["compare order[1].meters"])
+  with_busy_mill(() => check_concurrent("mill promote rush", "mill {other}", reads: state_reads))
+}
+
+test "a promotion can't slip inside an edit of the live records" with scenarios {
+  with_busy_mill(() => {
+    check_concurrent("mill {Writer.edit_live.arguments}", "mill promote night", reads: state_reads)
+  })
+}
+
+fn log_files() -> List<List<u8>> {
+  [0, 1].map(n => read_file_bytes("mill/trials.{n}") else panic("the log has two files"))
+}
+
+test "a checkpoint drops what's closed, and keeps what's open" with scenarios {
+  with_busy_mill(() => {
+    _ = trials("open doomed") + trials("discard doomed")
+    expect log_files().any(file => file.contains("doomed"))
+    _ = trials(Writer.long_edit.arguments)
+    expect not log_files().any(file => file.contains("doomed"))
+    expect meters("live rush night") == "8 501 1002"
+  })
+}
+
+test "a damaged store is refused, and left as it is" with scenarios {
+  with_mill(() => {
+    _ = trials("open rush")
+    var files = log_files()
+    at = files[0].find_bytes("loom") else panic("the orders are in the first file")
+    files[0][at] ^= 1
+    write_file("mill/trials.0", files[0])
+    for command in ["show live", "edit live 'put a[1] \{}'", "init"] {
+      ran = run_command("mill {command}")
+      expect ran.exit_code == 3 and ran.stdout == "" and ran.stderr.contains("damaged")
+    }
+
+    expect log_files() == files
   })
 }
