@@ -1,0 +1,34 @@
+#!/bin/sh
+# Takes 100,000 orders, a scenario of 20,000 steps and a stack of 200 through each command.
+set -eu
+
+trials() { "$PROGRAM" mill "$@"; }
+total='sum(o in order: o.meters)'
+
+trials init
+trials open level0
+for level in $(seq 200); do
+  trials open "level$level" --on "level$((level - 1))"
+  trials edit "level$level" "put shift[$level] { earlier: count(s in shift) }"
+done
+
+seq 100000 | sed 's/.*/put order[&] { loom: & % 50, meters: 10 }/' | trials edit live
+trials refresh
+seq 20000 | sed 's/.*/update order[&] { meters: it.meters * 2 }/' | trials edit level200
+trials edit level200 --before 1 "assume $total <= 1100000"
+trials drop level200 2
+trials edit live 'update o in order { meters: o.meters + 1 }'
+
+[ "$(trials get level200 "$total")" = 1200000 ]
+[ "$(trials get level200 'shift[199].earlier')" = 198 ]
+[ "$(trials steps level200 | wc -l)" -eq 20001 ]
+[ "$(trials diff level200 | wc -l)" -eq 40000 ]
+[ "$(trials list | grep -c 'behind=100000$')" -eq 201 ]
+[ "$(trials compare 'order[1].meters' | cut -f2 | sort -u | paste -sd ' ')" = '10 20' ]
+
+trials open side --on level100
+[ "$(trials promote level200 | wc -l)" -eq 201 ]
+[ "$(trials get live "$total")" = 1320000 ]
+[ "$(trials get side "$total")" = 1000000 ]
+trials discard side
+[ "$(trials show live | wc -l)" -eq 100199 ]
