@@ -76,8 +76,9 @@ pub fn Database.children(self, name: Str) -> List<Name> {
 }
 
 // Returns the snapshot at the bottom of a scenario's stack.
-fn Database.snapshot_of(self, name: Str) -> Patch {
-  :snapshot(snapshot) = @scenarios[@lineage(name)[0]].base else panic("a stack ends in a snapshot")
+fn Database.snapshot_of(self, name: Str) -> read Patch {
+  bottom = @lineage(name)[0]
+  :snapshot(snapshot) = @scenarios[bottom].base else panic("a stack ends in a snapshot")
   snapshot
 }
 
@@ -91,15 +92,13 @@ pub fn Database.patch_of_base(self, base: Base) -> Patch {
 
 // Returns the patch that shows a scenario's records.
 pub fn Database.patch_of(self, name: Str) -> Patch {
-  var patch = @snapshot_of(name)
+  var patch = copy @snapshot_of(name)
   for member in @lineage(name) { patch.merge(@scenarios[member].outcome.changes) }
   patch
 }
 
 // Returns how many live records differ from the snapshot at the bottom of a scenario's stack.
-pub fn Database.behind(self, name: Str) -> Size {
-  @view(@snapshot_of(name)).differences(@view(Patch.new())).size
-}
+pub fn Database.behind(self, name: Str) -> Size { @snapshot_of(name).size() }
 
 const records_per_dumped_commit = 4096
 

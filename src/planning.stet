@@ -196,7 +196,7 @@ pub fn promote(database: Database, name: Str) -> Commit {
   for member in lineage {
     for child in database.children(member) {
       if lineage.has(child) { continue }
-      base = Base.snapshot(database.patch_of(member))
+      base = Base.snapshot(database.patch_of(member).trimmed(database.live))
       commit.scenarios[child] = Scenario { ..database.scenarios[child], base }
     }
   }

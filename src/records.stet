@@ -63,6 +63,16 @@ pub fn Patch.merged(self, later: Patch) -> Patch {
   both
 }
 
+// Returns a patch that shows the same records, and holds only those that differ from the live ones.
+pub fn Patch.trimmed(self, live: Records) -> Patch {
+  var trimmed = Patch.new()
+  for entry in @changes.iter() {
+    if entry.value.to_row() != live.get(entry.key) { trimmed.put(entry.key, entry.value) }
+  }
+
+  trimmed
+}
+
 // Call this just before `coming` is applied to the live records, to keep showing what they were.
 pub fn Patch.preserve(edit self, live: Records, coming: Patch) {
   for entry in coming.changes.iter() {
