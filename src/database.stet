@@ -4,6 +4,7 @@ import bytes { Bytes }
 import ./records { Patch, Records, View }
 import ./steps { Outcome }
 import ./syntax { Step }
+import ./values { Key }
 
 pub type Name = Text
 
@@ -28,8 +29,48 @@ pub fn Commit.is_empty(self) -> Bool { @scenarios.is_empty() and @records.is_emp
 
 pub fn Database.new() -> Database { Database { live: Records.new(), scenarios: Map() } }
 
-pub fn Database.apply(edit self, take commit: Commit) {
+// Says that a scenario is the same one, and sits on the same records once `coming` is live.
+spec fn is_carried(before: Scenario, after: Scenario, live: Records, coming: Patch) -> Bool {
+  after.steps == before.steps
+    and after.outcome == before.outcome
+    and match (before.base, after.base) {
+      (:parent(was), :parent(now)) => now == was
+      (:snapshot(was), :snapshot(now)) => every key: Key {
+        now.over(key, coming.over(key, live.get(key))) == was.over(key, live.get(key))
+      }
+      else => false
+    }
+}
+
+pub fn Database.apply(edit self, commit: Commit) {
+  // The live records change only as the commit says.
+  claim every key: Key {
+    @live.get(key) == commit.records.over(key, (old @live).get(key))
+  }
+
+  // So do the scenarios: a change to the live records doesn't show in any of them.
+  claim every name: Name {
+    match if commit.scenarios.get(name) is some(changed) {
+      changed
+    } else {
+      (old @scenarios).get(name)
+    } {
+      some(before) =>
+        @scenarios.get(name) is some(after) and is_carried(before, after, old @live, commit.records)
+      none => not @scenarios.has(name)
+    }
+  }
+
   for name, changed in commit.scenarios {
+    invariant every other: Name {
+      @scenarios.get(other)
+        == if commit.scenarios.has(other) and not _rest.has(other) {
+          commit.scenarios[other]
+        } else {
+          (old @scenarios).get(other)
+        }
+    }
+
     if changed is some(scenario) {
       @scenarios[name] = scenario
     } else {
@@ -37,27 +78,69 @@ pub fn Database.apply(edit self, take commit: Commit) {
     }
   }
 
-  for _, edit scenario in @scenarios {
-    if edit scenario.base is :snapshot(snapshot) { snapshot.preserve(@live, commit.records) }
-  }
-
+  spec saved = @scenarios
+  for _, edit scenario in @scenarios { scenario.preserve(@live, commit.records) }
+  prove every name: Name { @scenarios.has(name) == saved.has(name) }
+  prove every name, before in saved { is_carried(before, @scenarios[name], @live, commit.records) }
   @live.apply(commit.records)
+}
+
+fn Scenario.preserve(edit self, live: Records, coming: Patch) {
+  claim is_carried(old self, self, live, coming)
+
+  if edit @base is :snapshot(snapshot) { snapshot.preserve(live, coming) }
 }
 
 pub fn Database.view(self, patch: Patch) -> View { View { live: @live, patch } }
 
+pub spec fn Database.is_child(self, child: Str, parent: Str) -> Bool {
+  @scenarios.get(child) is some(scenario) and scenario.base is :parent(on) and on == parent
+}
+
 // Returns the scenarios beneath this one, from the bottom up, and then this one.
 pub fn Database.lineage(self, name: Str) -> List<Name> {
+  claim result.last() == name and @scenarios.get(result[0])?.base is some(:snapshot(_))
+  claim every at in 1..result.size { @is_child(result[at], result[at - 1]) }
+  claim every member in result { @scenarios.has(member) }
+
   var names: List<Name> = [name]
-  while @scenarios[names[names.size - 1]].base is :parent(parent) { names.push(parent) }
+  while @scenarios[names[names.size - 1]].base is :parent(parent) {
+    invariant names.size > 0 and names[0] == name
+    invariant every at in 1..names.size { @is_child(names[at - 1], names[at]) }
+
+    names.push(parent)
+  }
+
   names.reverse()
   names
 }
 
 // Returns this scenario and all those on top of it, each after its parent.
 pub fn Database.family(self, name: Str) -> List<Name> {
+  claim result.first() == name
+  claim every at in 1..result.size {
+    any parent in result[..at] { @is_child(result[at], parent) }
+  }
+
+  claim every parent in result {
+    every child: Name {
+      if @is_child(child, parent) { result.has(child) }
+    }
+  }
+
   var names: List<Name> = [name], done = 0
   while done < names.size {
+    invariant names.first() == name and 0 <= done <= names.size
+    invariant every at in 1..names.size {
+      any parent in names[..at] { @is_child(names[at], parent) }
+    }
+
+    invariant every parent in names[..done] {
+      every child: Name {
+        if @is_child(child, parent) { names.has(child) }
+      }
+    }
+
     names.append(@children(names[done]))
     done += 1
   }
@@ -66,6 +149,8 @@ pub fn Database.family(self, name: Str) -> List<Name> {
 }
 
 pub fn Database.children(self, name: Str) -> List<Name> {
+  claim every child: Name { result.has(child) == @is_child(child, name) }
+
   var names = List<Name>()
   for child, scenario in @scenarios {
     if scenario.sits_on(name) { names.push(child) }
@@ -92,8 +177,8 @@ pub fn Database.patch_of_base(self, base: Base) -> Patch {
 
 // Returns the patch that shows a scenario's records.
 pub fn Database.patch_of(self, name: Str) -> Patch {
-  var patch = copy @snapshot_of(name)
-  for member in @lineage(name) { patch.merge(@scenarios[member].outcome.changes) }
+  var patch = @patch_of_base(@scenarios[name].base)
+  patch.merge(@scenarios[name].outcome.changes)
   patch
 }
 

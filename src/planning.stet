@@ -2,6 +2,7 @@
 // carry it out, so one that's refused has changed nothing.
 import ./database { Base, Commit, Database, Name, Scenario }
 import ./evaluate { Problem, Scope }
+import ./guarantees { is_passed_down, is_rerun, stays_within }
 import ./records { Patch }
 import ./steps { Outcome }
 import ./syntax { Expression, Step }
@@ -78,6 +79,14 @@ fn is_name(name: Str) -> Bool {
 
 // `on` names the parent, or the live records.
 pub fn open(database: Database, name: Str, on: Str) -> Commit {
+  claim if succeeds {
+    result.records.is_empty() and not database.scenarios.has(name)
+  }
+
+  claim if succeeds {
+    every changed, _ in result.scenarios { changed == name }
+  }
+
   if not is_name(name) { fail Refusal.bad_name(name) }
   if name == live_name or database.scenarios.has(name) { fail Refusal.name_taken(name) }
   if on != live_name { _ = find(database, on) }
@@ -90,6 +99,8 @@ pub fn open(database: Database, name: Str, on: Str) -> Commit {
 
 // Adds steps at a scenario's end. The earlier ones don't have to run again.
 pub fn append(database: Database, name: Str, added: [Step]) -> Commit {
+  claim if succeeds { stays_within(database, name, result) }
+
   var scenario = copy find(database, name)
   base = database.patch_of_base(scenario.base)
   outcome = steps.run(added, database.view(base.merged(scenario.outcome.changes)))
@@ -104,6 +115,8 @@ pub fn append(database: Database, name: Str, added: [Step]) -> Commit {
 // Puts steps before the one with this number, or in its place, and reruns the scenario on the base
 // that it has. Steps are numbered from 1.
 pub fn revise(database: Database, name: Str, number: Int, added: [Step], replaces: Bool) -> Commit {
+  claim if succeeds { stays_within(database, name, result) }
+
   scenario = find(database, name)
   if number < 1 or number > scenario.steps.size { fail Refusal.no_step(name, number) }
 
@@ -127,6 +140,16 @@ fn check_commands_ran(added: [Step], flags: [Text?]) {
 // Reruns a scenario on the current records, and then those on top of it. A stacked one can't move
 // to newer records by itself, since that would change the scenarios beneath it.
 pub fn refresh(database: Database, name: Str) -> Commit {
+  claim if succeeds { stays_within(database, name, result) }
+  claim if database.scenarios.get(name) is some(before) and before.base is :snapshot(_) {
+    succeeds
+      and result.scenarios.get(name) is some(some(after))
+      and after.base == :snapshot(Patch.new())
+      and after.steps == before.steps
+      and steps.is_run(before.steps, database.live, Patch.new(), after.outcome)
+      and is_passed_down(database, name, Patch.new(), result)
+  }
+
   scenario = find(database, name)
   if scenario.base is :snapshot(_) {
     return rerun(database, name, :snapshot(Patch.new()), scenario.steps)
@@ -159,10 +182,21 @@ fn rerun(database: Database, name: Str, base: Base, all_steps: [Step]) -> Commit
 
 // Saves a scenario that has just run on `base`, and reruns all those on top of it.
 fn pass_down(database: Database, name: Str, take scenario: Scenario, base: Patch) -> Commit {
+  claim stays_within(database, name, result)
+    and result.scenarios.get(name) == some(some(old scenario))
+  claim is_passed_down(database, name, base, result)
+
   var commit = Commit {}, shown = Map<Name, Patch>()
   shown[name] = base.merged(scenario.outcome.changes)
   commit.scenarios[name] = scenario
-  for member in database.family(name)[1..] {
+  members = database.family(name)[1..]
+  for at, member in members {
+    invariant commit.records.is_empty() and commit.scenarios.get(name) == some(some(old scenario))
+    invariant every changed, _ in commit.scenarios { database.family(name).has(changed) }
+    invariant every parent, _ in shown { commit.scenarios.has(parent) }
+    invariant is_rerun(database, name, base, members[..at], commit, shown)
+
+    if commit.scenarios.has(member) { panic("a stack has no cycle") }
     child = database.scenarios[member]
     :parent(parent) = child.base else panic("a descendant has a parent")
     outcome = steps.run(child.steps, database.view(shown[parent]))
@@ -181,28 +215,59 @@ fn pass_down(database: Database, name: Str, take scenario: Scenario, base: Patch
 // Runs the steps of a scenario and those beneath it on the current records, whatever their snapshot
 // and flags were, and closes them all.
 pub fn promote(database: Database, name: Str) -> Commit {
+  // It succeeds just when no step fails on the current records, and writes just what the steps do.
+  claim if database.scenarios.has(name) {
+    any outcome: Outcome {
+      steps.is_run(plan_of(database, name), database.live, Patch.new(), outcome)
+        and succeeds == outcome.flags.all(flag => flag is none)
+        and if succeeds { result.records == outcome.changes }
+    }
+  }
+
+  // It closes those scenarios and no other, so their steps can't run again.
+  claim if succeeds {
+    every other: Name {
+      (result.scenarios.get(other) is some(none)) == database.lineage(name).has(other)
+    }
+  }
+
   _ = find(database, name)
   lineage = database.lineage(name)
-  plan = lineage.flat_map(member => database.scenarios[member].steps)
-  outcome = steps.run(plan, database.view(Patch.new()))
+  outcome = steps.run(plan_of(database, name), database.view(Patch.new()))
   if outcome.flagged() > 0 {
     fail Refusal.plan_fails(name, flagged_steps(database, lineage, outcome.flags))
   }
 
-  var commit = Commit { records: outcome.changes }
+  var scenarios = Map<Name, Scenario?>()
+  for other, scenario in database.scenarios {
+    invariant every each: Name {
+      (scenarios.get(each) is some(none)) == (lineage.has(each) and not _rest.has(each))
+    }
 
-  // A scenario that loses its parent keeps what it sat on as its snapshot. The parent's steps are
-  // in the live records from now on, so a refresh won't run them again.
-  for member in lineage {
-    for child in database.children(member) {
-      if lineage.has(child) { continue }
-      base = Base.snapshot(database.patch_of(member).trimmed(database.live))
-      commit.scenarios[child] = Scenario { ..database.scenarios[child], base }
+    if lineage.has(other) {
+      scenarios[other] = none
+    } else if scenario.base is :parent(parent) and lineage.has(parent) {
+      scenarios[other] = detached(database, scenario)
     }
   }
 
-  for member in lineage { commit.scenarios[member] = none }
-  commit
+  Commit { scenarios, records: outcome.changes }
+}
+
+// A scenario that loses its parent keeps what it sat on as its snapshot. The parent's steps are in
+// the live records from then on, so a refresh won't run them again.
+fn detached(database: Database, scenario: Scenario) -> Scenario {
+  snapshot = database.patch_of_base(scenario.base).trimmed(database.live)
+  Scenario { ..scenario, base: :snapshot(snapshot) }
+}
+
+// Returns the steps of the scenarios beneath this one, from the bottom up, and then its own.
+fn plan_of(database: Database, name: Str) -> List<Step> {
+  claim every member in database.lineage(name) {
+    every step in database.scenarios[member].steps { result.has(step) }
+  }
+
+  database.lineage(name).flat_map(member => database.scenarios[member].steps)
 }
 
 // `flags` has an item for each step of each of these scenarios, in order.
@@ -223,6 +288,8 @@ fn flagged_steps(database: Database, names: [Name], flags: [Text?]) -> List<Flag
 
 // Those on top of a scenario may be someone else's work, so they only go if that's asked for.
 pub fn discard(database: Database, name: Str, recursive: Bool) -> Commit {
+  claim if succeeds { stays_within(database, name, result) }
+
   _ = find(database, name)
   family = database.family(name)
   if family.size > 1 and not recursive { fail Refusal.has_child(name, family[1]) }

@@ -4,13 +4,27 @@ import sorted { SortedMap }
 import ./values { Id, Key, Row }
 
 pub type Records { rows: SortedMap<Key, Row> }
+  claim @rows.is_valid()
 
 pub fn Records.new() -> Records { Records { rows: SortedMap.new() } }
 
 pub fn Records.get(self, key: Key) -> read Row? { @rows.get(key) }
 
 pub fn Records.apply(edit self, patch: Patch) {
+  claim every key: Key { @get(key) == patch.over(key, (old self).get(key)) }
+
   for entry in patch.changes.iter() {
+    invariant @rows.is_valid()
+    invariant _rest.is_valid() and is_rest_of(_rest.entries(), patch)
+    invariant every key: Key {
+      @rows.get(key)
+        == if is_done(key, _rest.entries()) {
+          patch.over(key, (old self).get(key))
+        } else {
+          (old self).get(key)
+        }
+    }
+
     match entry.value {
       :written(row) => _ = @rows.put(entry.key, row)
       :deleted => _ = @rows.remove(entry.key)
@@ -33,6 +47,7 @@ pub fn Change.of_row(row: read Row?) -> Change {
 
 // What some records become. It says nothing about the others.
 pub type Patch { changes: SortedMap<Key, Change> }
+  claim @changes.is_valid()
 
 pub Patch is StandIn {
   fn stand_in(self) -> List<(Key, Change)> { @changes.iter().map((key, change) => (key, change)) }
@@ -46,6 +61,24 @@ pub Patch is StandIn {
 
 pub fn Patch.new() -> Patch { Patch { changes: SortedMap.new() } }
 
+// What a key's record is under this patch, if it's `beneath` without it.
+pub spec fn Patch.over(self, key: Key, beneath: Row?) -> Row? {
+  match @changes.get(key) {
+    some(:written(row)) => row
+    some(:deleted) => none
+    none => beneath
+  }
+}
+
+spec fn is_rest_of(rest: [sorted.Entry<Key, Change>], patch: Patch) -> Bool {
+  rest.size <= patch.changes.entries().size
+    and rest == patch.changes.entries()[patch.changes.entries().size - rest.size..]
+}
+
+spec fn is_done(key: Key, rest: [sorted.Entry<Key, Change>]) -> Bool {
+  every entry in rest { entry.key != key }
+}
+
 pub fn Patch.is_empty(self) -> Bool { @changes.is_empty() }
 
 pub fn Patch.size(self) -> Size { @changes.size }
@@ -54,7 +87,23 @@ pub fn Patch.put(edit self, take key: Key, take change: Change) { _ = @changes.p
 
 // Adds a later patch, which wins wherever both have a key.
 pub fn Patch.merge(edit self, later: Patch) {
-  for entry in later.changes.iter() { @put(entry.key, entry.value) }
+  claim every key: Key {
+    @changes.get(key) == (later.changes.get(key) else (old @changes).get(key))
+  }
+
+  for entry in later.changes.iter() {
+    invariant _rest.is_valid() and is_rest_of(_rest.entries(), later)
+    invariant every key: Key {
+      @changes.get(key)
+        == if is_done(key, _rest.entries()) {
+          later.changes.get(key) else (old @changes).get(key)
+        } else {
+          (old @changes).get(key)
+        }
+    }
+
+    @put(entry.key, entry.value)
+  }
 }
 
 pub fn Patch.merged(self, later: Patch) -> Patch {
@@ -65,8 +114,19 @@ pub fn Patch.merged(self, later: Patch) -> Patch {
 
 // Returns a patch that shows the same records, and holds only those that differ from the live ones.
 pub fn Patch.trimmed(self, live: Records) -> Patch {
+  claim every key: Key { result.over(key, live.get(key)) == @over(key, live.get(key)) }
+
   var trimmed = Patch.new()
   for entry in @changes.iter() {
+    invariant _rest.is_valid() and is_rest_of(_rest.entries(), self)
+    invariant every key: Key {
+      if is_done(key, _rest.entries()) {
+        trimmed.over(key, live.get(key)) == @over(key, live.get(key))
+      } else {
+        trimmed.changes.get(key) is none
+      }
+    }
+
     if entry.value.to_row() != live.get(entry.key) { trimmed.put(entry.key, entry.value) }
   }
 
@@ -75,7 +135,21 @@ pub fn Patch.trimmed(self, live: Records) -> Patch {
 
 // Call this just before `coming` is applied to the live records, to keep showing what they were.
 pub fn Patch.preserve(edit self, live: Records, coming: Patch) {
+  claim every key: Key {
+    @over(key, coming.over(key, live.get(key))) == (old self).over(key, live.get(key))
+  }
+
   for entry in coming.changes.iter() {
+    invariant @changes.is_valid()
+    invariant _rest.is_valid() and is_rest_of(_rest.entries(), coming)
+    invariant every key: Key {
+      if is_done(key, _rest.entries()) {
+        @over(key, coming.over(key, live.get(key))) == (old self).over(key, live.get(key))
+      } else {
+        @changes.get(key) == (old @changes).get(key)
+      }
+    }
+
     shown = Change.of_row(View { live, patch: self }.get(entry.key))
     if shown == entry.value { _ = @changes.remove(entry.key) } else { @put(entry.key, shown) }
   }
@@ -85,6 +159,8 @@ pub fn Patch.preserve(edit self, live: Records, coming: Patch) {
 pub data View { live: read Records, patch: read Patch }
 
 pub fn View.get(self, key: Key) -> read Row? {
+  claim result == @patch.over(key, @live.get(key))
+
   if @patch.changes.get(key) is some(change) { change.to_row() } else { @live.get(key) }
 }
 
