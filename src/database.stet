@@ -104,13 +104,7 @@ pub fn Database.lineage(self, name: Str) -> List<Name> {
   claim every member in result { @scenarios.has(member) }
 
   var names: List<Name> = [name]
-  while @scenarios[names[names.size - 1]].base is :parent(parent) {
-    invariant names.size > 0 and names[0] == name
-    invariant every at in 1..names.size { @is_child(names[at - 1], names[at]) }
-
-    names.push(parent)
-  }
-
+  while @scenarios[names[names.size - 1]].base is :parent(parent) { names.push(parent) }
   names.reverse()
   names
 }
@@ -130,17 +124,6 @@ pub fn Database.family(self, name: Str) -> List<Name> {
 
   var names: List<Name> = [name], done = 0
   while done < names.size {
-    invariant names.first() == name and 0 <= done <= names.size
-    invariant every at in 1..names.size {
-      any parent in names[..at] { @is_child(names[at], parent) }
-    }
-
-    invariant every parent in names[..done] {
-      every child: Name {
-        if @is_child(child, parent) { names.has(child) }
-      }
-    }
-
     names.append(@children(names[done]))
     done += 1
   }

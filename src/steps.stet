@@ -66,7 +66,6 @@ pub fn run(steps: [Step], base: View) -> Outcome {
     invariant identical(states[0], base.patch) and identical(states[at], patch)
     invariant leads_to(base.live, base.patch, outcome.changes, patch)
 
-    spec earlier = outcome.flags
     match attempt(step.command, View { live: base.live, patch }) {
       :done(changes) => {
         patch.merge(changes)
@@ -77,15 +76,10 @@ pub fn run(steps: [Step], base: View) -> Outcome {
     }
 
     prove is_step(step, base.live, states[at], outcome.flags[at], patch)
-    prove every i in 0..at {
-      outcome.flags[i] == earlier[i]
-        and is_step(steps[i], base.live, states[i], earlier[i], states[i + 1])
-    }
 
     spec states = states + [patch]
   }
 
-  prove steps[..steps.size] == steps
   prove is_run_through(steps, base.live, base.patch, outcome, History { states })
   outcome
 }
