@@ -12,6 +12,9 @@ SPEC.md is a short brief. These are the choices that its owner is likeliest to w
 - **Must a scenario be refreshed before it's promoted?** Here it needn't be. Promotion reruns it on
   the current records, so it may write something other than what the planner last saw. Only its
   assumptions say which differences matter.
+- **Can a stacked scenario be refreshed by itself?** Not to newer records, since its base is its
+  parent, which it may not change. While its stack is behind, that's refused, and the message names
+  the scenario to refresh.
 
 ## Rules that must always hold
 1. **Trying a plan harms nobody.** Until it's promoted, a scenario changes nothing but itself and
@@ -26,3 +29,24 @@ SPEC.md is a short brief. These are the choices that its owner is likeliest to w
    scenarios that were on top of it.
 6. **Nothing that was confirmed is lost, and nothing is half done,** whether the program is killed,
    the power fails, or several people use the store at once.
+
+## Other rules
+- An edit of a scenario reruns those on top of it at once, on the snapshot that the stack has.
+- A scenario whose parent is promoted stays open, and keeps what it sat on as its snapshot. The
+  parent's assumptions no longer bind it.
+- When a scenario is rerun, a command that can't run is flagged and changes nothing. Later steps
+  still run.
+- An edit is refused whole if one of its own commands can't run. An assumption that's false is
+  recorded and flagged, since it may yet come true. In `edit live`, it refuses the edit.
+- A command reads the records as they were before it, and never its own changes.
+- A scenario's name has ASCII letters, digits, `_`, `-` and `.`, doesn't start with `-`, and isn't
+  `live`. It's free again once the scenario closes.
+- Tables, fields and variables have ASCII letters, digits and `_`. Tables needn't be declared, so a
+  misspelled one is just empty. No field can be called `id`.
+- `order[1]` and `order["1"]` are different records. Numbers sort before texts, and texts by bytes.
+- `/` rounds toward zero. `and`, `or`, `all` and `any` stop once they know their answer, and a
+  selection goes in order of id. `min` and `max` of no records fail.
+- An expression can nest 100 deep, which keeps it within the stack.
+- A damaged store is refused and left as it is. But a log that has lost its end looks like one whose
+  last write was interrupted, so it opens without its last commands. A part of one is saved in
+  trials.torn, with a warning.
