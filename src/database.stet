@@ -27,6 +27,11 @@ pub Commit is Bytes { is_saved = true }
 
 pub fn Commit.is_empty(self) -> Bool { @scenarios.is_empty() and @records.is_empty() }
 
+// What a commit makes of a scenario, if it's `before` without it.
+spec fn Commit.over(self, name: Name, before: Scenario?) -> Scenario? {
+  if @scenarios.get(name) is some(changed) { changed } else { before }
+}
+
 pub fn Database.new() -> Database { Database { live: Records.new(), scenarios: Map() } }
 
 // Says that a scenario is the same one, and sits on the same records once `coming` is live.
@@ -50,11 +55,7 @@ pub fn Database.apply(edit self, commit: Commit) {
 
   // So do the scenarios: a change to the live records doesn't show in any of them.
   claim every name: Name {
-    match if commit.scenarios.get(name) is some(changed) {
-      changed
-    } else {
-      (old @scenarios).get(name)
-    } {
+    match commit.over(name, (old @scenarios).get(name)) {
       some(before) =>
         @scenarios.get(name) is some(after) and is_carried(before, after, old @live, commit.records)
       none => not @scenarios.has(name)
@@ -63,12 +64,8 @@ pub fn Database.apply(edit self, commit: Commit) {
 
   for name, changed in commit.scenarios {
     invariant every other: Name {
-      @scenarios.get(other)
-        == if commit.scenarios.has(other) and not _rest.has(other) {
-          commit.scenarios[other]
-        } else {
-          (old @scenarios).get(other)
-        }
+      before = (old @scenarios).get(other)
+      @scenarios.get(other) == if _rest.has(other) { before } else { commit.over(other, before) }
     }
 
     if changed is some(scenario) {

@@ -34,7 +34,8 @@ pub Refusal is Shown {
       :has_child(name, child) => "{child} sits on {name}, so it takes --recursive to discard it"
       :parent_is_behind(name, bottom) => "{name} is on top of {bottom}, so refresh {bottom}"
       :plan_fails(name, flagged) => {
-        "{name} can't be promoted, as {flagged.size.with_noun("step fails", "steps fail")} on the current records"
+        failures = flagged.size.with_noun("step fails", "steps fail")
+        "{name} can't be promoted, as {failures} on the current records"
       }
       :no_value(name, problem) => "in {name}, {problem}"
       :step_failed(step, reason) => "{step}: {reason}"

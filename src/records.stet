@@ -70,6 +70,7 @@ pub spec fn Patch.over(self, key: Key, beneath: Row?) -> Row? {
   }
 }
 
+// These two describe a loop over a patch, which has `rest` still to visit.
 spec fn is_rest_of(rest: [sorted.Entry<Key, Change>], patch: Patch) -> Bool {
   rest.size <= patch.changes.entries().size
     and rest == patch.changes.entries()[patch.changes.entries().size - rest.size..]
