@@ -1,7 +1,9 @@
 // The live records are stored once. Every other state, whether it's an old snapshot or the result
 // of a scenario, is a patch that's read over them.
-import sorted { SortedMap }
+import sorted { Entry, SortedMap }
 import ./values { Id, Key, Row }
+
+part proofs/records
 
 pub type Records { rows: SortedMap<Key, Row> }
   claim @rows.is_valid()
@@ -71,12 +73,12 @@ pub spec fn Patch.over(self, key: Key, beneath: Row?) -> Row? {
 }
 
 // These two describe a loop over a patch, which has `rest` still to visit.
-spec fn is_rest_of(rest: [sorted.Entry<Key, Change>], patch: Patch) -> Bool {
+spec fn is_rest_of(rest: [Entry<Key, Change>], patch: Patch) -> Bool {
   rest.size <= patch.changes.entries().size
     and rest == patch.changes.entries()[patch.changes.entries().size - rest.size..]
 }
 
-spec fn is_done(key: Key, rest: [sorted.Entry<Key, Change>]) -> Bool {
+spec fn is_done(key: Key, rest: [Entry<Key, Change>]) -> Bool {
   every entry in rest { entry.key != key }
 }
 
@@ -159,29 +161,106 @@ pub fn Patch.preserve(edit self, live: Records, coming: Patch) {
 // The live records as they look through a patch.
 pub data View { live: read Records, patch: read Patch }
 
+// All the records that a view shows, in order of key. Claims compare these, since many different
+// pairs of live records and a patch show the same ones.
+pub spec fn View.records(self) -> [Record] {
+  opaque
+
+  claim is_in_order(result)
+  claim every key: Key { row_in(result, key) == @patch.over(key, @live.get(key)) }
+
+  @patch.applied_to(@live.listed())
+}
+
+pub spec fn Records.listed(self) -> [Record] {
+  opaque
+
+  claim is_in_order(result)
+  claim every key: Key { row_in(result, key) == @get(key) }
+
+  as_records(@rows.entries())
+}
+
+pub spec fn Patch.applied_to(self, records: [Record]) -> [Record] {
+  opaque
+
+  claim if is_in_order(records) { is_in_order(result) } by {
+    overlay_is_in_order(records, @changes.entries())
+  }
+
+  claim if is_in_order(records) {
+    every key: Key { row_in(result, key) == @over(key, row_in(records, key)) }
+  } by {
+    prove every key: Key { row_in(result, key) == @over(key, row_in(records, key)) } by {
+      overlay_shows(records, @changes.entries(), key)
+    }
+  }
+
+  overlay(records, @changes.entries())
+}
+
+pub spec fn is_in_order(records: [Record]) -> Bool {
+  opaque
+  every later in 0..records.size {
+    every earlier in 0..later { sorted.lt(records[earlier].key, records[later].key) }
+  }
+}
+
+pub spec fn row_in(records: [Record], key: Key) -> Row? {
+  claim (result is none) == every record in records { record.key != key }
+  claim if result is some(row) {
+    any record in records { record.key == key and record.row == row }
+  }
+
+  first = records.first() else return none
+  if first.key == key { first.row } else { row_in(records[1..], key) }
+}
+
+pub spec fn table_in(records: [Record], table_name: Str) -> [Record] {
+  records.filter(record => record.key.table_name == table_name)
+}
+
 pub fn View.get(self, key: Key) -> read Row? {
   claim result == @patch.over(key, @live.get(key))
+  claim result == row_in(@records(), key)
 
   if @patch.changes.get(key) is some(change) { change.to_row() } else { @live.get(key) }
 }
 
 // Returns the records of one table, in order of id.
 pub fn View.scan(self, table_name: Str) -> Scan {
+  claim result.remaining() == table_in(@records(), table_name)
+
   first = Key { table_name, id: Id.lowest() }
 
   // No name sorts between this one and the table's own.
   end = Key { table_name: "{table_name}\0", id: Id.lowest() }
-  Scan.new(
-    @live.rows.iter().at_least(first).less_than(end),
-    @patch.changes.iter().at_least(first).less_than(end),
-  )
+  rows = @live.rows.iter().at_least(first).less_than(end)
+  changes = @patch.changes.iter().at_least(first).less_than(end)
+  prove every key: Key {
+    (not sorted.lt(key, first) and sorted.lt(key, end)) == (key.table_name == table_name)
+  } by {
+    bounds_hold_table(first, end, key)
+  }
+
+  proof scans_table(self, table_name, rows.entries(), changes.entries())
+  Scan.new(rows, changes)
 }
 
 // Returns every record, in order of table and id.
-pub fn View.scan_all(self) -> Scan { Scan.new(@live.rows.iter(), @patch.changes.iter()) }
+pub fn View.scan_all(self) -> Scan {
+  claim result.remaining() == @records()
+
+  Scan.new(@live.rows.iter(), @patch.changes.iter())
+}
 
 // Returns the keys of the records that differ, in order. Both views are of the same live records.
 pub fn View.differences(self, other: View) -> List<Key> {
+  proved require identical(@live, other.live)
+  claim every key: Key {
+    result.has(key) == (row_in(@records(), key) != row_in(other.records(), key))
+  }
+
   @patch.merged(other.patch).changes.keys().filter(key => @get(key) != other.get(key))
 }
 
@@ -191,11 +270,20 @@ pub data Record { key: read Key, row: read Row }
 pub type Scan {
   rows: sorted.Iter<Key, Row>,
   changes: sorted.Iter<Key, Change>,
-  next_row: read sorted.Entry<Key, Row>?,
-  next_change: read sorted.Entry<Key, Change>?,
+  next_row: read Entry<Key, Row>?,
+  next_change: read Entry<Key, Change>?,
+}
+  claim is_forward(@rows) and is_forward(@changes)
+
+// The records that a scan has yet to give.
+pub spec fn Scan.remaining(self) -> [Record] {
+  overlay(as_records(pending(@next_row, @rows)), pending(@next_change, @changes))
 }
 
 fn Scan.new(take rows: sorted.Iter<Key, Row>, take changes: sorted.Iter<Key, Change>) -> Scan {
+  proved require is_forward(rows) and is_forward(changes)
+  claim result.remaining() == overlay(as_records(rows.entries()), changes.entries())
+
   next_row = rows.next()
   next_change = changes.next()
   Scan { rows, changes, next_row, next_change }
@@ -203,7 +291,12 @@ fn Scan.new(take rows: sorted.Iter<Key, Row>, take changes: sorted.Iter<Key, Cha
 
 pub Scan is Iterator {
   fn next(edit self) -> Record? {
+    claim (old self).remaining()
+      == if result is some(record) { [record] + @remaining() } else { [] }
+
     while @next_change is some(change) {
+      invariant @remaining() == (old self).remaining()
+
       if @next_row is some(row) {
         if row.key < change.key { break }
         if row.key == change.key { @next_row = @rows.next() }

@@ -15,6 +15,8 @@ pub fn records(view: View, table_name: Text?) -> Text {
 
 // Prints each record that differs, as it is before and then after.
 pub fn differences(before: View, after: View) -> Text {
+  proved require identical(before.live, after.live)
+
   var lines = ""
   for key in before.differences(after) {
     if before.get(key) is some(row) { lines.add("- {key} {row}\n") }
