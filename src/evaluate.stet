@@ -1,5 +1,6 @@
 // Works out expressions. Nothing here guesses: a missing record or field, a value of the wrong kind
 // and an overflow are all problems, so that an assumption can't hold by accident.
+import ./meaning { Context }
 import ./records { Record, View }
 import ./syntax { Address, Aggregate, Comparison, Expression, Operator, Reference, Selection }
 import ./values { Id, Key, Row, Value }
@@ -36,7 +37,15 @@ pub Problem is Shown {
 // The records that an expression reads, and those that its variables stand for.
 pub data Scope { view: View, variables: List<Record> = [] }
 
+pub spec fn Scope.context(self) -> Context {
+  Context { records: @view.records(), variables: @variables }
+}
+
 pub fn Scope.value(self, expression: Expression) -> Value {
+  spec meant = @context().value(expression)
+  claim if succeeds { result == meant }
+  claim if fails problem { meant fails problem }
+
   match expression {
     :literal(value) => value
     :field(reference, name) => @with_record(reference, (key, row) => {
@@ -47,17 +56,49 @@ pub fn Scope.value(self, expression: Expression) -> Value {
       found = row else return false
       if field is some(name) { field_of(key, found, name) is not none } else { true }
     }))
-    :arithmetic(first, rest) => {
-      var total = @number(first)
-      for (operator, operand) in rest { total = calculate(total, operator, @number(operand)) }
-      :number(total)
-    }
+    :arithmetic(first, rest) => :number(@calculated(@number(first), rest))
     :compare(left, comparison, right) => :truth(compare(@value(left), comparison, @value(right)))
     :negation(inner) => :truth(not @truth(inner))
-    :conjunction(parts) => :truth(parts.all(part => @truth(part)))
-    :disjunction(choices) => :truth(choices.any(choice => @truth(choice)))
+    :conjunction(parts) => :truth(not @has(parts, false))
+    :disjunction(choices) => :truth(@has(choices, true))
     :aggregate(aggregate, selection, body) => @aggregate(aggregate, selection, body)
   }
+}
+
+fn Scope.calculated(self, first: Int, operations: [(Operator, Expression)]) -> Int {
+  spec meant = @context().calculated(first, operations)
+  claim if succeeds { result == meant }
+  claim if fails problem { meant fails problem }
+
+  var total = first
+  for at, (operator, operand) in operations {
+    spec rest = @context().calculated(total, operations[at..])
+
+    invariant if rest returns answer { meant returns answer }
+    invariant if rest fails problem { meant fails problem }
+
+    total = calculate(total, operator, @number(operand))
+  }
+
+  total
+}
+
+// Returns whether one of the tests has the wanted answer, and stops at the first.
+fn Scope.has(self, tests: [Expression], wanted: Bool) -> Bool {
+  spec meant = @context().has(tests, wanted)
+  claim if succeeds { result == meant }
+  claim if fails problem { meant fails problem }
+
+  for at, test in tests {
+    spec rest = @context().has(tests[at..], wanted)
+
+    invariant if rest returns answer { meant returns answer }
+    invariant if rest fails problem { meant fails problem }
+
+    if @truth(test) == wanted { return true }
+  }
+
+  false
 }
 
 // Fails unless the assumption is true. For a comparison, the problem has both of its sides.
@@ -68,6 +109,10 @@ pub fn Scope.check(self, assumption: Expression) {
 }
 
 pub fn Scope.truth(self, expression: Expression) -> Bool {
+  spec meant = @context().truth(expression)
+  claim if succeeds { result == meant }
+  claim if fails problem { meant fails problem }
+
   match take @value(expression) {
     :truth(truth) => truth
     other => fail Problem.wrong_kind("true or false", other)
@@ -75,6 +120,10 @@ pub fn Scope.truth(self, expression: Expression) -> Bool {
 }
 
 fn Scope.number(self, expression: Expression) -> Int {
+  spec meant = @context().number(expression)
+  claim if succeeds { result == meant }
+  claim if fails problem { meant fails problem }
+
   match take @value(expression) {
     :number(number) => number
     other => fail Problem.wrong_kind("a number", other)
@@ -82,12 +131,17 @@ fn Scope.number(self, expression: Expression) -> Int {
 }
 
 pub fn Scope.key(self, address: Address) -> Key {
+  spec meant = @context().key(address)
+  claim if succeeds { result == meant }
+  claim if fails problem { meant fails problem }
+
   value = @value(address.id)
   id = Id.of_value(value) else fail Problem.wrong_kind("a number or a text as an id", value)
   Key { table_name: address.table_name, id }
 }
 
-fn Scope.with_record<T: Owned>(
+// This is inline so that a proof can follow the recursion through it.
+inline fn Scope.with_record<T: Owned>(
   self,
   reference: Reference,
   use: fn(Key, read Row?) -> T fails Problem,
@@ -105,61 +159,100 @@ fn field_of(key: Key, row: Row, name: Str) -> Value? {
   if name == "id" { key.id.to_value() } else { copy try row.get(name) }
 }
 
-// Visits the selected records in order of id, each with a scope in which it's the last variable,
-// for as long as `visit` returns true.
-pub fn Scope.each_selected(
-  self,
-  selection: Selection,
-  visit: fn(Record, Scope) -> Bool fails Problem,
-) {
-  var inner = copy self
-  for record in @view.scan(selection.table_name) {
-    inner.variables.push(record)
-    if inner.truth(selection.filter) and not visit(record, inner) { return }
-    _ = inner.variables.pop()
-  }
+// Makes this copy of `outer` a scope in which `record` is the last variable. A loop over a table
+// reuses one copy, so that it doesn't allocate for each record.
+pub fn Scope.bind(edit self, outer: Scope, record: Record) {
+  from record
+
+  proved require @is_inside(outer)
+  claim @is_inside(outer) and @context() == outer.context().binding(record)
+
+  @variables.truncate(outer.variables.size)
+  @variables.push(record)
+}
+
+pub spec fn Scope.is_inside(self, outer: Scope) -> Bool {
+  identical(@view, outer.view) and outer.variables.is_prefix_of(@variables)
 }
 
 fn Scope.aggregate(self, aggregate: Aggregate, selection: Selection, body: Expression) -> Value {
   match aggregate {
-    :sum => {
-      // This is wide, so that only the answer has to be in range, whatever the order of the ids.
-      var total: i128 = 0
-      @each_selected(selection, (_, inner) => {
-        total += i128(inner.number(body))
-        true
-      })
-
-      :number(Int.of(total) else fail Problem.overflow)
-    }
+    :sum => :number(Int.of(@total(selection, body)) else fail Problem.overflow)
     :min | :max => {
       beats = if aggregate == :min { Comparison.less } else { Comparison.greater }
-      var best: Value? = none
-      @each_selected(selection, (_, inner) => {
-        value = inner.value(body)
-        if best is not some(so_far) or compare(value, beats, so_far) { best = value }
-        true
-      })
-
-      best else fail Problem.nothing_selected(selection.table_name)
+      @best(selection, body, beats) else fail Problem.nothing_selected(selection.table_name)
     }
     :all => :truth(not @finds(selection, body, false))
     :any => :truth(@finds(selection, body, true))
   }
 }
 
-// Returns whether `test` has the wanted answer for a selected record, and stops at the first.
-fn Scope.finds(self, selection: Selection, test: Expression, wanted: Bool) -> Bool {
-  var is_found = false
-  @each_selected(selection, (_, inner) => {
-    is_found = inner.truth(test) == wanted
-    not is_found
-  })
+// This is wide, so that only the answer has to be in range, whatever the order of the ids.
+fn Scope.total(self, selection: Selection, body: Expression) -> i128 {
+  spec meant = @context().total(@context().candidates(selection), selection.filter, body, 0)
+  claim if succeeds { result == meant }
+  claim if fails problem { meant fails problem }
 
-  is_found
+  var total: i128 = 0, inner = copy self
+  for record in @view.scan(selection.table_name) {
+    spec rest = @context().total(_rest.remaining(), selection.filter, body, total)
+
+    invariant inner.is_inside(self)
+    invariant if rest returns answer { meant returns answer }
+    invariant if rest fails problem { meant fails problem }
+
+    inner.bind(self, record)
+    if inner.truth(selection.filter) { total += i128(inner.number(body)) }
+  }
+
+  total
 }
 
-fn calculate(left: Int, operator: Operator, right: Int) -> Int {
+fn Scope.best(self, selection: Selection, body: Expression, beats: Comparison) -> Value? {
+  spec meant =
+    @context().best(@context().candidates(selection), selection.filter, body, beats, none)
+  claim if succeeds { result == meant }
+  claim if fails problem { meant fails problem }
+
+  var best: Value? = none, inner = copy self
+  for record in @view.scan(selection.table_name) {
+    spec rest = @context().best(_rest.remaining(), selection.filter, body, beats, best)
+
+    invariant inner.is_inside(self)
+    invariant if rest returns answer { meant returns answer }
+    invariant if rest fails problem { meant fails problem }
+
+    inner.bind(self, record)
+    if not inner.truth(selection.filter) { continue }
+    value = inner.value(body)
+    if best is not some(so_far) or compare(value, beats, so_far) { best = value }
+  }
+
+  best
+}
+
+// Returns whether `test` has the wanted answer for a selected record, and stops at the first.
+fn Scope.finds(self, selection: Selection, test: Expression, wanted: Bool) -> Bool {
+  spec meant = @context().finds(@context().candidates(selection), selection.filter, test, wanted)
+  claim if succeeds { result == meant }
+  claim if fails problem { meant fails problem }
+
+  var inner = copy self
+  for record in @view.scan(selection.table_name) {
+    spec rest = @context().finds(_rest.remaining(), selection.filter, test, wanted)
+
+    invariant inner.is_inside(self)
+    invariant if rest returns answer { meant returns answer }
+    invariant if rest fails problem { meant fails problem }
+
+    inner.bind(self, record)
+    if inner.truth(selection.filter) and inner.truth(test) == wanted { return true }
+  }
+
+  false
+}
+
+pub fn calculate(left: Int, operator: Operator, right: Int) -> Int {
   if operator is :divide | :remainder and right == 0 { fail Problem.division_by_zero }
   a = i128(left)
   b = i128(right)
@@ -174,7 +267,7 @@ fn calculate(left: Int, operator: Operator, right: Int) -> Int {
   Int.of(exact) else fail Problem.overflow
 }
 
-fn compare(left: Value, comparison: Comparison, right: Value) -> Bool {
+pub fn compare(left: Value, comparison: Comparison, right: Value) -> Bool {
   match (left, right) {
     (:number(a), :number(b)) => is_ordered(a, comparison, b)
     (:text(a), :text(b)) => is_ordered(a, comparison, b)

@@ -126,10 +126,15 @@ fn each_target(target: Target, scope: Scope, visit: fn(Record, Scope) fails Prob
       record = Record { key, row: scope.view.get(key) else fail Problem.no_record(key) }
       visit(record, Scope { view: scope.view, variables: [record] })
     }
-    :selected(selection) => scope.each_selected(selection, (record, inner) => {
-      visit(record, inner)
-      true
-    })
+    :selected(selection) => {
+      var inner = copy scope
+      for record in scope.view.scan(selection.table_name) {
+        invariant inner.is_inside(scope)
+
+        inner.bind(scope, record)
+        if inner.truth(selection.filter) { visit(record, inner) }
+      }
+    }
   }
 }
 

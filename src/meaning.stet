@@ -1,0 +1,144 @@
+// What expressions mean, on a plain list of records. None of this runs. The evaluator is proved to
+// agree with it, so an answer can't depend on how the records are split between a patch and the
+// live ones.
+import ./evaluate { Problem, calculate, compare }
+import ./records { Record, row_in, table_in }
+import ./syntax { Address, Aggregate, Comparison, Expression, Operator, Reference, Selection }
+import ./values { Id, Key, Row, Value }
+
+// The records that an expression reads, and those that its variables stand for.
+pub spec data Context { records: [Record], variables: [Record] = [] }
+
+pub spec fn Context.binding(self, record: Record) -> Context {
+  Context { records: @records, variables: @variables + [record] }
+}
+
+pub spec fn Context.candidates(self, selection: Selection) -> [Record] {
+  table_in(@records, selection.table_name)
+}
+
+pub spec fn Context.value(self, expression: Expression) -> Value fails Problem {
+  match expression {
+    :literal(value) => value
+    :field(reference, name) => {
+      (key, found) = @record(reference)
+      row = found else fail Problem.no_record(key)
+      if name == "id" {
+        key.id.to_value()
+      } else {
+        row.get(name) else fail Problem.no_field(key, name)
+      }
+    }
+    :exists(reference, field) => {
+      (_, found) = @record(reference)
+      row = found else return :truth(false)
+      :truth(field is not some(name) or name == "id" or row.get(name) is not none)
+    }
+    :arithmetic(first, rest) => :number(@calculated(@number(first), rest))
+    :compare(left, comparison, right) => :truth(compare(@value(left), comparison, @value(right)))
+    :negation(inner) => :truth(not @truth(inner))
+    :conjunction(parts) => :truth(not @has(parts, false))
+    :disjunction(choices) => :truth(@has(choices, true))
+    :aggregate(aggregate, selection, body) => {
+      candidates = @candidates(selection)
+      match aggregate {
+        :sum =>
+          :number(Int.of(@total(candidates, selection.filter, body, 0)) else fail Problem.overflow)
+        :min => @best(candidates, selection.filter, body, :less, none)
+          else fail Problem.nothing_selected(selection.table_name)
+        :max => @best(candidates, selection.filter, body, :greater, none)
+          else fail Problem.nothing_selected(selection.table_name)
+        :all => :truth(not @finds(candidates, selection.filter, body, false))
+        :any => :truth(@finds(candidates, selection.filter, body, true))
+      }
+    }
+  }
+}
+
+pub spec fn Context.truth(self, expression: Expression) -> Bool fails Problem {
+  value = @value(expression)
+  :truth(truth) = value else fail Problem.wrong_kind("true or false", value)
+  truth
+}
+
+pub spec fn Context.number(self, expression: Expression) -> Int fails Problem {
+  claim if succeeds { is_in_range(result) }
+
+  value = @value(expression)
+  :number(number) = value else fail Problem.wrong_kind("a number", value)
+  number
+}
+
+pub spec fn Context.key(self, address: Address) -> Key fails Problem {
+  value = @value(address.id)
+  id = Id.of_value(value) else fail Problem.wrong_kind("a number or a text as an id", value)
+  Key { table_name: address.table_name, id }
+}
+
+pub spec fn Context.record(self, reference: Reference) -> (Key, Row?) fails Problem {
+  match reference {
+    :keyed(address) => (@key(address), row_in(@records, @key(address)))
+    :variable(index) => {
+      // The parser lets no unbound variable through, so any problem will do.
+      record = @variables.get(index) else fail Problem.false_assumption
+      (record.key, record.row)
+    }
+  }
+}
+
+// Each of the rest goes through a list in order, and stops at a problem or once it has its answer.
+pub spec fn Context.calculated(self, so_far: Int, rest: [(Operator, Expression)]) -> Int
+    fails Problem {
+  require is_in_range(so_far)
+  claim if succeeds { is_in_range(result) }
+
+  if rest.size == 0 { return so_far }
+  @calculated(calculate(so_far, rest[0].0, @number(rest[0].1)), rest[1..])
+}
+
+pub spec fn Context.has(self, tests: [Expression], wanted: Bool) -> Bool fails Problem {
+  tests.size > 0 and (@truth(tests[0]) == wanted or @has(tests[1..], wanted))
+}
+
+pub spec fn Context.total(
+  self,
+  candidates: [Record],
+  filter: Expression,
+  body: Expression,
+  so_far: Int,
+) -> Int fails Problem {
+  record = candidates.first() else return so_far
+  inner = @binding(record)
+  added = if inner.truth(filter) { inner.number(body) } else { 0 }
+  @total(candidates[1..], filter, body, so_far + added)
+}
+
+pub spec fn Context.best(
+  self,
+  candidates: [Record],
+  filter: Expression,
+  body: Expression,
+  beats: Comparison,
+  so_far: Value?,
+) -> Value? fails Problem {
+  record = candidates.first() else return so_far
+  inner = @binding(record)
+  is_better =
+    inner.truth(filter) and (so_far is not some(best) or compare(inner.value(body), beats, best))
+  @best(candidates[1..], filter, body, beats, if is_better { inner.value(body) } else { so_far })
+}
+
+pub spec fn Context.finds(
+  self,
+  candidates: [Record],
+  filter: Expression,
+  test: Expression,
+  wanted: Bool,
+) -> Bool fails Problem {
+  record = candidates.first() else return false
+  inner = @binding(record)
+  (inner.truth(filter) and inner.truth(test) == wanted)
+    or @finds(candidates[1..], filter, test, wanted)
+}
+
+spec fn is_in_range(number: Int) -> Bool { Int.min_value() <= number <= Int.max_value() }
