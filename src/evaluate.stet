@@ -140,8 +140,7 @@ pub fn Scope.key(self, address: Address) -> Key {
   Key { table_name: address.table_name, id }
 }
 
-// This is inline so that a proof can follow the recursion through it.
-inline fn Scope.with_record<T: Owned>(
+fn Scope.with_record<T: Owned>(
   self,
   reference: Reference,
   use: fn(Key, read Row?) -> T fails Problem,

@@ -29,7 +29,8 @@ pub spec fn is_rerun(
 ) -> Bool {
   commit.scenarios.get(name) is some(some(scenario))
     and shown.get(name) is some(own)
-    and steps.leads_to(database.live, base, scenario.outcome.changes, own)
+    and database.view(own).records()
+      == scenario.outcome.changes.applied_to(database.view(base).records())
     and every member in members { is_rerun_child(database, member, commit, shown) }
 }
 
@@ -45,8 +46,9 @@ spec fn is_rerun_child(
     and after.base == before.base
     and before.base is :parent(parent)
     and shown.get(parent) is some(base)
-    and steps.is_run(after.steps, database.live, base, after.outcome)
+    and steps.is_run(after.steps, database.view(base).records(), after.outcome)
     and if shown.get(name) is some(own) {
-      steps.leads_to(database.live, base, after.outcome.changes, own)
+      database.view(own).records()
+        == after.outcome.changes.applied_to(database.view(base).records())
     }
 }

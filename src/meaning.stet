@@ -1,10 +1,58 @@
-// What expressions mean, on a plain list of records. None of this runs. The evaluator is proved to
-// agree with it, so an answer can't depend on how the records are split between a patch and the
-// live ones.
+// What steps and expressions mean, on a plain list of records. None of this runs. The evaluator is
+// proved to agree with it, so an answer can't depend on how the records are split between a patch
+// and the live ones.
 import ./evaluate { Problem, calculate, compare }
-import ./records { Record, row_in, table_in }
-import ./syntax { Address, Aggregate, Comparison, Expression, Operator, Reference, Selection }
-import ./values { Id, Key, Row, Value }
+import ./records { Change, Record, row_in, table_in, with_change }
+import ./steps { describe }
+import ./syntax {
+  Address, Aggregate, Comparison, Expression, Operator, Reference, Selection, Assignment, Command,
+  Step, Target,
+}
+import ./values { Field, Id, Key, Row, Value }
+
+// The records after some steps, and for each step why it failed.
+pub spec data Played { records: [Record], flags: [Text?] }
+
+// Runs steps in order. One that fails is flagged and changes nothing.
+pub spec fn played(steps: [Step], base: [Record]) -> Played {
+  claim result.flags.size == steps.size
+
+  last = steps.last() else return Played { records: base, flags: [] }
+  before = played(steps[..steps.size - 1], base)
+  Played {
+    records: performed(last.command, before.records),
+    flags: before.flags + [none],
+  } catch problem {
+    Played { records: before.records, flags: before.flags + [some(describe(problem))] }
+  }
+}
+
+// The records after one command.
+pub spec fn performed(command: Command, records: [Record]) -> [Record] fails Problem {
+  opaque
+  context = Context { records }
+  match command {
+    :insert(address, fields) => {
+      key = context.key(address)
+      if row_in(records, key) is not none { fail Problem.already_exists(key) }
+      with_change(records, key, :written(context.assigned(Row.empty(), fields, [])))
+    }
+    :put(address, fields) => {
+      with_change(
+        records,
+        context.key(address),
+        :written(context.assigned(Row.empty(), fields, [])),
+      )
+    }
+    :update(target, fields) => context.edited(target, fields)
+    :delete(target) => context.edited(target, none)
+    :assume(assumption) => {
+      if context.truth(assumption) { return records }
+      :compare(left, comparison, right) = assumption else fail Problem.false_assumption
+      fail Problem.false_comparison(context.value(left), comparison, context.value(right))
+    }
+  }
+}
 
 // The records that an expression reads, and those that its variables stand for.
 pub spec data Context { records: [Record], variables: [Record] = [] }
@@ -15,6 +63,47 @@ pub spec fn Context.binding(self, record: Record) -> Context {
 
 pub spec fn Context.candidates(self, selection: Selection) -> [Record] {
   table_in(@records, selection.table_name)
+}
+
+// The records once these fields are set in each that's targeted, or else once each is deleted.
+pub spec fn Context.edited(self, target: Target, fields: [Assignment]?) -> [Record] fails Problem {
+  match target {
+    :one(address) => {
+      key = @key(address)
+      row = row_in(@records, key) else fail Problem.no_record(key)
+      with_change(@records, key, @binding(Record { key, row }).change_to(row, fields))
+    }
+    :selected(selection) => @edited_each(@candidates(selection), selection.filter, fields, @records)
+  }
+}
+
+pub spec fn Context.edited_each(
+  self,
+  candidates: [Record],
+  filter: Expression,
+  fields: [Assignment]?,
+  so_far: [Record],
+) -> [Record] fails Problem {
+  record = candidates.first() else return so_far
+  inner = @binding(record)
+  next = if inner.truth(filter) {
+    with_change(so_far, record.key, inner.change_to(record.row, fields))
+  } else {
+    so_far
+  }
+
+  @edited_each(candidates[1..], filter, fields, next)
+}
+
+spec fn Context.change_to(self, row: Row, fields: [Assignment]?) -> Change fails Problem {
+  if fields is some(list) { :written(@assigned(row, list, [])) } else { :deleted }
+}
+
+pub spec fn Context.assigned(self, row: Row, fields: [Assignment], so_far: [Field]) -> Row
+    fails Problem {
+  if so_far.size > Size.max_items() { fail Problem.overflow }  // No real list is this long.
+  first = fields.first() else return row.with_fields(so_far)
+  @assigned(row, fields[1..], so_far + [Field { name: first.field, value: @value(first.value) }])
 }
 
 pub spec fn Context.value(self, expression: Expression) -> Value fails Problem {

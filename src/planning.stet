@@ -147,7 +147,7 @@ pub fn refresh(database: Database, name: Str) -> Commit {
       and result.scenarios.get(name) is some(some(after))
       and after.base == :snapshot(Patch.new())
       and after.steps == before.steps
-      and steps.is_run(before.steps, database.live, Patch.new(), after.outcome)
+      and steps.is_run(before.steps, database.live.listed(), after.outcome)
       and is_passed_down(database, name, Patch.new(), result)
   }
 
@@ -189,6 +189,7 @@ fn pass_down(database: Database, name: Str, take scenario: Scenario, base: Patch
 
   var commit = Commit {}, shown = Map<Name, Patch>()
   shown[name] = base.merged(scenario.outcome.changes)
+  proof records.merges(base, scenario.outcome.changes, shown[name], database.live.listed())
   commit.scenarios[name] = scenario
   members = database.family(name)[1..]
   for at, member in members {
@@ -205,6 +206,7 @@ fn pass_down(database: Database, name: Str, take scenario: Scenario, base: Patch
     // Most scenarios have no children, and a copy of the parent's records for each would be large.
     if not database.children(member).is_empty() {
       shown[member] = shown[parent].merged(outcome.changes)
+      proof records.merges(shown[parent], outcome.changes, shown[member], database.live.listed())
     }
 
     commit.scenarios[member] = Scenario { ..child, outcome }
@@ -219,7 +221,7 @@ pub fn promote(database: Database, name: Str) -> Commit {
   // It succeeds just when no step fails on the current records, and writes just what the steps do.
   claim if database.scenarios.has(name) {
     any outcome: Outcome {
-      steps.is_run(plan_of(database, name), database.live, Patch.new(), outcome)
+      steps.is_run(plan_of(database, name), database.live.listed(), outcome)
         and succeeds == outcome.flags.all(flag => flag is none)
         and if succeeds { result.records == outcome.changes }
     }

@@ -90,9 +90,7 @@ pub fn Patch.put(edit self, take key: Key, take change: Change) { _ = @changes.p
 
 // Adds a later patch, which wins wherever both have a key.
 pub fn Patch.merge(edit self, later: Patch) {
-  claim every key: Key {
-    @changes.get(key) == (later.changes.get(key) else (old @changes).get(key))
-  }
+  claim is_merged(old self, later, self)
 
   for entry in later.changes.iter() {
     invariant _rest.is_valid() and is_rest_of(_rest.entries(), later)
@@ -109,7 +107,15 @@ pub fn Patch.merge(edit self, later: Patch) {
   }
 }
 
+pub spec fn is_merged(first: Patch, later: Patch, both: Patch) -> Bool {
+  every key: Key {
+    both.changes.get(key) == (later.changes.get(key) else first.changes.get(key))
+  }
+}
+
 pub fn Patch.merged(self, later: Patch) -> Patch {
+  claim is_merged(self, later, result)
+
   var both = copy self
   both.merge(later)
   both
@@ -163,14 +169,7 @@ pub data View { live: read Records, patch: read Patch }
 
 // All the records that a view shows, in order of key. Claims compare these, since many different
 // pairs of live records and a patch show the same ones.
-pub spec fn View.records(self) -> [Record] {
-  opaque
-
-  claim is_in_order(result)
-  claim every key: Key { row_in(result, key) == @patch.over(key, @live.get(key)) }
-
-  @patch.applied_to(@live.listed())
-}
+pub spec fn View.records(self) -> [Record] { @patch.applied_to(@live.listed()) }
 
 pub spec fn Records.listed(self) -> [Record] {
   opaque
@@ -197,6 +196,25 @@ pub spec fn Patch.applied_to(self, records: [Record]) -> [Record] {
   }
 
   overlay(records, @changes.entries())
+}
+
+pub spec fn with_change(records: [Record], key: Key, change: Change) -> [Record] {
+  opaque
+
+  claim if is_in_order(records) {
+    is_in_order(result) and every other: Key {
+      row_in(result, other) == if other == key { change.to_row() } else { row_in(records, other) }
+    }
+  } by {
+    overlay_is_in_order(records, [Entry { key, value: change }])
+    prove every other: Key {
+      row_in(result, other) == if other == key { change.to_row() } else { row_in(records, other) }
+    } by {
+      overlay_shows(records, [Entry { key, value: change }], other)
+    }
+  }
+
+  overlay(records, [Entry { key, value: change }])
 }
 
 pub spec fn is_in_order(records: [Record]) -> Bool {

@@ -119,6 +119,19 @@ pub proof fn same_rows(a: [Record], b: [Record]) {
   same_rows(a[1..], b[1..])
 }
 
+pub proof fn changes_nothing(patch: Patch, records: [Record]) {
+  about patch.applied_to(records)
+  claim if patch.is_empty() { patch.applied_to(records) == records }
+}
+
+// Merging two patches is the same as applying one and then the other.
+pub proof fn merges(first: Patch, later: Patch, both: Patch, records: [Record]) {
+  require is_in_order(records), is_merged(first, later, both)
+  claim both.applied_to(records) == later.applied_to(first.applied_to(records))
+
+  same_rows(both.applied_to(records), later.applied_to(first.applied_to(records)))
+}
+
 proof fn table_is_in_order(records: [Record], table_name: Str) {
   require is_in_order(records)
   claim is_in_order(table_in(records, table_name))
