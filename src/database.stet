@@ -1,10 +1,12 @@
 // All that a store holds. It only changes by `apply`, both as a command runs and as the log is read
 // back, so that the two can't disagree.
 import bytes { Bytes }
-import ./records { Patch, Records, View }
+import ./records { Patch, Record, Records, View }
 import ./steps { Outcome }
 import ./syntax { Step }
 import ./values { Key }
+
+part stacks, proofs/stacks
 
 pub type Name = Text
 
@@ -99,6 +101,7 @@ pub fn Database.lineage(self, name: Str) -> List<Name> {
   claim result.last() == name and @scenarios.get(result[0])?.base is some(:snapshot(_))
   claim every at in 1..result.size { @is_child(result[at], result[at - 1]) }
   claim every member in result { @scenarios.has(member) }
+  claim if @is_stacked() { result == @stack(name) } by { chain_is_stack(self, result) }
 
   var names: List<Name> = [name]
   while @scenarios[names[names.size - 1]].base is :parent(parent) { names.push(parent) }
@@ -117,6 +120,12 @@ pub fn Database.family(self, name: Str) -> List<Name> {
     every child: Name {
       if @is_child(child, parent) { result.has(child) }
     }
+  }
+
+  claim if @is_stacked() {
+    every member: Name { result.has(member) == @is_within(member, name) }
+  } by {
+    closure_is_family(self, name, result)
   }
 
   var names: List<Name> = [name], done = 0
@@ -149,6 +158,8 @@ fn Database.snapshot_of(self, name: Str) -> read Patch {
 
 // Returns the patch that shows what a scenario's steps run on.
 pub fn Database.patch_of_base(self, base: Base) -> Patch {
+  claim if @is_stacked() { @view(result).records() == @records_of_base(base) }
+
   match base {
     :snapshot(snapshot) => snapshot
     :parent(parent) => @patch_of(parent)
@@ -157,8 +168,12 @@ pub fn Database.patch_of_base(self, base: Base) -> Patch {
 
 // Returns the patch that shows a scenario's records.
 pub fn Database.patch_of(self, name: Str) -> Patch {
+  claim if @is_stacked() { @view(result).records() == @records_of(name) }
+
   var patch = @patch_of_base(@scenarios[name].base)
+  spec base = patch
   patch.merge(@scenarios[name].outcome.changes)
+  proof records.merges(base, @scenarios[name].outcome.changes, patch, @live.listed())
   patch
 }
 

@@ -1,9 +1,10 @@
 // What a user can do to a database. Each action only reads it, and returns the commit that would
 // carry it out, so one that's refused has changed nothing.
-import ./database { Base, Commit, Database, Name, Scenario }
+import ./database { Base, Commit, Database, Name, Scenario, stack_has_plan }
 import ./evaluate { Problem, Scope }
 import ./guarantees { is_passed_down, is_rerun, stays_within }
-import ./records { Patch }
+import ./meaning
+import ./records { Patch, Record }
 import ./steps { Outcome }
 import ./syntax { Expression, Step }
 import ./values { Value }
@@ -47,14 +48,28 @@ pub fn find(database: Database, name: Str) -> read Scenario {
   database.scenarios.get(name) else fail Refusal.no_scenario(name)
 }
 
+spec fn records_named(database: Database, name: Name) -> [Record] {
+  if name == live_name { database.live.listed() } else { database.records_of(name) }
+}
+
 // Returns the patch that shows a scenario's records, or the live ones.
 pub fn patch_named(database: Database, name: Str) -> Patch {
+  claim succeeds == (name == live_name or database.scenarios.has(name))
+  claim if succeeds and database.is_stacked() {
+    database.view(result).records() == records_named(database, name)
+  }
+
   if name == live_name { return Patch.new() }
   _ = find(database, name)
   database.patch_of(name)
 }
 
 pub fn value_in(database: Database, name: Str, expression: Expression) -> Value {
+  spec meant = meaning.Context { records: records_named(database, name) }.value(expression)
+  claim if database.is_stacked() and (name == live_name or database.scenarios.has(name)) {
+    succeeds == (meant succeeds) and if succeeds { result == meant }
+  }
+
   patch = patch_named(database, name)
   Scope { view: database.view(patch) }.value(expression) catch problem {
     fail Refusal.no_value(name, problem)
@@ -219,12 +234,10 @@ fn pass_down(database: Database, name: Str, take scenario: Scenario, base: Patch
 // and flags were, and closes them all.
 pub fn promote(database: Database, name: Str) -> Commit {
   // It succeeds just when no step fails on the current records, and writes just what the steps do.
-  claim if database.scenarios.has(name) {
-    any outcome: Outcome {
-      steps.is_run(plan_of(database, name), database.live.listed(), outcome)
-        and succeeds == outcome.flags.all(flag => flag is none)
-        and if succeeds { result.records == outcome.changes }
-    }
+  spec planned = meaning.played(database.plan(name), database.live.listed())
+  claim if database.is_stacked() {
+    succeeds == (database.scenarios.has(name) and planned.flags.all(flag => flag is none))
+      and if succeeds { database.view(result.records).records() == planned.records }
   }
 
   // It closes those scenarios and no other, so their steps can't run again.
@@ -266,8 +279,8 @@ fn detached(database: Database, scenario: Scenario) -> Scenario {
 
 // Returns the steps of the scenarios beneath this one, from the bottom up, and then its own.
 fn plan_of(database: Database, name: Str) -> List<Step> {
-  claim every member in database.lineage(name) {
-    every step in database.scenarios[member].steps { result.has(step) }
+  claim if database.is_stacked() { result == database.plan(name) } by {
+    stack_has_plan(database, name, database.lineage(name))
   }
 
   database.lineage(name).flat_map(member => database.scenarios[member].steps)

@@ -1,0 +1,62 @@
+// Why the lists that a database works out are the ones that its claims describe.
+part of database
+
+proof fn chain_is_stack(database: Database, names: [Name]) {
+  require database.is_stacked(), names.size > 0
+  require database.scenarios.get(names[0])?.base is some(:snapshot(_))
+  require every at in 1..names.size { database.is_child(names[at], names[at - 1]) }
+  decreases names.size
+  claim names == database.stack(names[names.size - 1])
+
+  if names.size > 1 { chain_is_stack(database, names[..names.size - 1]) }
+}
+
+// A list that starts with a scenario, has only children of earlier ones and has all the children of
+// each, has just those that are within it.
+proof fn closure_is_family(database: Database, name: Name, names: [Name]) {
+  require database.is_stacked(), names.first() == name
+  require every at in 1..names.size {
+    any parent in names[..at] { database.is_child(names[at], parent) }
+  }
+
+  require every parent in names {
+    every child: Name {
+      if database.is_child(child, parent) { names.has(child) }
+    }
+  }
+
+  claim every member: Name { names.has(member) == database.is_within(member, name) }
+
+  prove every member: Name { names.has(member) == database.is_within(member, name) } by {
+    closure_has(database, name, names, member)
+  }
+}
+
+proof fn closure_has(database: Database, name: Name, names: [Name], member: Name) {
+  require database.is_stacked(), names.first() == name
+  require every at in 1..names.size {
+    any parent in names[..at] { database.is_child(names[at], parent) }
+  }
+
+  require every parent in names {
+    every child: Name {
+      if database.is_child(child, parent) { names.has(child) }
+    }
+  }
+
+  decreases database.depth(member)
+  claim names.has(member) == database.is_within(member, name)
+
+  if database.parent_of(member) is some(parent) { closure_has(database, name, names, parent) }
+}
+
+pub proof fn stack_has_plan(database: Database, name: Name, names: [Name]) {
+  require database.is_stacked(), names == database.stack(name)
+  require every member in names { database.scenarios.has(member) }
+  decreases names.size
+  claim names.flat_map(member => database.scenarios[member].steps) == database.plan(name)
+
+  if database.parent_of(name) is some(parent) {
+    stack_has_plan(database, parent, names[..names.size - 1])
+  }
+}

@@ -1,0 +1,80 @@
+// The terms in which claims speak of a database. None of this runs.
+part of database
+
+// Says that every parent is open, and that no scenario is beneath itself.
+pub spec fn Database.is_stacked(self) -> Bool {
+  every name, scenario in @scenarios {
+    if scenario.base is :parent(parent) { @scenarios.has(parent) and @depth(parent) < @depth(name) }
+  }
+}
+
+// How many scenarios are beneath this one. In a cycle, it stops at the number that are open.
+pub spec fn Database.depth(self, name: Name) -> Int {
+  opaque
+
+  claim result >= 0
+
+  @depth_up_to(name, @scenarios.size)
+}
+
+spec fn Database.depth_up_to(self, name: Name, limit: Int) -> Int {
+  decreases limit
+  claim result >= 0
+
+  if limit > 0 and @scenarios.get(name)?.base is some(:parent(parent)) {
+    1 + @depth_up_to(parent, limit - 1)
+  } else {
+    0
+  }
+}
+
+// The test of depth never fails if `is_stacked`. It makes the recursions below end on any database.
+pub spec fn Database.parent_of(self, name: Name) -> Name? {
+  scenario = @scenarios.get(name) else return none
+  :parent(parent) = scenario.base else return none
+  if @depth(parent) < @depth(name) { parent } else { none }
+}
+
+// The scenarios beneath this one, from the bottom up, and then this one.
+pub spec fn Database.stack(self, name: Name) -> [Name] {
+  decreases @depth(name)
+  claim result.size > 0 and result[result.size - 1] == name
+  claim every member in result { member == name or @depth(member) < @depth(name) }
+
+  if @parent_of(name) is some(parent) { @stack(parent) + [name] } else { [name] }
+}
+
+// Says that `member` is this scenario, or is somewhere on top of it.
+pub spec fn Database.is_within(self, member: Name, name: Name) -> Bool { @stack(member).has(name) }
+
+// The steps of the scenarios beneath this one, from the bottom up, and then its own.
+pub spec fn Database.plan(self, name: Name) -> [Step] {
+  decreases @depth(name)
+
+  scenario = @scenarios.get(name) else return []
+  if @parent_of(name) is some(parent) { @plan(parent) + scenario.steps } else { scenario.steps }
+}
+
+// The records that a scenario shows.
+pub spec fn Database.records_of(self, name: Name) -> [Record] {
+  decreases @depth(name)
+  claim records.is_in_order(result)
+
+  scenario = @scenarios.get(name) else return @live.listed()
+  scenario.outcome.changes.applied_to(match scenario.base {
+    :snapshot(snapshot) => @view(snapshot).records()
+    :parent(_) => if @parent_of(name) is some(parent) {
+      @records_of(parent)
+    } else {
+      @live.listed()
+    }
+  })
+}
+
+// The records that a scenario's steps run on.
+pub spec fn Database.records_of_base(self, base: Base) -> [Record] {
+  match base {
+    :snapshot(snapshot) => @view(snapshot).records()
+    :parent(parent) => @records_of(parent)
+  }
+}
