@@ -11,10 +11,10 @@ part stacks, proofs/stacks
 pub type Name = Text
 
 // A snapshot holds just the records in which it differs from the live ones. A stacked scenario has
-// none of its own: its base is whatever its parent shows. A parent is always open, and older.
+// none of its own: its base is whatever its parent shows.
 pub type Base = snapshot(Patch) | parent(Name)
 
-// `outcome` is always what `steps` do when they're run on the base.
+// `Database.is_sound` says how these fit together.
 pub data Scenario { base: Base, steps: List<Step>, outcome: Outcome }
 
 pub fn Scenario.sits_on(self, name: Str) -> Bool { @base is :parent(parent) and parent == name }
@@ -34,7 +34,11 @@ spec fn Commit.over(self, name: Name, before: Scenario?) -> Scenario? {
   if @scenarios.get(name) is some(changed) { changed } else { before }
 }
 
-pub fn Database.new() -> Database { Database { live: Records.new(), scenarios: Map() } }
+pub fn Database.new() -> Database {
+  claim result.is_sound()
+
+  Database { live: Records.new(), scenarios: Map() }
+}
 
 // Says that a scenario is the same one, and sits on the same records once `coming` is live.
 spec fn is_carried(before: Scenario, after: Scenario, live: Records, coming: Patch) -> Bool {
@@ -42,9 +46,9 @@ spec fn is_carried(before: Scenario, after: Scenario, live: Records, coming: Pat
     and after.outcome == before.outcome
     and match (before.base, after.base) {
       (:parent(was), :parent(now)) => now == was
-      (:snapshot(was), :snapshot(now)) => every key: Key {
+      (:snapshot(was), :snapshot(now)) => (every key: Key {
         now.over(key, coming.over(key, live.get(key))) == was.over(key, live.get(key))
-      }
+      }) and if was.is_trimmed(live) { now.is_trimmed_after(live, coming) }
       else => false
     }
 }
@@ -151,6 +155,12 @@ pub fn Database.children(self, name: Str) -> List<Name> {
 
 // Returns the snapshot at the bottom of a scenario's stack.
 fn Database.snapshot_of(self, name: Str) -> read Patch {
+  claim if @is_stacked() { @view(result).records() == @snapshot_under(name) } by {
+    bottom_has_snapshot(self, name)
+  }
+
+  claim if @is_sound() { result.is_trimmed(@live) }
+
   bottom = @lineage(name)[0]
   :snapshot(snapshot) = @scenarios[bottom].base else panic("a stack ends in a snapshot")
   snapshot
@@ -178,7 +188,16 @@ pub fn Database.patch_of(self, name: Str) -> Patch {
 }
 
 // Returns how many live records differ from the snapshot at the bottom of a scenario's stack.
-pub fn Database.behind(self, name: Str) -> Size { @snapshot_of(name).size() }
+pub fn Database.behind(self, name: Str) -> Size {
+  claim if @is_sound() {
+    records.is_count_of_differences(result, @snapshot_under(name), @live.listed())
+      and (result == 0) == (@snapshot_under(name) == @live.listed())
+  } by {
+    records.size_counts_differences(@snapshot_of(name), @live)
+  }
+
+  @snapshot_of(name).size()
+}
 
 const records_per_dumped_commit = 4096
 

@@ -121,12 +121,21 @@ pub fn Patch.merged(self, later: Patch) -> Patch {
   both
 }
 
+// Says that a patch holds no record that's the same as the live one.
+pub spec fn Patch.is_trimmed(self, live: Records) -> Bool {
+  every key: Key {
+    not @changes.has(key) or @over(key, live.get(key)) != live.get(key)
+  }
+}
+
 // Returns a patch that shows the same records, and holds only those that differ from the live ones.
 pub fn Patch.trimmed(self, live: Records) -> Patch {
   claim every key: Key { result.over(key, live.get(key)) == @over(key, live.get(key)) }
+  claim result.is_trimmed(live)
 
   var trimmed = Patch.new()
   for entry in @changes.iter() {
+    invariant trimmed.is_trimmed(live)
     invariant _rest.is_valid() and is_rest_of(_rest.entries(), self)
     invariant every key: Key {
       if is_done(key, _rest.entries()) {
@@ -142,13 +151,28 @@ pub fn Patch.trimmed(self, live: Records) -> Patch {
   trimmed
 }
 
+// Says that a patch will be trimmed once `coming` is applied to the live records.
+pub spec fn Patch.is_trimmed_after(self, live: Records, coming: Patch) -> Bool {
+  every key: Key {
+    not @changes.has(key) or @over(key, none) != coming.over(key, live.get(key))
+  }
+}
+
 // Call this just before `coming` is applied to the live records, to keep showing what they were.
 pub fn Patch.preserve(edit self, live: Records, coming: Patch) {
   claim every key: Key {
     @over(key, coming.over(key, live.get(key))) == (old self).over(key, live.get(key))
   }
 
+  claim if (old self).is_trimmed(live) { @is_trimmed_after(live, coming) }
+
   for entry in coming.changes.iter() {
+    invariant every key: Key {
+      if (old self).is_trimmed(live) and is_done(key, _rest.entries()) and @changes.has(key) {
+        @over(key, none) != coming.over(key, live.get(key))
+      }
+    }
+
     invariant @changes.is_valid()
     invariant _rest.is_valid() and is_rest_of(_rest.entries(), coming)
     invariant every key: Key {
@@ -232,6 +256,17 @@ pub spec fn row_in(records: [Record], key: Key) -> Row? {
 
   first = records.first() else return none
   if first.key == key { first.row } else { row_in(records[1..], key) }
+}
+
+// Says that two lists have different rows for just this many keys.
+pub spec fn is_count_of_differences(count: Int, a: [Record], b: [Record]) -> Bool {
+  any keys: List<Key> { keys.size == count and are_differences(keys, a, b) }
+}
+
+spec fn are_differences(keys: [Key], a: [Record], b: [Record]) -> Bool {
+  (every later in 0..keys.size {
+    every earlier in 0..later { keys[earlier] != keys[later] }
+  }) and every key: Key { keys.has(key) == (row_in(a, key) != row_in(b, key)) }
 }
 
 pub spec fn table_in(records: [Record], table_name: Str) -> [Record] {

@@ -1,6 +1,16 @@
 // The terms in which claims speak of a database. None of this runs.
 part of database
 
+// What a database always satisfies. It isn't a claim on the type, since one that's being read back
+// from a checkpoint may have a child before its parent. An empty one is sound, and each command's
+// commit keeps it so.
+pub spec fn Database.is_sound(self) -> Bool {
+  @is_stacked() and every _, scenario in @scenarios {
+    steps.is_run(scenario.steps, @records_of_base(scenario.base), scenario.outcome)
+      and if scenario.base is :snapshot(snapshot) { snapshot.is_trimmed(@live) }
+  }
+}
+
 // Says that every parent is open, and that no scenario is beneath itself.
 pub spec fn Database.is_stacked(self) -> Bool {
   every name, scenario in @scenarios {
@@ -77,4 +87,13 @@ pub spec fn Database.records_of_base(self, base: Base) -> [Record] {
     :snapshot(snapshot) => @view(snapshot).records()
     :parent(parent) => @records_of(parent)
   }
+}
+
+// The records in the snapshot at the bottom of a scenario's stack.
+pub spec fn Database.snapshot_under(self, name: Name) -> [Record] {
+  decreases @depth(name)
+
+  if @parent_of(name) is some(parent) { return @snapshot_under(parent) }
+  scenario = @scenarios.get(name) else return @live.listed()
+  @records_of_base(scenario.base)
 }

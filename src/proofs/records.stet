@@ -223,3 +223,20 @@ proof fn scans_table(
 
   same_rows(scanned, wanted)
 }
+
+// A trimmed patch has an entry for each record that differs from the live one, and for no other.
+pub proof fn size_counts_differences(patch: Patch, live: Records) {
+  require patch.is_trimmed(live)
+  claim is_count_of_differences(patch.size(), View { live, patch }.records(), live.listed())
+  claim (patch.size() == 0) == (View { live, patch }.records() == live.listed())
+
+  entries = patch.changes.entries()
+  patch.changes.size_counts_entries()
+  patch.changes.is_ascending_when_valid()
+  if entries.size > 0 { prove patch.changes.has(entries[0].key) }
+  prove are_differences(
+    entries.map(entry => entry.key),
+    View { live, patch }.records(),
+    live.listed(),
+  )
+}

@@ -60,3 +60,12 @@ pub proof fn stack_has_plan(database: Database, name: Name, names: [Name]) {
     stack_has_plan(database, parent, names[..names.size - 1])
   }
 }
+
+proof fn bottom_has_snapshot(database: Database, name: Name) {
+  require database.is_stacked(), database.scenarios.has(name)
+  decreases database.depth(name)
+  claim database.scenarios.get(database.stack(name)[0]) is some(bottom)
+    and database.records_of_base(bottom.base) == database.snapshot_under(name)
+
+  if database.parent_of(name) is some(parent) { bottom_has_snapshot(database, parent) }
+}
