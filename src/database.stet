@@ -30,7 +30,7 @@ pub Commit is Bytes { is_saved = true }
 pub fn Commit.is_empty(self) -> Bool { @scenarios.is_empty() and @records.is_empty() }
 
 // What a commit makes of a scenario, if it's `before` without it.
-spec fn Commit.over(self, name: Name, before: Scenario?) -> Scenario? {
+pub spec fn Commit.over(self, name: Name, before: Scenario?) -> Scenario? {
   if @scenarios.get(name) is some(changed) { changed } else { before }
 }
 
@@ -43,7 +43,7 @@ pub fn Database.new() -> Database {
 // Says that a scenario is the same one, and sits on the same records once `coming` is live.
 spec fn is_carried(before: Scenario, after: Scenario, live: Records, coming: Patch) -> Bool {
   after.steps == before.steps
-    and after.outcome == before.outcome
+    and identical(after.outcome, before.outcome)
     and match (before.base, after.base) {
       (:parent(was), :parent(now)) => now == was
       (:snapshot(was), :snapshot(now)) => (every key: Key {
@@ -53,25 +53,32 @@ spec fn is_carried(before: Scenario, after: Scenario, live: Records, coming: Pat
     }
 }
 
-pub fn Database.apply(edit self, commit: Commit) {
+// Says that `after` is what a commit makes of this database.
+pub spec fn Database.becomes(self, commit: Commit, after: Database) -> Bool {
   // The live records change only as the commit says.
-  claim every key: Key {
-    @live.get(key) == commit.records.over(key, (old @live).get(key))
-  }
-
-  // So do the scenarios: a change to the live records doesn't show in any of them.
-  claim every name: Name {
-    match commit.over(name, (old @scenarios).get(name)) {
-      some(before) =>
-        @scenarios.get(name) is some(after) and is_carried(before, after, old @live, commit.records)
-      none => not @scenarios.has(name)
+  (every key: Key {
+    after.live.get(key) == commit.records.over(key, @live.get(key))
+  })
+    // So do the scenarios: a change to the live records doesn't show in any of them.
+    and every name: Name {
+      match commit.over(name, @scenarios.get(name)) {
+        some(saved) =>
+          after.scenarios.get(name) is some(now) and is_carried(saved, now, @live, commit.records)
+        none => not after.scenarios.has(name)
+      }
     }
-  }
+}
+
+pub fn Database.apply(edit self, commit: Commit) {
+  claim (old self).becomes(commit, self)
 
   for name, changed in commit.scenarios {
     invariant every other: Name {
       before = (old @scenarios).get(other)
-      @scenarios.get(other) == if _rest.has(other) { before } else { commit.over(other, before) }
+      identical(
+        @scenarios.get(other),
+        if _rest.has(other) { before } else { commit.over(other, before) },
+      )
     }
 
     if changed is some(scenario) {

@@ -1,7 +1,47 @@
 // The terms in which the planning module's claims are stated. None of this runs.
-import ./database { Commit, Database, Name }
-import ./records { Patch }
+import ./database { Base, Commit, Database, Name, Scenario, carries_snapshots, older_parents_stack }
+import ./records { Patch, Record }
 import ./steps
+
+part proofs/guarantees
+
+// Says that the database is sound once this commit has been applied.
+pub spec fn keeps_sound(database: Database, commit: Commit) -> Bool {
+  opaque
+  every after: Database {
+    if database.becomes(commit, after) { after.is_sound() }
+  }
+}
+
+// Says that once this commit has been applied, a scenario is open and shows these records.
+pub spec fn will_show(database: Database, commit: Commit, name: Name, records: [Record]) -> Bool {
+  opaque
+  every after: Database {
+    if database.becomes(commit, after) {
+      after.scenarios.has(name) and after.records_of(name) == records
+    }
+  }
+}
+
+// Says that a scenario stays open, with the steps, flags and records that it had.
+pub spec fn leaves_alone(database: Database, commit: Commit, name: Name) -> Bool {
+  database.scenarios.get(name) is some(before)
+    and commit.over(name, before) is some(after)
+    and after.steps == before.steps
+    and after.outcome.flags == before.outcome.flags
+    and will_show(database, commit, name, database.records_of(name))
+}
+
+// Says that a commit keeps the database sound, and leaves alone each scenario that isn't exempt.
+pub spec fn spares_all_but(
+  database: Database,
+  commit: Commit,
+  is_exempt: fn(Name) -> Bool,
+) -> Bool {
+  keeps_sound(database, commit) and every name, _ in database.scenarios {
+    is_exempt(name) or leaves_alone(database, commit, name)
+  }
+}
 
 // Says that a commit changes nothing but this scenario and those on top of it.
 pub spec fn stays_within(database: Database, name: Str, commit: Commit) -> Bool {

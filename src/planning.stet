@@ -2,7 +2,7 @@
 // carry it out, so one that's refused has changed nothing.
 import ./database { Base, Commit, Database, Name, Scenario, stack_has_plan }
 import ./evaluate { Problem, Scope }
-import ./guarantees { is_passed_down, is_rerun, stays_within }
+import ./guarantees { is_passed_down, is_rerun, spares_all_but, stays_within, will_show }
 import ./meaning
 import ./records { Patch, Record }
 import ./steps { Outcome }
@@ -78,6 +78,16 @@ pub fn value_in(database: Database, name: Str, expression: Expression) -> Value 
 
 // Here an assumption is a precondition: if it fails, so does the whole edit.
 pub fn edit_live(database: Database, added: [Step]) -> Commit {
+  spec edited = meaning.played(added, database.live.listed())
+  claim succeeds == edited.flags.all(flag => flag is none)
+  claim if succeeds {
+    result.scenarios.is_empty() and database.view(result.records).records() == edited.records
+  }
+
+  claim if succeeds and database.is_sound() { spares_all_but(database, result, _ => false) } by {
+    guarantees.only_closes(database, result)
+  }
+
   outcome = steps.run(added, database.view(Patch.new()))
   for at, flag in outcome.flags {
     if flag is some(reason) { fail Refusal.step_failed(added[at].text, reason) }
@@ -101,6 +111,18 @@ pub fn open(database: Database, name: Str, on: Str) -> Commit {
 
   claim if succeeds {
     every changed, _ in result.scenarios { changed == name }
+  }
+
+  claim if succeeds and database.is_sound() {
+    spares_all_but(database, result, _ => false)
+      and will_show(database, result, name, records_named(database, on))
+  } by {
+    guarantees.only_opens(
+      database,
+      result,
+      name,
+      if on == live_name { :snapshot(Patch.new()) } else { :parent(on) },
+    )
   }
 
   if not is_name(name) { fail Refusal.bad_name(name) }
@@ -306,11 +328,31 @@ fn flagged_steps(database: Database, names: [Name], flags: [Text?]) -> List<Flag
 pub fn discard(database: Database, name: Str, recursive: Bool) -> Commit {
   claim if succeeds { stays_within(database, name, result) }
 
+  claim if succeeds and database.is_sound() {
+    spares_all_but(database, result, other => database.is_within(other, name))
+      and every other: Name {
+        (result.scenarios.get(other) is some(none)) == database.is_within(other, name)
+      }
+  } by {
+    guarantees.only_discards(database, result, name)
+  }
+
+  claim if succeeds and not recursive {
+    every changed, _ in result.scenarios { changed == name }
+  }
+
   _ = find(database, name)
   family = database.family(name)
   if family.size > 1 and not recursive { fail Refusal.has_child(name, family[1]) }
 
   var commit = Commit {}
-  for member in family { commit.scenarios[member] = none }
+  for at, member in family {
+    invariant commit.records.is_empty()
+    invariant every other: Name { commit.scenarios.has(other) == family[..at].has(other) }
+    invariant every _, changed in commit.scenarios { changed is none }
+
+    commit.scenarios[member] = none
+  }
+
   commit
 }

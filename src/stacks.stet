@@ -22,14 +22,14 @@ pub spec fn Database.is_stacked(self) -> Bool {
 pub spec fn Database.depth(self, name: Name) -> Int {
   opaque
 
-  claim result >= 0
+  claim 0 <= result <= @scenarios.size
 
   @depth_up_to(name, @scenarios.size)
 }
 
 spec fn Database.depth_up_to(self, name: Name, limit: Int) -> Int {
   decreases limit
-  claim result >= 0
+  claim 0 <= result <= max(limit, 0)
 
   if limit > 0 and @scenarios.get(name)?.base is some(:parent(parent)) {
     1 + @depth_up_to(parent, limit - 1)

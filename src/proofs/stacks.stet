@@ -69,3 +69,78 @@ proof fn bottom_has_snapshot(database: Database, name: Name) {
 
   if database.parent_of(name) is some(parent) { bottom_has_snapshot(database, parent) }
 }
+
+// Says that each parent is open, and older than its child.
+pub spec fn is_ordered_by_age(database: Database, birth: fn(Name) -> Int) -> Bool {
+  every name, scenario in database.scenarios {
+    if scenario.base is :parent(parent) {
+      database.scenarios.has(parent) and birth(parent) < birth(name)
+    }
+  }
+}
+
+pub proof fn older_parents_stack(database: Database, birth: fn(Name) -> Int) {
+  require is_ordered_by_age(database, birth)
+  claim database.is_stacked()
+
+  prove every name, scenario in database.scenarios {
+    if scenario.base is :parent(parent) { database.depth(parent) < database.depth(name) }
+  } by {
+    if scenario.base is :parent(parent) {
+      fewer_elders(database.scenarios.entry_list(), birth, parent, birth(name))
+      depth_settles(database, birth, parent, database.scenarios.size - 1)
+    }
+  }
+}
+
+spec fn elders(entries: [MapEntry<Name, Scenario>], birth: fn(Name) -> Int, time: Int) -> Int {
+  entries.count(entry => birth(entry.key) < time)
+}
+
+proof fn fewer_elders(
+  entries: [MapEntry<Name, Scenario>],
+  birth: fn(Name) -> Int,
+  name: Name,
+  time: Int,
+) {
+  require birth(name) < time
+  decreases entries.size
+  claim elders(entries, birth, birth(name)) <= elders(entries, birth, time)
+  claim if any entry in entries { entry.key == name } {
+    elders(entries, birth, birth(name)) < elders(entries, birth, time)
+  }
+
+  if entries.size > 0 { fewer_elders(entries[..entries.size - 1], birth, name, time) }
+}
+
+// A scenario has no more beneath it than are older than it, so a higher limit changes nothing.
+proof fn depth_settles(database: Database, birth: fn(Name) -> Int, name: Name, limit: Int) {
+  require is_ordered_by_age(database, birth)
+  require limit >= elders(database.scenarios.entry_list(), birth, birth(name))
+  decreases limit
+  claim database.depth_up_to(name, limit) == database.depth_up_to(name, limit + 1)
+
+  if database.scenarios.get(name)?.base is some(:parent(parent)) {
+    fewer_elders(database.scenarios.entry_list(), birth, parent, birth(name))
+    prove limit > 0
+    depth_settles(database, birth, parent, limit - 1)
+  }
+}
+
+pub proof fn carries_snapshots(before: Database, commit: Commit, after: Database, name: Name) {
+  require before.becomes(commit, after)
+  claim if commit.over(name, before.scenarios.get(name)) is some(saved)
+      and saved.base is :snapshot(was) {
+    after.scenarios.get(name) is some(scenario)
+      and scenario.base is :snapshot(now)
+      and after.view(now).records() == before.view(was).records()
+      and if was.is_trimmed(before.live) { now.is_trimmed(after.live) }
+  }
+
+  if commit.over(name, before.scenarios.get(name)) is some(saved)
+      and saved.base is :snapshot(was)
+      and after.scenarios.get(name) is some(scenario)
+      and scenario.base is :snapshot(now) {
+    records.same_rows(after.view(now).records(), before.view(was).records())
+  }
+}

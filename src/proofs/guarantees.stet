@@ -1,0 +1,199 @@
+// Why each command's commit keeps the database sound. Each says what every scenario is going to
+// show, and `all_fit` does the rest.
+part of guarantees
+
+// Says that a scenario, as a commit leaves it, is right if each shows what `shown` gives for it.
+pub spec fn fits(
+  database: Database,
+  commit: Commit,
+  shown: fn(Name) -> [Record],
+  name: Name,
+) -> Bool {
+  scenario = commit.over(name, database.scenarios.get(name)) else return true
+  match scenario.base {
+    :snapshot(snapshot) => snapshot.is_trimmed(database.live)
+      and runs_to(scenario, database.view(snapshot).records(), shown(name))
+    :parent(parent) => database.scenarios.has(parent)
+      and commit.over(parent, database.scenarios.get(parent)) is not none
+      and (database.is_child(name, parent) or not database.scenarios.has(name))
+      and runs_to(scenario, shown(parent), shown(name))
+  }
+}
+
+pub spec fn runs_to(scenario: Scenario, base: [Record], shown: [Record]) -> Bool {
+  steps.is_run(scenario.steps, base, scenario.outcome)
+    and scenario.outcome.changes.applied_to(base) == shown
+}
+
+pub proof fn all_fit(database: Database, commit: Commit, shown: fn(Name) -> [Record]) {
+  require database.is_stacked(), every name: Name { fits(database, commit, shown, name) }
+  claim keeps_sound(database, commit)
+  claim every name: Name {
+    if commit.over(name, database.scenarios.get(name)) is not none {
+      will_show(database, commit, name, shown(name))
+    }
+  }
+
+  prove every after: Database {
+    if database.becomes(commit, after) {
+      after.is_sound()
+        and every name, _ in after.scenarios { after.records_of(name) == shown(name) }
+    }
+  } by {
+    all_fit_in(database, commit, shown, after)
+  }
+}
+
+proof fn all_fit_in(
+  database: Database,
+  commit: Commit,
+  shown: fn(Name) -> [Record],
+  after: Database,
+) {
+  require database.is_stacked(), database.becomes(commit, after)
+  require every name: Name { fits(database, commit, shown, name) }
+  claim after.is_sound()
+  claim every name, _ in after.scenarios { after.records_of(name) == shown(name) }
+
+  // A new scenario is younger than all the others, whose order stays as it was.
+  older_parents_stack(after, name => if database.scenarios.has(name) {
+    database.depth(name)
+  } else {
+    database.scenarios.size + 1
+  })
+
+  prove every name, scenario in after.scenarios {
+    after.records_of(name) == shown(name)
+      and steps.is_run(scenario.steps, after.records_of_base(scenario.base), scenario.outcome)
+      and if scenario.base is :snapshot(snapshot) { snapshot.is_trimmed(after.live) }
+  } by {
+    one_fits(database, commit, shown, after, name)
+  }
+}
+
+proof fn one_fits(
+  database: Database,
+  commit: Commit,
+  shown: fn(Name) -> [Record],
+  after: Database,
+  name: Name,
+) {
+  require after.is_stacked(), database.becomes(commit, after), after.scenarios.has(name)
+  require every other: Name { fits(database, commit, shown, other) }
+  decreases after.depth(name)
+
+  scenario = after.scenarios[name]
+  claim after.records_of(name) == shown(name)
+  claim steps.is_run(scenario.steps, after.records_of_base(scenario.base), scenario.outcome)
+  claim if scenario.base is :snapshot(snapshot) { snapshot.is_trimmed(after.live) }
+
+  prove fits(database, commit, shown, name)
+  carries_snapshots(database, commit, after, name)
+  if commit.over(name, database.scenarios.get(name)) is some(saved) {
+    prove identical(scenario.outcome, saved.outcome) and scenario.steps == saved.steps
+    if scenario.base is :parent(parent) {
+      one_fits(database, commit, shown, after, parent)
+      prove saved.base is :parent(on) and on == parent
+    }
+
+    prove runs_to(scenario, after.records_of_base(scenario.base), shown(name))
+  }
+
+  shows_its_changes(after, name)
+}
+
+proof fn shows_its_changes(database: Database, name: Name) {
+  require database.is_stacked()
+  claim if database.scenarios.get(name) is some(scenario) {
+    database.records_of(name)
+      == scenario.outcome.changes.applied_to(database.records_of_base(scenario.base))
+  }
+}
+
+// A sound scenario fits as it is.
+pub proof fn runs_to_its_records(database: Database, name: Name) {
+  require database.is_sound()
+  claim if database.scenarios.get(name) is some(scenario) {
+    runs_to(scenario, database.records_of_base(scenario.base), database.records_of(name))
+  }
+}
+
+// A commit keeps the database sound if all that it does to scenarios is close some, and move those
+// that sat on them to snapshots of the same records.
+pub proof fn only_closes(database: Database, commit: Commit) {
+  require database.is_sound(), every name: Name { is_closed_or_kept(database, commit, name) }
+  claim spares_all_but(database, commit, name => commit.scenarios.get(name) is some(none))
+
+  prove every name: Name {
+    fits(database, commit, each => database.records_of(each), name)
+  } by {
+    prove is_closed_or_kept(database, commit, name)
+    runs_to_its_records(database, name)
+  }
+
+  all_fit(database, commit, each => database.records_of(each))
+}
+
+pub spec fn is_closed_or_kept(database: Database, commit: Commit, name: Name) -> Bool {
+  after = commit.over(name, database.scenarios.get(name)) else return true
+  before = database.scenarios.get(name) else return false
+  after.steps == before.steps and identical(after.outcome, before.outcome) and match after.base {
+    :snapshot(snapshot) => snapshot.is_trimmed(database.live)
+      and database.view(snapshot).records() == database.records_of_base(before.base)
+    :parent(parent) =>
+      database.is_child(name, parent) and commit.scenarios.get(parent) is not some(none)
+  }
+}
+
+pub proof fn only_opens(database: Database, commit: Commit, name: Name, base: Base) {
+  require database.is_sound(), not database.scenarios.has(name)
+  require every changed, _ in commit.scenarios { changed == name }
+  require commit.scenarios.get(name) is some(some(scenario))
+    and identical(scenario.base, base)
+    and scenario.steps.size == 0
+    and scenario.outcome.flags.size == 0
+    and scenario.outcome.changes.is_empty()
+  require match base {
+    :snapshot(snapshot) => snapshot.is_empty()
+    :parent(parent) => database.scenarios.has(parent)
+  }
+
+  claim spares_all_but(database, commit, _ => false)
+  claim will_show(database, commit, name, database.records_of_base(base))
+
+  prove every other: Name {
+    fits(
+      database,
+      commit,
+      each => if each == name { database.records_of_base(base) } else { database.records_of(each) },
+      other,
+    )
+  } by {
+    runs_to_its_records(database, other)
+    cases other == name
+  }
+
+  all_fit(database, commit, each => if each == name {
+    database.records_of_base(base)
+  } else {
+    database.records_of(each)
+  })
+}
+
+pub proof fn only_discards(database: Database, commit: Commit, name: Name) {
+  require database.is_sound(), every _, changed in commit.scenarios { changed is none }
+  require every other: Name {
+    commit.scenarios.has(other) == database.is_within(other, name)
+  }
+
+  claim spares_all_but(database, commit, other => database.is_within(other, name))
+
+  prove every other: Name { is_closed_or_kept(database, commit, other) } by {
+    if database.scenarios.get(other)?.base is some(:parent(parent)) {
+      prove database.stack(other) == database.stack(parent) + [other]
+      prove if database.is_within(parent, name) { database.is_within(other, name) }
+    }
+  }
+
+  only_closes(database, commit)
+}
