@@ -1,7 +1,9 @@
 // The terms in which the planning module's claims are stated. None of this runs.
 import ./database { Base, Commit, Database, Name, Scenario, carries_snapshots, older_parents_stack }
-import ./records { Patch, Record }
+import ./meaning { played }
+import ./records { Record }
 import ./steps
+import ./syntax { Step }
 
 part proofs/guarantees
 
@@ -49,46 +51,71 @@ pub spec fn stays_within(database: Database, name: Str, commit: Commit) -> Bool 
     and every changed, _ in commit.scenarios { database.family(name).has(changed) }
 }
 
-// Says that a commit has rerun all that's on top of this scenario, each with the steps that it had,
-// on what its parent now shows. `base` is what the scenario itself ran on.
-pub spec fn is_passed_down(database: Database, name: Str, base: Patch, commit: Commit) -> Bool {
-  opaque
-  any shown: Map<Name, Patch> {
-    is_rerun(database, name, base, database.family(name)[1..], commit, shown)
+// Says that a commit saves a scenario that's exactly these steps run on `base`, and passes that
+// down.
+pub spec fn is_replanned(
+  database: Database,
+  commit: Commit,
+  name: Name,
+  all_steps: [Step],
+  base: [Record],
+) -> Bool {
+  shown = played(all_steps, base).records
+  commit.scenarios.get(name) is some(some(after))
+    and after.steps == all_steps
+    and steps.is_run(all_steps, base, after.outcome)
+    and is_passed_down(database, commit, name, shown)
+    and spares_all_but(database, commit, other => database.is_within(other, name))
+    and every member: Name {
+      if database.is_within(member, name) {
+        will_show(database, commit, member, shown_above(database, name, shown, member))
+      }
+    }
+}
+
+// Says that a commit has rerun just those on top of a scenario, which now shows these records.
+pub spec fn is_passed_down(
+  database: Database,
+  commit: Commit,
+  name: Name,
+  shown: [Record],
+) -> Bool {
+  every member: Name {
+    commit.scenarios.has(member) == database.is_within(member, name)
+      and if member != name and commit.scenarios.has(member) {
+        is_rerun(database, commit, name, shown, member)
+      }
   }
 }
 
-// `shown` has a patch for each parent, which shows that parent's new records.
+// Says that one of those keeps its steps and its parent, and has run on that parent's new records.
 pub spec fn is_rerun(
   database: Database,
-  name: Str,
-  base: Patch,
-  members: [Name],
   commit: Commit,
-  shown: Map<Name, Patch>,
+  name: Name,
+  shown: [Record],
+  member: Name,
 ) -> Bool {
-  commit.scenarios.get(name) is some(some(scenario))
-    and shown.get(name) is some(own)
-    and database.view(own).records()
-      == scenario.outcome.changes.applied_to(database.view(base).records())
-    and every member in members { is_rerun_child(database, member, commit, shown) }
+  database.scenarios.get(member) is some(before)
+    and commit.scenarios.get(member) is some(some(after))
+    and after.steps == before.steps
+    and before.base is :parent(parent)
+    and after.base is :parent(on)
+    and on == parent
+    and steps.is_run(after.steps, shown_above(database, name, shown, parent), after.outcome)
 }
 
-spec fn is_rerun_child(
-  database: Database,
-  name: Str,
-  commit: Commit,
-  shown: Map<Name, Patch>,
-) -> Bool {
-  database.scenarios.get(name) is some(before)
-    and commit.scenarios.get(name) is some(some(after))
-    and after.steps == before.steps
-    and after.base == before.base
-    and before.base is :parent(parent)
-    and shown.get(parent) is some(base)
-    and steps.is_run(after.steps, database.view(base).records(), after.outcome)
-    and if shown.get(name) is some(own) {
-      database.view(own).records()
-        == after.outcome.changes.applied_to(database.view(base).records())
-    }
+// What comes of running the steps of those between `name` and `member`, and then `member`'s own.
+pub spec fn shown_above(database: Database, name: Name, shown: [Record], member: Name) -> [Record] {
+  decreases database.depth(member)
+
+  if member == name { return shown }
+  parent = database.parent_of(member) else return shown
+  played(database.scenarios[member].steps, shown_above(database, name, shown, parent)).records
+}
+
+// Says that each of these steps ran, unless it's an assumption.
+pub spec fn commands_ran(added: [Step], flags: [Text?]) -> Bool {
+  flags.size == added.size
+    and every at, step in added { flags[at] is none or step.command is :assume(_) }
 }

@@ -27,6 +27,19 @@ pub spec fn played(steps: [Step], base: [Record]) -> Played {
   }
 }
 
+pub proof fn plays_on(first: [Step], later: [Step], base: [Record]) {
+  decreases later.size
+
+  before = played(first, base)
+  claim played(first + later, base).records == played(later, before.records).records
+  claim played(first + later, base).flags == before.flags + played(later, before.records).flags
+
+  if later.size > 0 {
+    plays_on(first, later[..later.size - 1], base)
+    prove (first + later)[..first.size + later.size - 1] == first + later[..later.size - 1]
+  }
+}
+
 // The records after one command.
 pub spec fn performed(command: Command, records: [Record]) -> [Record] fails Problem {
   opaque

@@ -2,8 +2,11 @@
 // carry it out, so one that's refused has changed nothing.
 import ./database { Base, Commit, Database, Name, Scenario, stack_has_plan }
 import ./evaluate { Problem, Scope }
-import ./guarantees { is_passed_down, is_rerun, spares_all_but, stays_within, will_show }
-import ./meaning
+import ./guarantees {
+  can_replace, commands_ran, is_passed_down, is_replanned, is_rerun, shown_above, spares_all_but,
+  stays_within, will_show,
+}
+import ./meaning { Context, played }
 import ./records { Patch, Record }
 import ./steps { Outcome }
 import ./syntax { Expression, Step }
@@ -65,7 +68,7 @@ pub fn patch_named(database: Database, name: Str) -> Patch {
 }
 
 pub fn value_in(database: Database, name: Str, expression: Expression) -> Value {
-  spec meant = meaning.Context { records: records_named(database, name) }.value(expression)
+  spec meant = Context { records: records_named(database, name) }.value(expression)
   claim if database.is_stacked() and (name == live_name or database.scenarios.has(name)) {
     succeeds == (meant succeeds) and if succeeds { result == meant }
   }
@@ -78,7 +81,7 @@ pub fn value_in(database: Database, name: Str, expression: Expression) -> Value 
 
 // Here an assumption is a precondition: if it fails, so does the whole edit.
 pub fn edit_live(database: Database, added: [Step]) -> Commit {
-  spec edited = meaning.played(added, database.live.listed())
+  spec edited = played(added, database.live.listed())
   claim succeeds == edited.flags.all(flag => flag is none)
   claim if succeeds {
     result.scenarios.is_empty() and database.view(result.records).records() == edited.records
@@ -138,15 +141,42 @@ pub fn open(database: Database, name: Str, on: Str) -> Commit {
 // Adds steps at a scenario's end. The earlier ones don't have to run again.
 pub fn append(database: Database, name: Str, added: [Step]) -> Commit {
   claim if succeeds { stays_within(database, name, result) }
+  claim if database.is_sound() {
+    succeeds
+      == (database.scenarios.has(name)
+        and commands_ran(added, played(added, database.records_of(name)).flags))
+  }
+
+  claim if succeeds and database.is_sound() and database.scenarios.get(name) is some(before) {
+    is_replanned(
+      database,
+      result,
+      name,
+      before.steps + added,
+      database.records_of_base(before.base),
+    )
+  }
 
   var scenario = copy find(database, name)
+  spec before = scenario
   base = database.patch_of_base(scenario.base)
-  outcome = steps.run(added, database.view(base.merged(scenario.outcome.changes)))
+  shown = base.merged(scenario.outcome.changes)
+  proof records.merges(base, scenario.outcome.changes, shown, database.live.listed())
+  proof if database.is_sound() { guarantees.runs_to_its_records(database, name) }
+  outcome = steps.run(added, database.view(shown))
   check_commands_ran(added, outcome.flags)
 
   scenario.steps.extend(added)
   scenario.outcome.flags.extend(outcome.flags)
   scenario.outcome.changes.merge(outcome.changes)
+  proof meaning.plays_on(before.steps, added, database.view(base).records())
+  proof records.merges(
+    before.outcome.changes,
+    outcome.changes,
+    scenario.outcome.changes,
+    database.view(base).records(),
+  )
+  prove if database.is_sound() { can_replace(database, name, scenario) }
   pass_down(database, name, scenario, base)
 }
 
@@ -154,6 +184,24 @@ pub fn append(database: Database, name: Str, added: [Step]) -> Commit {
 // that it has. Steps are numbered from 1.
 pub fn revise(database: Database, name: Str, number: Int, added: [Step], replaces: Bool) -> Commit {
   claim if succeeds { stays_within(database, name, result) }
+  claim if database.is_sound()
+      and database.scenarios.get(name) is some(before)
+      and 1 <= number <= before.steps.size {
+    earlier = before.steps[..number - 1]
+    later = before.steps[if replaces { number } else { number - 1 }..]
+    base = database.records_of_base(before.base)
+    succeeds == commands_ran(
+      added,
+      played(earlier + added + later, base).flags[earlier.size..earlier.size + added.size],
+    )
+      and if succeeds {
+        is_replanned(database, result, name, earlier + added + later, base)
+      }
+  }
+
+  claim if succeeds {
+    database.scenarios.get(name) is some(before) and 1 <= number <= before.steps.size
+  }
 
   scenario = find(database, name)
   if number < 1 or number > scenario.steps.size { fail Refusal.no_step(name, number) }
@@ -168,6 +216,9 @@ pub fn revise(database: Database, name: Str, number: Int, added: [Step], replace
 
 // A new command that can't run is a mistake. A new assumption may be one that's yet to come true.
 fn check_commands_ran(added: [Step], flags: [Text?]) {
+  proved require flags.size == added.size
+  claim succeeds == commands_ran(added, flags)
+
   for at, step in added {
     if flags[at] is some(reason) and step.command is not :assume(_) {
       fail Refusal.step_failed(step.text, reason)
@@ -179,13 +230,13 @@ fn check_commands_ran(added: [Step], flags: [Text?]) {
 // to newer records by itself, since that would change the scenarios beneath it.
 pub fn refresh(database: Database, name: Str) -> Commit {
   claim if succeeds { stays_within(database, name, result) }
-  claim if database.scenarios.get(name) is some(before) and before.base is :snapshot(_) {
+  claim if database.is_sound()
+      and database.scenarios.get(name) is some(before)
+      and before.base is :snapshot(_) {
     succeeds
       and result.scenarios.get(name) is some(some(after))
       and after.base == :snapshot(Patch.new())
-      and after.steps == before.steps
-      and steps.is_run(before.steps, database.live.listed(), after.outcome)
-      and is_passed_down(database, name, Patch.new(), result)
+      and is_replanned(database, result, name, before.steps, database.live.listed())
   }
 
   scenario = find(database, name)
@@ -220,9 +271,17 @@ fn rerun(database: Database, name: Str, base: Base, all_steps: [Step]) -> Commit
 
 // Saves a scenario that has just run on `base`, and reruns all those on top of it.
 fn pass_down(database: Database, name: Str, take scenario: Scenario, base: Patch) -> Commit {
+  spec shown_here = (old scenario).outcome.changes.applied_to(database.view(base).records())
   claim stays_within(database, name, result)
-    and result.scenarios.get(name) == some(some(old scenario))
-  claim is_passed_down(database, name, base, result)
+    and identical(result.scenarios.get(name), some(some(old scenario)))
+  claim if database.is_stacked() { is_passed_down(database, result, name, shown_here) }
+  claim if database.is_sound()
+      and can_replace(database, name, old scenario)
+      and database.view(base).records() == database.records_of_base((old scenario).base) {
+    is_replanned(database, result, name, (old scenario).steps, database.view(base).records())
+  } by {
+    guarantees.only_reruns(database, result, name, old scenario)
+  }
 
   var commit = Commit {}, shown = Map<Name, Patch>()
   shown[name] = base.merged(scenario.outcome.changes)
@@ -230,10 +289,24 @@ fn pass_down(database: Database, name: Str, take scenario: Scenario, base: Patch
   commit.scenarios[name] = scenario
   members = database.family(name)[1..]
   for at, member in members {
-    invariant commit.records.is_empty() and commit.scenarios.get(name) == some(some(old scenario))
+    invariant commit.records.is_empty()
+      and identical(commit.scenarios.get(name), some(some(old scenario)))
+    invariant every other: Name {
+      commit.scenarios.has(other) == (other == name or members[..at].has(other))
+    }
+
     invariant every changed, _ in commit.scenarios { database.family(name).has(changed) }
-    invariant every parent, _ in shown { commit.scenarios.has(parent) }
-    invariant is_rerun(database, name, base, members[..at], commit, shown)
+    invariant every parent, patch in shown {
+      if database.is_stacked() {
+        database.view(patch).records() == shown_above(database, name, shown_here, parent)
+      }
+    }
+
+    invariant every other, _ in commit.scenarios {
+      if database.is_stacked() and other != name {
+        is_rerun(database, commit, name, shown_here, other)
+      }
+    }
 
     if commit.scenarios.has(member) { panic("a stack has no cycle") }
     child = database.scenarios[member]
@@ -242,8 +315,9 @@ fn pass_down(database: Database, name: Str, take scenario: Scenario, base: Patch
 
     // Most scenarios have no children, and a copy of the parent's records for each would be large.
     if not database.children(member).is_empty() {
-      shown[member] = shown[parent].merged(outcome.changes)
-      proof records.merges(shown[parent], outcome.changes, shown[member], database.live.listed())
+      patch = shown[parent].merged(outcome.changes)
+      proof records.merges(shown[parent], outcome.changes, patch, database.live.listed())
+      shown[member] = patch
     }
 
     commit.scenarios[member] = Scenario { ..child, outcome }
@@ -256,7 +330,7 @@ fn pass_down(database: Database, name: Str, take scenario: Scenario, base: Patch
 // and flags were, and closes them all.
 pub fn promote(database: Database, name: Str) -> Commit {
   // It succeeds just when no step fails on the current records, and writes just what the steps do.
-  spec planned = meaning.played(database.plan(name), database.live.listed())
+  spec planned = played(database.plan(name), database.live.listed())
   claim if database.is_stacked() {
     succeeds == (database.scenarios.has(name) and planned.flags.all(flag => flag is none))
       and if succeeds { database.view(result.records).records() == planned.records }

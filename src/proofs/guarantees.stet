@@ -197,3 +197,80 @@ pub proof fn only_discards(database: Database, commit: Commit, name: Name) {
 
   only_closes(database, commit)
 }
+
+// Says that a scenario may take the place of this one: it has the same parent, or else a snapshot.
+pub spec fn can_replace(database: Database, name: Name, scenario: Scenario) -> Bool {
+  database.scenarios.has(name)
+    and steps.is_run(scenario.steps, database.records_of_base(scenario.base), scenario.outcome)
+    and match scenario.base {
+      :snapshot(snapshot) => snapshot.is_trimmed(database.live)
+      :parent(parent) => database.is_child(name, parent)
+    }
+}
+
+pub proof fn only_reruns(database: Database, commit: Commit, name: Name, scenario: Scenario) {
+  base = database.records_of_base(scenario.base)
+  shown = played(scenario.steps, base).records
+
+  require database.is_sound(), can_replace(database, name, scenario)
+  require identical(commit.scenarios.get(name), some(some(scenario)))
+  require is_passed_down(database, commit, name, shown)
+
+  claim is_replanned(database, commit, name, scenario.steps, base)
+
+  prove every other: Name {
+    fits(database, commit, each => shown_after(database, name, shown, each), other)
+  } by {
+    rerun_fits(database, commit, name, scenario, other)
+  }
+
+  all_fit(database, commit, each => shown_after(database, name, shown, each))
+  prove every other, _ in database.scenarios {
+    database.is_within(other, name) or leaves_alone(database, commit, other)
+  }
+}
+
+spec fn shown_after(database: Database, name: Name, shown: [Record], other: Name) -> [Record] {
+  if database.is_within(other, name) {
+    shown_above(database, name, shown, other)
+  } else {
+    database.records_of(other)
+  }
+}
+
+proof fn rerun_fits(
+  database: Database,
+  commit: Commit,
+  name: Name,
+  scenario: Scenario,
+  other: Name,
+) {
+  shown = played(scenario.steps, database.records_of_base(scenario.base)).records
+
+  require database.is_sound(), can_replace(database, name, scenario)
+  require identical(commit.scenarios.get(name), some(some(scenario)))
+  require is_passed_down(database, commit, name, shown)
+
+  claim fits(database, commit, each => shown_after(database, name, shown, each), other)
+
+  runs_to_its_records(database, other)
+  within_by_parent(database, name, other)
+  if database.parent_of(other) is some(parent) {
+    prove commit.scenarios.get(parent) is not some(none)
+  }
+
+  if other == name {
+    prove shown_after(database, name, shown, other) == shown
+  } else if database.is_within(other, name) {
+    prove is_rerun(database, commit, name, shown, other)
+  } else {
+    prove not commit.scenarios.has(other)
+  }
+}
+
+pub proof fn within_by_parent(database: Database, name: Name, member: Name) {
+  claim database.is_within(member, name)
+    == (member == name
+      or (database.parent_of(member) is some(parent) and database.is_within(parent, name)))
+  claim if database.parent_of(name) is some(parent) { not database.is_within(parent, name) }
+}
