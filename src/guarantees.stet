@@ -119,3 +119,23 @@ pub spec fn commands_ran(added: [Step], flags: [Text?]) -> Bool {
   flags.size == added.size
     and every at, step in added { flags[at] is none or step.command is :assume(_) }
 }
+
+// What comes of running a scenario's steps, after those of all beneath it, on the current records.
+pub spec fn fresh(database: Database, name: Name) -> [Record] {
+  played(database.plan(name), database.live.listed()).records
+}
+
+// Says that a commit saves a scenario with the steps that it had, and the results and flags that
+// they give on the current records, or on what its parent makes of those.
+pub spec fn is_refreshed(database: Database, commit: Commit, name: Name) -> Bool {
+  database.scenarios.get(name) is some(before)
+    and commit.scenarios.get(name) is some(some(after))
+    and after.steps == before.steps
+    and match (before.base, after.base) {
+      (:snapshot(_), :snapshot(snapshot)) =>
+        snapshot.is_empty() and steps.is_run(after.steps, database.live.listed(), after.outcome)
+      (:parent(was), :parent(parent)) =>
+        parent == was and steps.is_run(after.steps, fresh(database, parent), after.outcome)
+      else => false
+    }
+}

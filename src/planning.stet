@@ -3,8 +3,8 @@
 import ./database { Base, Commit, Database, Name, Scenario, stack_has_plan }
 import ./evaluate { Problem, Scope }
 import ./guarantees {
-  can_replace, commands_ran, is_passed_down, is_replanned, is_rerun, shown_above, spares_all_but,
-  stays_within, will_show,
+  can_replace, commands_ran, fresh, is_passed_down, is_refreshed, keeps_sound, is_replanned,
+  is_rerun, shown_above, spares_all_but, stays_within, will_show,
 }
 import ./meaning { Context, played }
 import ./records { Patch, Record }
@@ -230,43 +230,113 @@ fn check_commands_ran(added: [Step], flags: [Text?]) {
 // to newer records by itself, since that would change the scenarios beneath it.
 pub fn refresh(database: Database, name: Str) -> Commit {
   claim if succeeds { stays_within(database, name, result) }
-  claim if database.is_sound()
-      and database.scenarios.get(name) is some(before)
-      and before.base is :snapshot(_) {
+  claim if database.is_sound() {
     succeeds
-      and result.scenarios.get(name) is some(some(after))
-      and after.base == :snapshot(Patch.new())
-      and is_replanned(database, result, name, before.steps, database.live.listed())
+      == (database.scenarios.get(name) is some(before)
+        and (before.base is :snapshot(_)
+          or database.snapshot_under(name) == database.live.listed()))
+  }
+
+  claim if succeeds and database.is_sound() {
+    spares_all_but(database, result, other => database.is_within(other, name))
+      and every member: Name {
+        result.scenarios.has(member) == database.is_within(member, name)
+          and if database.is_within(member, name) {
+            is_refreshed(database, result, member)
+              and will_show(database, result, member, fresh(database, member))
+          }
+      }
   }
 
   scenario = find(database, name)
-  if scenario.base is :snapshot(_) {
-    return rerun(database, name, :snapshot(Patch.new()), scenario.steps)
-  }
-
-  if database.behind(name) > 0 {
+  if scenario.base is :parent(_) and database.behind(name) > 0 {
     fail Refusal.parent_is_behind(name, database.lineage(name)[0])
   }
 
-  rerun(database, name, scenario.base, scenario.steps)
-}
+  base: Base = if scenario.base is :parent(parent) {
+    :parent(parent)
+  } else {
+    :snapshot(Patch.new())
+  }
 
-pub fn refresh_all(database: Database) -> Commit {
-  var commit = Commit {}
-  for name in database.scenarios.keys().sorted() {
-    if database.scenarios[name].base is :parent(_) { continue }
-    for member, scenario in refresh(database, name).scenarios {
-      commit.scenarios[member] = scenario
-    }
+  proof if database.is_sound() and scenario.base is :parent(parent) {
+    guarantees.is_fresh_already(database, parent)
+  }
+
+  patch = database.patch_of_base(base)
+  outcome = steps.run(scenario.steps, database.view(patch))
+  commit = pass_down(database, name, Scenario { base, steps: scenario.steps, outcome }, patch)
+  proof if database.is_sound() {
+    guarantees.refreshes_family(
+      database,
+      commit,
+      name,
+      scenario.steps,
+      database.view(patch).records(),
+    )
   }
 
   commit
 }
 
-fn rerun(database: Database, name: Str, base: Base, all_steps: [Step]) -> Commit {
-  patch = database.patch_of_base(base)
-  outcome = steps.run(all_steps, database.view(patch))
-  pass_down(database, name, Scenario { base, steps: all_steps, outcome }, patch)
+pub fn refresh_all(database: Database) -> Commit {
+  claim if succeeds { result.records.is_empty() }
+  claim if database.is_sound() {
+    succeeds
+      and keeps_sound(database, result)
+      and (every name: Name { result.scenarios.has(name) == database.scenarios.has(name) })
+      and every name, _ in database.scenarios {
+        is_refreshed(database, result, name)
+          and will_show(database, result, name, fresh(database, name))
+      }
+  }
+
+  var commit = Commit {}
+  names = database.scenarios.keys().sorted()
+  for at, name in names {
+    invariant commit.records.is_empty()
+    invariant every other, _ in commit.scenarios {
+      not database.is_sound() or is_refreshed(database, commit, other)
+    }
+
+    invariant every bottom in names[..at] {
+      if database.is_sound() and database.scenarios.get(bottom)?.base is some(:snapshot(_)) {
+        every other: Name {
+          if database.is_within(other, bottom) { commit.scenarios.has(other) }
+        }
+      }
+    }
+
+    if database.scenarios[name].base is :parent(_) { continue }
+    refreshed = refresh(database, name)
+    spec earlier = commit
+    for member, scenario in refreshed.scenarios {
+      invariant commit.records.is_empty()
+      invariant every other: Name {
+        identical(
+          commit.scenarios.get(other),
+          if refreshed.scenarios.has(other) and not _rest.has(other) {
+            refreshed.scenarios.get(other)
+          } else {
+            earlier.scenarios.get(other)
+          },
+        )
+      }
+
+      commit.scenarios[member] = scenario
+    }
+  }
+
+  proof if database.is_sound() {
+    prove every name, _ in database.scenarios { commit.scenarios.has(name) } by {
+      guarantees.has_a_bottom(database, name)
+      prove names.has(database.stack(name)[0]) and database.is_within(name, database.stack(name)[0])
+    }
+
+    guarantees.refreshes_all(database, commit)
+  }
+
+  commit
 }
 
 // Saves a scenario that has just run on `base`, and reruns all those on top of it.

@@ -274,3 +274,112 @@ pub proof fn within_by_parent(database: Database, name: Name, member: Name) {
       or (database.parent_of(member) is some(parent) and database.is_within(parent, name)))
   claim if database.parent_of(name) is some(parent) { not database.is_within(parent, name) }
 }
+
+proof fn fresh_by_parent(database: Database, name: Name) {
+  require database.is_stacked()
+  claim if database.scenarios.get(name) is some(scenario) {
+    base = if scenario.base is :parent(parent) {
+      fresh(database, parent)
+    } else {
+      database.live.listed()
+    }
+
+    fresh(database, name) == played(scenario.steps, base).records
+  }
+
+  if database.scenarios.get(name) is some(scenario) and scenario.base is :parent(parent) {
+    meaning.plays_on(database.plan(parent), scenario.steps, database.live.listed())
+  }
+}
+
+// A stack that isn't behind shows just what a refresh would give it.
+pub proof fn is_fresh_already(database: Database, name: Name) {
+  require database.is_sound(), database.scenarios.has(name)
+  require database.snapshot_under(name) == database.live.listed()
+  decreases database.depth(name)
+  claim database.records_of(name) == fresh(database, name)
+
+  fresh_by_parent(database, name)
+  runs_to_its_records(database, name)
+  if database.parent_of(name) is some(parent) { is_fresh_already(database, parent) }
+}
+
+proof fn fresh_above(database: Database, name: Name, member: Name) {
+  require database.is_stacked(), database.is_within(member, name)
+  decreases database.depth(member)
+  claim shown_above(database, name, fresh(database, name), member) == fresh(database, member)
+
+  within_by_parent(database, name, member)
+  fresh_by_parent(database, member)
+  if member != name and database.parent_of(member) is some(parent) {
+    fresh_above(database, name, parent)
+  }
+}
+
+// Refreshing a scenario refreshes all that's on top of it.
+pub proof fn refreshes_family(
+  database: Database,
+  commit: Commit,
+  name: Name,
+  all_steps: [Step],
+  base: [Record],
+) {
+  require database.is_stacked(), is_refreshed(database, commit, name)
+  require is_replanned(database, commit, name, all_steps, base)
+  require database.scenarios.get(name) is some(scenario)
+    and scenario.steps == all_steps
+    and base
+      == if scenario.base is :parent(parent) {
+        fresh(database, parent)
+      } else {
+        database.live.listed()
+      }
+
+  claim every member: Name {
+    if database.is_within(member, name) {
+      is_refreshed(database, commit, member)
+        and will_show(database, commit, member, fresh(database, member))
+    }
+  }
+
+  fresh_by_parent(database, name)
+  prove every member: Name {
+    if database.is_within(member, name) {
+      is_refreshed(database, commit, member)
+        and will_show(database, commit, member, fresh(database, member))
+    }
+  } by {
+    within_by_parent(database, name, member)
+    fresh_above(database, name, member)
+    if member != name and database.parent_of(member) is some(parent) {
+      fresh_above(database, name, parent)
+      prove is_rerun(database, commit, name, fresh(database, name), member)
+    }
+  }
+}
+
+pub proof fn refreshes_all(database: Database, commit: Commit) {
+  require database.is_stacked()
+  require every name, _ in commit.scenarios { is_refreshed(database, commit, name) }
+  require every name, _ in database.scenarios { commit.scenarios.has(name) }
+  claim keeps_sound(database, commit)
+  claim every name, _ in database.scenarios {
+    will_show(database, commit, name, fresh(database, name))
+  }
+
+  prove every name: Name { fits(database, commit, each => fresh(database, each), name) } by {
+    fresh_by_parent(database, name)
+    if database.scenarios.has(name) { prove is_refreshed(database, commit, name) }
+    if database.parent_of(name) is some(parent) { prove is_refreshed(database, commit, parent) }
+  }
+
+  all_fit(database, commit, each => fresh(database, each))
+}
+
+pub proof fn has_a_bottom(database: Database, name: Name) {
+  require database.is_stacked(), database.scenarios.has(name)
+  decreases database.depth(name)
+  claim database.scenarios.get(database.stack(name)[0])?.base is some(:snapshot(_))
+
+  if database.parent_of(name) is some(parent) { has_a_bottom(database, parent) }
+}
