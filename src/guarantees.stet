@@ -1,6 +1,6 @@
 // The terms in which the planning module's claims are stated. None of this runs.
 import ./database { Base, Commit, Database, Name, Scenario, carries_snapshots, older_parents_stack }
-import ./meaning { played }
+import ./meaning { Context, played }
 import ./records { Record }
 import ./steps
 import ./syntax { Step }
@@ -138,4 +138,38 @@ pub spec fn is_refreshed(database: Database, commit: Commit, name: Name) -> Bool
         parent == was and steps.is_run(after.steps, fresh(database, parent), after.outcome)
       else => false
     }
+}
+
+// Says that each assumption among these steps is true of the records that the earlier ones leave.
+pub spec fn assumptions_hold(plan: [Step], base: [Record]) -> Bool {
+  every at, step in plan {
+    if step.command is :assume(assumption) {
+      Context { records: played(plan[..at], base).records }.value(assumption) returns :truth(true)
+    }
+  }
+}
+
+// Says that once this commit has promoted `name`, a refresh or a promotion of `other` will run no
+// step of `name` or of those beneath it, and all the rest that it did before.
+pub spec fn will_skip_promoted(
+  database: Database,
+  commit: Commit,
+  name: Name,
+  other: Name,
+) -> Bool {
+  opaque
+  every after: Database {
+    if database.becomes(commit, after) {
+      after.plan(other) == unpromoted_steps(database, name, other)
+    }
+  }
+}
+
+spec fn unpromoted_steps(database: Database, name: Name, other: Name) -> [Step] {
+  decreases database.depth(other)
+
+  scenario = database.scenarios.get(other) else return []
+  if database.is_within(name, other) { return [] }
+  parent = database.parent_of(other) else return scenario.steps
+  unpromoted_steps(database, name, parent) + scenario.steps
 }

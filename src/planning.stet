@@ -3,8 +3,9 @@
 import ./database { Base, Commit, Database, Name, Scenario, stack_has_plan }
 import ./evaluate { Problem, Scope }
 import ./guarantees {
-  can_replace, commands_ran, fresh, is_passed_down, is_refreshed, keeps_sound, is_replanned,
-  is_rerun, shown_above, spares_all_but, stays_within, will_show,
+  can_replace, assumptions_hold, commands_ran, fresh, is_detached, is_promoted_or_kept,
+  will_skip_promoted, is_passed_down, is_refreshed, keeps_sound, is_replanned, is_rerun,
+  shown_above, spares_all_but, stays_within, will_show,
 }
 import ./meaning { Context, played }
 import ./records { Patch, Record }
@@ -406,6 +407,30 @@ pub fn promote(database: Database, name: Str) -> Commit {
       and if succeeds { database.view(result.records).records() == planned.records }
   }
 
+  // Nothing goes live on a false assumption.
+  claim if succeeds and database.is_stacked() {
+    assumptions_hold(database.plan(name), database.live.listed())
+  } by {
+    guarantees.unflagged_assumptions_hold(database.plan(name), database.live.listed())
+  }
+
+  // If the scenario isn't behind, what goes live is what the planner last saw.
+  claim if succeeds
+      and database.is_sound()
+      and database.snapshot_under(name) == database.live.listed() {
+    database.view(result.records).records() == database.records_of(name)
+  } by {
+    guarantees.is_fresh_already(database, name)
+  }
+
+  // Those that stay open keep their steps, flags and records, but not the steps that they sat on.
+  claim if succeeds and database.is_sound() {
+    spares_all_but(database, result, other => database.is_within(name, other))
+      and every other: Name { will_skip_promoted(database, result, name, other) }
+  } by {
+    guarantees.only_promotes(database, result, name)
+  }
+
   // It closes those scenarios and no other, so their steps can't run again.
   claim if succeeds {
     every other: Name {
@@ -426,6 +451,20 @@ pub fn promote(database: Database, name: Str) -> Commit {
       (scenarios.get(each) is some(none)) == (lineage.has(each) and not _rest.has(each))
     }
 
+    invariant every each: Name {
+      if _rest.has(each) {
+        not scenarios.has(each)
+      } else {
+        not database.is_stacked()
+          or is_promoted_or_kept(
+            database,
+            Commit { scenarios, records: outcome.changes },
+            name,
+            each,
+          )
+      }
+    }
+
     if lineage.has(other) {
       scenarios[other] = none
     } else if scenario.base is :parent(parent) and lineage.has(parent) {
@@ -439,7 +478,11 @@ pub fn promote(database: Database, name: Str) -> Commit {
 // A scenario that loses its parent keeps what it sat on as its snapshot. The parent's steps are in
 // the live records from then on, so a refresh won't run them again.
 fn detached(database: Database, scenario: Scenario) -> Scenario {
-  snapshot = database.patch_of_base(scenario.base).trimmed(database.live)
+  claim if database.is_stacked() { is_detached(database, scenario, result) }
+
+  base = database.patch_of_base(scenario.base)
+  snapshot = base.trimmed(database.live)
+  proof records.same_rows(database.view(snapshot).records(), database.view(base).records())
   Scenario { ..scenario, base: :snapshot(snapshot) }
 }
 

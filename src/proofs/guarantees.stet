@@ -383,3 +383,87 @@ pub proof fn has_a_bottom(database: Database, name: Name) {
 
   if database.parent_of(name) is some(parent) { has_a_bottom(database, parent) }
 }
+
+pub proof fn unflagged_assumptions_hold(plan: [Step], base: [Record]) {
+  require played(plan, base).flags.all(flag => flag is none)
+  decreases plan.size
+  claim assumptions_hold(plan, base)
+
+  if plan.size > 0 {
+    earlier = plan[..plan.size - 1]
+    prove played(plan, base).flags[..plan.size - 1] == played(earlier, base).flags
+    prove played(plan, base).flags[plan.size - 1] is none
+    unflagged_assumptions_hold(earlier, base)
+    prove every at in 0..earlier.size { plan[..at] == earlier[..at] }
+  }
+}
+
+// Says that a commit closes a scenario if it's promoted along with `name`, gives it a snapshot if
+// its parent is, and otherwise doesn't mention it.
+pub spec fn is_promoted_or_kept(
+  database: Database,
+  commit: Commit,
+  name: Name,
+  other: Name,
+) -> Bool {
+  if database.is_within(name, other) { return commit.scenarios.get(other) is some(none) }
+  if database.parent_of(other) is some(parent) and database.is_within(name, parent) {
+    commit.scenarios.get(other) is some(some(scenario))
+      and is_detached(database, database.scenarios[other], scenario)
+  } else {
+    not commit.scenarios.has(other)
+  }
+}
+
+pub spec fn is_detached(database: Database, before: Scenario, after: Scenario) -> Bool {
+  after.steps == before.steps
+    and identical(after.outcome, before.outcome)
+    and after.base is :snapshot(snapshot)
+    and snapshot.is_trimmed(database.live)
+    and database.view(snapshot).records() == database.records_of_base(before.base)
+}
+
+pub proof fn only_promotes(database: Database, commit: Commit, name: Name) {
+  require database.is_sound(),
+    every other: Name { is_promoted_or_kept(database, commit, name, other) }
+  claim spares_all_but(database, commit, other => database.is_within(name, other))
+  claim every other: Name { will_skip_promoted(database, commit, name, other) }
+
+  prove every other: Name { is_closed_or_kept(database, commit, other) } by {
+    prove is_promoted_or_kept(database, commit, name, other)
+    if database.parent_of(other) is some(parent) {
+      prove is_promoted_or_kept(database, commit, name, parent)
+    }
+  }
+
+  only_closes(database, commit)
+  prove every other: Name { will_skip_promoted(database, commit, name, other) } by {
+    prove every after: Database {
+      if database.becomes(commit, after) {
+        after.plan(other) == unpromoted_steps(database, name, other)
+      }
+    } by {
+      prove after.is_sound()
+      skips_promoted(database, commit, after, name, other)
+    }
+  }
+}
+
+proof fn skips_promoted(
+  database: Database,
+  commit: Commit,
+  after: Database,
+  name: Name,
+  other: Name,
+) {
+  require database.is_stacked(), after.is_stacked(), database.becomes(commit, after)
+  require every each: Name { is_promoted_or_kept(database, commit, name, each) }
+  decreases database.depth(other)
+  claim after.plan(other) == unpromoted_steps(database, name, other)
+
+  prove is_promoted_or_kept(database, commit, name, other)
+
+  if database.parent_of(other) is some(parent) {
+    skips_promoted(database, commit, after, name, parent)
+  }
+}
