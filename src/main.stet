@@ -3,12 +3,22 @@ import cli
 import error
 import io
 import system
+import server/wal
 import ./database { Commit, Database }
+import ./guarantees { keeps_sound }
 import ./planning { Refusal }
 import ./records { Patch }
 import ./report
 import ./store { NoStore, Store }
 import ./syntax { Expression, Step }
+
+// Whatever any command saves keeps the database sound, and there's no other way to add to the log.
+claim before Store.save(_, _, database, commit) {
+  if database.is_sound() { keeps_sound(database, commit) }
+}
+
+claim never uses wal.BlockingLog.append except [Store.save]
+claim never uses files except [Store.create, Store.read, Store.change]
 
 // Keeps live records, and what-if scenarios over them, in the folder STORE.
 data Options { store: cli.File, action: Action }
@@ -59,8 +69,28 @@ table Exit    | code: u8 {
 
 data BadInput { message: Text }
 
+spec fn may_change_live(action: Action) -> Bool {
+  action is :promote(_, _) or (action is :change(name, _, _) and name == planning.live_name)
+}
+
+spec fn is_query(action: Action) -> Bool {
+  action is :list | :steps(_) | :show(_, _) | :get(_, _) | :compare(_, _) | :diff(_, _)
+    or (action is :promote(_, promoting) and promoting.dry_run)
+}
+
 // Returns what to print.
 fn perform(store: Store, action: Action) -> Text {
+  // Only a promotion, or an edit of the live records, changes them.
+  claim before Store.save(_, _, _, commit) { commit.records.is_empty() or may_change_live(action) }
+
+  // A command is saved in one piece, and isn't confirmed unless that worked.
+  claim wal.BlockingLog.append.calls.size <= 1
+  claim if succeeds { wal.BlockingLog.append never failed }
+
+  // A query, a dry run, a refusal and a mistake in the input save nothing.
+  claim if is_query(action) { Store.change never called }
+  claim if fails Refusal(_) | BadInput(_) { Store.save never called }
+
   match action {
     :init => {
       store.create()

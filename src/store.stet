@@ -34,10 +34,17 @@ pub fn Store.change<E>(self, decide: fn(Database) -> Commit fails E) {
   commit = decide(database)
   if commit.is_empty() { return }
 
-  log.append(bytes.encode(commit))
+  @save(edit log, database, commit)
   database.apply(commit)
   log.set_checkpoint_size(@checkpoint_bytes)
   log.checkpoint_if_due(put => database.dump(part => put(bytes.encode(part))))
+}
+
+// The claims in main.stet are about this call. They need the database that the commit is for.
+fn Store.save(self, edit log: wal.BlockingLog, _database: Database, commit: Commit) {
+  claim if succeeds { wal.BlockingLog.append returned _ }
+
+  log.append(bytes.encode(commit))
 }
 
 // Readers take turns too. Opening the log may repair it, which makes sure that what a reader is
