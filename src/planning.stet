@@ -52,13 +52,17 @@ pub fn find(database: Database, name: Str) -> read Scenario {
   database.scenarios.get(name) else fail Refusal.no_scenario(name)
 }
 
+spec fn is_view(database: Database, name: Name) -> Bool {
+  name == live_name or database.scenarios.has(name)
+}
+
 spec fn records_named(database: Database, name: Name) -> [Record] {
   if name == live_name { database.live.listed() } else { database.records_of(name) }
 }
 
 // Returns the patch that shows a scenario's records, or the live ones.
 pub fn patch_named(database: Database, name: Str) -> Patch {
-  claim succeeds == (name == live_name or database.scenarios.has(name))
+  claim succeeds == is_view(database, name)
   claim if succeeds and database.is_stacked() {
     database.view(result).records() == records_named(database, name)
   }
@@ -70,7 +74,7 @@ pub fn patch_named(database: Database, name: Str) -> Patch {
 
 pub fn value_in(database: Database, name: Str, expression: Expression) -> Value {
   spec meant = Context { records: records_named(database, name) }.value(expression)
-  claim if database.is_stacked() and (name == live_name or database.scenarios.has(name)) {
+  claim if database.is_stacked() and is_view(database, name) {
     succeeds == (meant succeeds) and if succeeds { result == meant }
   }
 
@@ -109,6 +113,7 @@ fn is_name(name: Str) -> Bool {
 
 // `on` names the parent, or the live records.
 pub fn open(database: Database, name: Str, on: Str) -> Commit {
+  claim succeeds == (is_name(name) and not is_view(database, name) and is_view(database, on))
   claim if succeeds {
     result.records.is_empty() and not database.scenarios.has(name)
   }
@@ -522,6 +527,13 @@ pub fn discard(database: Database, name: Str, recursive: Bool) -> Commit {
       }
   } by {
     guarantees.only_discards(database, result, name)
+  }
+
+  claim if database.is_stacked() {
+    succeeds
+      == (database.scenarios.has(name)
+        and (recursive
+          or every other, _ in database.scenarios { not database.is_child(other, name) }))
   }
 
   claim if succeeds and not recursive {
