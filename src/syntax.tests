@@ -60,3 +60,37 @@ test "a damaged command is parsed or refused, without a panic" (at: u8, length: 
   _ = step_error_of("{cut}{noise}{line.last_bytes(Int(length))}")
   _ = error_of(noise)
 }
+
+// A step is saved as its text. If that didn't parse the same way again, its store couldn't be
+// opened.
+test "a step that's accepted reads back as the same step" {
+  edges = [
+    "",
+    " ",
+    "\t",
+    "\r",
+    "\u{b}",
+    "\u{c}",
+    "\u{a0}",
+    "\u{feff}",
+    "\u{2028}",
+    "\0",
+    "#",
+    "# é\r",
+  ]
+  var accepted = 0
+  for before in edges {
+    for inside in edges {
+      for after in edges {
+        step = parse_step("{before}{inside}assume 1 {inside}< 2{inside}{after}") catch _ {
+          continue
+        }
+
+        expect Step.from_stand_in(step.stand_in()) == step
+        accepted += 1
+      }
+    }
+  }
+
+  expect accepted > 0 and Step.from_stand_in("assume") is none
+}

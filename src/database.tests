@@ -1,0 +1,72 @@
+// The proofs stop at a commit in memory. These tests cover the way to the log and back.
+import ./records { Change }
+import ./values { Field, Id, Row, Value }
+
+fn read_back(commit: Commit) -> Commit {
+  bytes.try_decode<Commit>(bytes.encode(commit)) else panic("it doesn't read back")
+}
+
+fn change_of(value: Value?) -> Change {
+  held = value else return :deleted
+  :written(Row.empty().with_fields([Field { name: "n", value: held }]))
+}
+
+// A write with no value is a deletion.
+fn patch_of(writes: [(Value, Value?)]) -> Patch {
+  var patch = Patch.new()
+  for (id, value) in writes {
+    patch.put(Key { table_name: "t", id: Id.of_value(id) else continue }, change_of(value))
+  }
+
+  patch
+}
+
+test "a commit reads back as it was saved" (
+  live: List<(Value, Value?)>,
+  snapshot: List<(Value, Value?)>,
+  own: List<(Value, Value?)>,
+  value: Value,
+  flag: Text?,
+) {
+  steps: List<Step> = [syntax.parse_step("put t[1] \{ n: {value} }")]
+  outcome = Outcome { changes: patch_of(own), flags: [flag] }
+  var commit = Commit { records: patch_of(live) }
+  commit.scenarios["bottom"] = Scenario { base: :snapshot(patch_of(snapshot)), steps, outcome }
+  commit.scenarios["top"] = Scenario { base: :parent("bottom"), steps, outcome }
+  commit.scenarios["closed"] = none
+
+  saved = read_back(commit)
+  expect saved.scenarios == commit.scenarios and saved.records == commit.records
+}
+
+fn listed(database: Database, patch: Patch) -> List<Text> {
+  database.view(patch).scan_all().map(record => "{record.key} {record.row}")
+}
+
+test "a checkpoint has every record, and children that come before their parents" {
+  batch = records_per_dumped_commit
+  size = each(0, 1, batch - 1, batch, batch + 1, 2 * batch + 1)
+  var database = Database.new()
+  database.apply(Commit {
+    records: patch_of(List.filled_by(size, n => (Value.number(n), some(Value.number(n))))),
+  })
+
+  snapshot = patch_of([(:number(0), :text("earlier")), (:number(size), :text("gone since"))])
+  outcome = Outcome { changes: patch_of([(:number(1), none)]), flags: [] }
+  var commit = Commit {}
+  commit.scenarios["top"] = Scenario { base: :parent("bottom"), steps: [], outcome }
+  commit.scenarios["bottom"] = Scenario {
+    base: :snapshot(snapshot),
+    steps: [],
+    outcome: Outcome.empty(),
+  }
+
+  database.apply(commit)
+
+  var rebuilt = Database.new()
+  database.dump(part => rebuilt.apply(read_back(part)))
+  expect listed(rebuilt, Patch.new()).size == size
+  expect listed(rebuilt, Patch.new()) == listed(database, Patch.new())
+  expect rebuilt.scenarios == database.scenarios
+  expect listed(rebuilt, rebuilt.patch_of("top")) == listed(database, database.patch_of("top"))
+}
