@@ -363,3 +363,28 @@ test "a damaged store is refused, and left as it is" with scenarios {
     expect log_files() == files
   })
 }
+
+// The first release wrote these files. Steps are saved as text, so a change to the parser could
+// make a store unreadable, or change what its steps do, and leave the saved types as they were.
+const first_release_log = embed "golden/"
+
+test "a store from the first release opens, and its steps still do the same" with scenarios {
+  scenarios.run(main, autostart: false, () => {
+    for (name, contents) in first_release_log { write_file("mill/{name}", contents) }
+    night = [
+      `put loom["A"] { capacity: 1000, idle: false }`,
+      `put order[3] { loom: "A", low: 3, meters: 14, rank: 2 }`,
+      `put shift["n"] { ok: true, top: 601 }`,
+    ]
+    expect trials("show night").lines() == night
+    expect trials("get live order[2].loom") == "\"é\"\n"
+    expect trials("list").lines() == [
+      "night\ton=rush\tsteps=4\tflagged=0\tbehind=1", "rush\ton=live\tsteps=4\tflagged=1\tbehind=1",
+    ]
+
+    _ = trials("edit live 'delete order[4]'")
+    expect trials("refresh")
+      == "rush\t4\tassume sum(o in order: o.meters) < 100\tFLAGGED: 612 < 100 is false\n"
+    expect trials("show night").lines() == night
+  })
+}
