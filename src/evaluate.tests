@@ -44,6 +44,10 @@ test "each comparison" {
   ] {
     expect [1, 2, 10].map(n => answer("{n} {symbol} 2")).join(" ") == answers
     expect ["a", "b", "c"].map(s => answer("\"{s}\" {symbol} \"b\"")).join(" ") == answers
+    expect ["false {symbol} true", "true {symbol} true", "true {symbol} false"]
+        .map(text => answer(text))
+        .join(" ")
+      == answers
   }
 }
 

@@ -2,6 +2,7 @@
 import server/scenarios {
   CommandResult, check_all_or_nothing, check_concurrent, run_command, read_file_bytes, write_file,
 }
+import ./values { Value }
 
 // Runs a command on the store `mill`, expects it to succeed, and returns what it printed.
 fn trials(arguments: Str, input: Str = "") -> Text {
@@ -213,6 +214,71 @@ test "a scenario is compared with its base, or with another, record by record" w
   })
 }
 
+test "a stacked scenario is compared with its parent, and counts every flag beneath it"
+    with scenarios {
+  with_mill(() => {
+    open_stack()
+    expect trials("diff late").lines()
+      == [`- order[1] { loom: "A", meters: 50012 }`, `+ order[1] { loom: "A", meters: 500123 }`]
+
+    for name in ["rush", "night", "late", "day"] { _ = trials("edit {name} 'assume false'") }
+    expect trials("compare 0 late") == "late\t0\tflagged=3\tbehind=0\n"
+    expect run_command("mill promote late").stdout
+      == ["rush", "night", "late"]
+        .map(name => "{name}\t2\tassume false\tFLAGGED: it's false\n")
+        .join("")
+  })
+}
+
+test "each command refuses a scenario that isn't open" with scenarios {
+  with_mill(() => {
+    for arguments in [
+      "edit x 'assume true'",
+      "drop x 1",
+      "refresh x",
+      "promote x",
+      "promote x --dry-run",
+      "discard x",
+      "steps x",
+      "show x",
+      "get x 1",
+      "compare 1 live x",
+      "diff x",
+      "diff x live",
+      "diff live x",
+    ] {
+      expect_error(arguments, 1, "there's no open scenario x")
+    }
+  })
+}
+
+test "a mistake in an expression is reported, and has no value" with scenarios {
+  with_mill(() => {
+    for arguments in ["get live '1 +'", "compare '1 +' live"] {
+      expect_error(arguments, 2, "column 4: expected a value")
+    }
+  })
+}
+
+test "a step can't break a row of output, or reach the terminal" with scenarios {
+  with_mill(() => {
+    _ = trials("open rush") + trials("edit rush", "assume true # a\tb\rc\u{1b}[2J")
+    row = trials("steps rush")
+    expect row.count("\t") == 3 and not row.contains("\r") and not row.contains("\u{1b}")
+  })
+}
+
+test "what show prints makes the same records" (id: Value, value: Value) with scenarios {
+  with_mill(() => {
+    key = if id is :truth(_) { "a[0]" } else { "a[{id}]" }
+    _ = trials("edit live", "put {key} \{ n: {value} }")
+    shown = trials("show live")
+    _ = trials("edit live 'delete x in a' 'delete x in order'") + trials("edit live", shown)
+    expect trials("show live") == shown
+    _ = trials("edit live", "assume {key}.n == {value}")
+  })
+}
+
 test "promotion goes by the current records, and not by the last refresh" with scenarios {
   with_mill(() => {
     _ = trials("open rush") + trials("open night --on rush")
@@ -334,6 +400,25 @@ test "a promotion can't slip inside an edit of the live records" with scenarios 
   })
 }
 
+// Each pair would leave a child without its parent, or with stale results, if both went by what
+// they read before the other had saved.
+test "commands on one stack take turns" with scenarios {
+  (first, second) = each(
+    ("open late --on night", "discard night"),
+    ("discard night", "open late --on night"),
+    (Writer.edit_rush.arguments, "edit night 'update order[1] \{ meters: it.meters * 3 }'"),
+    ("refresh", Writer.edit_live.arguments),
+  )
+  with_busy_mill(() => check_concurrent("mill {first}", "mill {second}", reads: state_reads))
+}
+
+test "a query or an init neither disturbs a checkpoint nor fails for it" with scenarios {
+  other = each("mill compare order[1].meters live night", "mill init")
+  writer = "mill {Writer.long_edit.arguments}"
+  (first, second) = each((other, writer), (writer, other))
+  with_busy_mill(() => check_concurrent(first, second, reads: state_reads))
+}
+
 fn log_files() -> List<List<u8>> {
   [0, 1].map(n => read_file_bytes("mill/trials.{n}") else panic("the log has two files"))
 }
@@ -345,6 +430,15 @@ test "a checkpoint drops what's closed, and keeps what's open" with scenarios {
     _ = trials(Writer.long_edit.arguments)
     expect not log_files().any(file => file.contains("doomed"))
     expect meters("live rush night") == "8 501 1002"
+  })
+}
+
+test "a command that changes nothing writes nothing" with scenarios {
+  with_mill(() => {
+    _ = trials("list")  // The first run after a write trims the log's spare room.
+    before = log_files()
+    _ = trials("edit live 'assume true'") + trials("refresh")
+    expect log_files() == before
   })
 }
 

@@ -32,3 +32,7 @@ trials open side --on level100
 [ "$(trials get side "$total")" = 1000000 ]
 trials discard side
 [ "$(trials show live | wc -l)" -eq 100199 ]
+
+# A query whose reader has stalled doesn't hold the store.
+trials show live | { read -r _; timeout 60 "$PROGRAM" mill open meanwhile; cat > /dev/null; }
+[ "$(trials list | cut -f1)" = meanwhile ]

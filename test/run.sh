@@ -11,3 +11,20 @@ set -eu
 "$PROGRAM" copy edit live < dump
 "$PROGRAM" copy show live | diff dump -
 [ "$("$PROGRAM" copy get live 'order[1].meters')" = -5 ]
+
+# Exit codes 1 and 2 tell a script that nothing changed, so that it's safe to repeat a command.
+exits_with() {
+  expected=$1
+  shift
+  code=0
+  "$PROGRAM" "$@" 2> errors || code=$?
+  [ "$code" = "$expected" ] || { echo "$* exited with $code" >&2; cat errors >&2; exit 1; }
+}
+
+"$PROGRAM" mill open rush
+"$PROGRAM" mill edit rush 'delete order[1]'
+exits_with 4 mill promote rush > /dev/full
+[ "$("$PROGRAM" mill get live 'count(o in order)')" = 0 ]
+
+exits_with 2 mill edit live < .
+exits_with 3 dump/inner init
