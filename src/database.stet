@@ -88,10 +88,7 @@ pub fn Database.apply(edit self, commit: Commit) {
     }
   }
 
-  spec saved = @scenarios
   for _, edit scenario in @scenarios { scenario.preserve(@live, commit.records) }
-  prove every name: Name { @scenarios.has(name) == saved.has(name) }
-  prove every name, before in saved { is_carried(before, @scenarios[name], @live, commit.records) }
   @live.apply(commit.records)
 }
 

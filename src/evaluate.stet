@@ -196,7 +196,6 @@ fn Scope.total(self, selection: Selection, body: Expression) -> i128 {
   for record in @view.scan(selection.table_name) {
     spec rest = @context().total(_rest.remaining(), selection.filter, body, total)
 
-    invariant inner.is_inside(self)
     invariant if rest returns answer { meant returns answer }
     invariant if rest fails problem { meant fails problem }
 
@@ -217,7 +216,6 @@ fn Scope.best(self, selection: Selection, body: Expression, beats: Comparison) -
   for record in @view.scan(selection.table_name) {
     spec rest = @context().best(_rest.remaining(), selection.filter, body, beats, best)
 
-    invariant inner.is_inside(self)
     invariant if rest returns answer { meant returns answer }
     invariant if rest fails problem { meant fails problem }
 
@@ -240,7 +238,6 @@ fn Scope.finds(self, selection: Selection, test: Expression, wanted: Bool) -> Bo
   for record in @view.scan(selection.table_name) {
     spec rest = @context().finds(_rest.remaining(), selection.filter, test, wanted)
 
-    invariant inner.is_inside(self)
     invariant if rest returns answer { meant returns answer }
     invariant if rest fails problem { meant fails problem }
 

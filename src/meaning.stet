@@ -5,7 +5,7 @@ import ./evaluate { Problem, calculate, compare }
 import ./records { Change, Record, row_in, table_in, with_change }
 import ./steps { describe }
 import ./syntax {
-  Address, Aggregate, Comparison, Expression, Operator, Reference, Selection, Assignment, Command,
+  Address, Aggregate, Assignment, Command, Comparison, Expression, Operator, Reference, Selection,
   Step, Target,
 }
 import ./values { Field, Id, Key, Row, Value }
@@ -34,10 +34,7 @@ pub proof fn plays_on(first: [Step], later: [Step], base: [Record]) {
   claim played(first + later, base).records == played(later, before.records).records
   claim played(first + later, base).flags == before.flags + played(later, before.records).flags
 
-  if later.size > 0 {
-    plays_on(first, later[..later.size - 1], base)
-    prove (first + later)[..first.size + later.size - 1] == first + later[..later.size - 1]
-  }
+  if later.size > 0 { plays_on(first, later[..later.size - 1], base) }
 }
 
 // The records after one command.

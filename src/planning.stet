@@ -3,9 +3,9 @@
 import ./database { Base, Commit, Database, Name, Scenario, stack_has_plan }
 import ./evaluate { Problem, Scope }
 import ./guarantees {
-  can_replace, assumptions_hold, commands_ran, fresh, is_detached, is_promoted_or_kept,
-  will_skip_promoted, is_passed_down, is_refreshed, keeps_sound, is_replanned, is_rerun,
-  shown_above, spares_all_but, stays_within, will_show,
+  assumptions_hold, can_replace, commands_ran, fresh, is_detached, is_passed_down,
+  is_promoted_or_kept, is_refreshed, is_replanned, is_rerun, keeps_sound, shown_above,
+  spares_all_but, stays_within, will_show, will_skip_promoted,
 }
 import ./meaning { Context, played }
 import ./records { Patch, Record }
@@ -168,7 +168,6 @@ pub fn append(database: Database, name: Str, added: [Step]) -> Commit {
   base = database.patch_of_base(scenario.base)
   shown = base.merged(scenario.outcome.changes)
   proof records.merges(base, scenario.outcome.changes, shown, database.live.listed())
-  proof if database.is_sound() { guarantees.runs_to_its_records(database, name) }
   outcome = steps.run(added, database.view(shown))
   check_commands_ran(added, outcome.flags)
 
@@ -176,13 +175,6 @@ pub fn append(database: Database, name: Str, added: [Step]) -> Commit {
   scenario.outcome.flags.extend(outcome.flags)
   scenario.outcome.changes.merge(outcome.changes)
   proof meaning.plays_on(before.steps, added, database.view(base).records())
-  proof records.merges(
-    before.outcome.changes,
-    outcome.changes,
-    scenario.outcome.changes,
-    database.view(base).records(),
-  )
-  prove if database.is_sound() { can_replace(database, name, scenario) }
   pass_down(database, name, scenario, base)
 }
 
@@ -545,13 +537,6 @@ pub fn discard(database: Database, name: Str, recursive: Bool) -> Commit {
   if family.size > 1 and not recursive { fail Refusal.has_child(name, family[1]) }
 
   var commit = Commit {}
-  for at, member in family {
-    invariant commit.records.is_empty()
-    invariant every other: Name { commit.scenarios.has(other) == family[..at].has(other) }
-    invariant every _, changed in commit.scenarios { changed is none }
-
-    commit.scenarios[member] = none
-  }
-
+  for member in family { commit.scenarios[member] = none }
   commit
 }

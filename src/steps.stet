@@ -30,14 +30,12 @@ pub fn run(steps: [Step], base: View) -> Outcome {
     invariant View { live: base.live, patch }.records()
       == played(steps[..at], base.records()).records
 
-    prove steps[..at + 1][..at] == steps[..at]
     match attempt(step.command, View { live: base.live, patch }) {
       :done(changes) => {
-        spec (shown, changed) = (patch, outcome.changes)
+        spec shown = patch
         patch.merge(changes)
         outcome.changes.merge(changes)
         proof records.merges(shown, changes, patch, base.live.listed())
-        proof records.merges(changed, changes, outcome.changes, base.records())
         outcome.flags.push(none)
       }
       :failed(reason) => outcome.flags.push(reason)
@@ -115,7 +113,6 @@ fn changes_to(target: Target, fields: read List<Assignment>?, scope: Scope) -> P
       spec so_far = changes.applied_to(context.records)
       spec rest = context.edited_each(_rest.remaining(), selection.filter, fields, so_far)
 
-      invariant inner.is_inside(scope)
       invariant if rest returns answer { meant returns answer }
       invariant if rest fails problem { meant fails problem }
 

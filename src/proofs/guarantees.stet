@@ -87,26 +87,14 @@ proof fn one_fits(
   claim steps.is_run(scenario.steps, after.records_of_base(scenario.base), scenario.outcome)
   claim if scenario.base is :snapshot(snapshot) { snapshot.is_trimmed(after.live) }
 
-  prove fits(database, commit, shown, name)
   carries_snapshots(database, commit, after, name)
   if commit.over(name, database.scenarios.get(name)) is some(saved) {
-    prove identical(scenario.outcome, saved.outcome) and scenario.steps == saved.steps
     if scenario.base is :parent(parent) {
       one_fits(database, commit, shown, after, parent)
       prove saved.base is :parent(on) and on == parent
     }
 
     prove runs_to(scenario, after.records_of_base(scenario.base), shown(name))
-  }
-
-  shows_its_changes(after, name)
-}
-
-proof fn shows_its_changes(database: Database, name: Name) {
-  require database.is_stacked()
-  claim if database.scenarios.get(name) is some(scenario) {
-    database.records_of(name)
-      == scenario.outcome.changes.applied_to(database.records_of_base(scenario.base))
   }
 }
 
@@ -123,13 +111,6 @@ pub proof fn runs_to_its_records(database: Database, name: Name) {
 pub proof fn only_closes(database: Database, commit: Commit) {
   require database.is_sound(), every name: Name { is_closed_or_kept(database, commit, name) }
   claim spares_all_but(database, commit, name => commit.scenarios.get(name) is some(none))
-
-  prove every name: Name {
-    fits(database, commit, each => database.records_of(each), name)
-  } by {
-    prove is_closed_or_kept(database, commit, name)
-    runs_to_its_records(database, name)
-  }
 
   all_fit(database, commit, each => database.records_of(each))
 }
@@ -161,18 +142,6 @@ pub proof fn only_opens(database: Database, commit: Commit, name: Name, base: Ba
   claim spares_all_but(database, commit, _ => false)
   claim will_show(database, commit, name, database.records_of_base(base))
 
-  prove every other: Name {
-    fits(
-      database,
-      commit,
-      each => if each == name { database.records_of_base(base) } else { database.records_of(each) },
-      other,
-    )
-  } by {
-    runs_to_its_records(database, other)
-    cases other == name
-  }
-
   all_fit(database, commit, each => if each == name {
     database.records_of_base(base)
   } else {
@@ -187,13 +156,6 @@ pub proof fn only_discards(database: Database, commit: Commit, name: Name) {
   }
 
   claim spares_all_but(database, commit, other => database.is_within(other, name))
-
-  prove every other: Name { is_closed_or_kept(database, commit, other) } by {
-    if database.scenarios.get(other)?.base is some(:parent(parent)) {
-      prove database.stack(other) == database.stack(parent) + [other]
-      prove if database.is_within(parent, name) { database.is_within(other, name) }
-    }
-  }
 
   only_closes(database, commit)
 }
@@ -225,9 +187,6 @@ pub proof fn only_reruns(database: Database, commit: Commit, name: Name, scenari
   }
 
   all_fit(database, commit, each => shown_after(database, name, shown, each))
-  prove every other, _ in database.scenarios {
-    database.is_within(other, name) or leaves_alone(database, commit, other)
-  }
 }
 
 spec fn shown_after(database: Database, name: Name, shown: [Record], other: Name) -> [Record] {
@@ -253,19 +212,7 @@ proof fn rerun_fits(
 
   claim fits(database, commit, each => shown_after(database, name, shown, each), other)
 
-  runs_to_its_records(database, other)
   within_by_parent(database, name, other)
-  if database.parent_of(other) is some(parent) {
-    prove commit.scenarios.get(parent) is not some(none)
-  }
-
-  if other == name {
-    prove shown_after(database, name, shown, other) == shown
-  } else if database.is_within(other, name) {
-    prove is_rerun(database, commit, name, shown, other)
-  } else {
-    prove not commit.scenarios.has(other)
-  }
 }
 
 pub proof fn within_by_parent(database: Database, name: Name, member: Name) {
@@ -300,7 +247,6 @@ pub proof fn is_fresh_already(database: Database, name: Name) {
   claim database.records_of(name) == fresh(database, name)
 
   fresh_by_parent(database, name)
-  runs_to_its_records(database, name)
   if database.parent_of(name) is some(parent) { is_fresh_already(database, parent) }
 }
 
@@ -309,7 +255,6 @@ proof fn fresh_above(database: Database, name: Name, member: Name) {
   decreases database.depth(member)
   claim shown_above(database, name, fresh(database, name), member) == fresh(database, member)
 
-  within_by_parent(database, name, member)
   fresh_by_parent(database, member)
   if member != name and database.parent_of(member) is some(parent) {
     fresh_above(database, name, parent)
@@ -351,10 +296,6 @@ pub proof fn refreshes_family(
   } by {
     within_by_parent(database, name, member)
     fresh_above(database, name, member)
-    if member != name and database.parent_of(member) is some(parent) {
-      fresh_above(database, name, parent)
-      prove is_rerun(database, commit, name, fresh(database, name), member)
-    }
   }
 }
 
@@ -369,8 +310,6 @@ pub proof fn refreshes_all(database: Database, commit: Commit) {
 
   prove every name: Name { fits(database, commit, each => fresh(database, each), name) } by {
     fresh_by_parent(database, name)
-    if database.scenarios.has(name) { prove is_refreshed(database, commit, name) }
-    if database.parent_of(name) is some(parent) { prove is_refreshed(database, commit, parent) }
   }
 
   all_fit(database, commit, each => fresh(database, each))
@@ -389,13 +328,7 @@ pub proof fn unflagged_assumptions_hold(plan: [Step], base: [Record]) {
   decreases plan.size
   claim assumptions_hold(plan, base)
 
-  if plan.size > 0 {
-    earlier = plan[..plan.size - 1]
-    prove played(plan, base).flags[..plan.size - 1] == played(earlier, base).flags
-    prove played(plan, base).flags[plan.size - 1] is none
-    unflagged_assumptions_hold(earlier, base)
-    prove every at in 0..earlier.size { plan[..at] == earlier[..at] }
-  }
+  if plan.size > 0 { unflagged_assumptions_hold(plan[..plan.size - 1], base) }
 }
 
 // Says that a commit closes a scenario if it's promoted along with `name`, gives it a snapshot if
@@ -429,13 +362,6 @@ pub proof fn only_promotes(database: Database, commit: Commit, name: Name) {
   claim spares_all_but(database, commit, other => database.is_within(name, other))
   claim every other: Name { will_skip_promoted(database, commit, name, other) }
 
-  prove every other: Name { is_closed_or_kept(database, commit, other) } by {
-    prove is_promoted_or_kept(database, commit, name, other)
-    if database.parent_of(other) is some(parent) {
-      prove is_promoted_or_kept(database, commit, name, parent)
-    }
-  }
-
   only_closes(database, commit)
   prove every other: Name { will_skip_promoted(database, commit, name, other) } by {
     prove every after: Database {
@@ -443,7 +369,6 @@ pub proof fn only_promotes(database: Database, commit: Commit, name: Name) {
         after.plan(other) == unpromoted_steps(database, name, other)
       }
     } by {
-      prove after.is_sound()
       skips_promoted(database, commit, after, name, other)
     }
   }

@@ -44,28 +44,15 @@ proof fn overlay_is_in_order(records: [Record], changes: [Entry<Key, Change>]) {
   claim is_in_order(overlay(records, changes))
 
   if changes.size == 0 { return }
-  prove sorted.is_ascending(changes[1..])
-  if records.size > 0 { prove is_in_order(records[1..]) }
   if records.size > 0 and sorted.lt(records[0].key, changes[0].key) {
     overlay_is_in_order(records[1..], changes)
     prove every change in changes { sorted.lt(records[0].key, change.key) }
-    prove every record in records[1..] { sorted.lt(records[0].key, record.key) }
-    goes_first(records[0], overlay(records[1..], changes))
     return
   }
 
   rest = if records.size > 0 and records[0].key == changes[0].key { records[1..] } else { records }
   overlay_is_in_order(rest, changes[1..])
-  prove every record in rest { sorted.lt(changes[0].key, record.key) }
   prove every change in changes[1..] { sorted.lt(changes[0].key, change.key) }
-  if changes[0].value is :written(row) {
-    goes_first(Record { key: changes[0].key, row }, overlay(rest, changes[1..]))
-  }
-}
-
-proof fn goes_first(first: Record, rest: [Record]) {
-  require is_in_order(rest), every record in rest { sorted.lt(first.key, record.key) }
-  claim is_in_order([first] + rest)
 }
 
 proof fn overlay_shows(records: [Record], changes: [Entry<Key, Change>], key: Key) {
@@ -74,8 +61,6 @@ proof fn overlay_shows(records: [Record], changes: [Entry<Key, Change>], key: Ke
   claim row_in(overlay(records, changes), key) == changed(changes, key, row_in(records, key))
 
   if changes.size == 0 { return }
-  prove sorted.is_ascending(changes[1..])
-  if records.size > 0 { prove is_in_order(records[1..]) }
   if records.size > 0 and sorted.lt(records[0].key, changes[0].key) {
     overlay_shows(records[1..], changes, key)
     prove every change in changes { change.key != records[0].key }
@@ -84,19 +69,7 @@ proof fn overlay_shows(records: [Record], changes: [Entry<Key, Change>], key: Ke
 
   rest = if records.size > 0 and records[0].key == changes[0].key { records[1..] } else { records }
   overlay_shows(rest, changes[1..], key)
-  prove every record in rest { record.key != changes[0].key }
   prove every change in changes[1..] { change.key != changes[0].key }
-  if key == changes[0].key {
-    prove row_in(rest, key) is none and sorted.index_of(changes[1..], key) < 0
-  } else {
-    prove row_in(rest, key) == row_in(records, key)
-    prove changed(changes, key, row_in(rest, key)) == changed(changes[1..], key, row_in(rest, key))
-  }
-}
-
-pub proof fn finds_each(records: [Record]) {
-  require is_in_order(records)
-  claim every record in records { row_in(records, record.key) == record.row }
 }
 
 // Two lists that are in order are equal if they have the same row for each key.
@@ -110,11 +83,6 @@ pub proof fn same_rows(a: [Record], b: [Record]) {
   if a.size == 0 or b.size == 0 { return }
   prove every record in a[1..] { sorted.lt(a[0].key, record.key) }
   prove every record in b[1..] { sorted.lt(b[0].key, record.key) }
-  prove a[0] == b[0]
-  prove every key: Key { row_in(a[1..], key) == row_in(b[1..], key) } by {
-    prove row_in(a, key) == row_in(b, key)
-    cases key == a[0].key
-  }
 
   same_rows(a[1..], b[1..])
 }
@@ -147,19 +115,9 @@ proof fn no_name_between(name: [u8], other: [u8]) {
   claim name.less(name + [0])
   decreases name.size
 
-  if name.size > 0 and other.size > 0 {
-    if name[0] == other[0] {
-      no_name_between(name[1..], other[1..])
-      less_past(other, name, 1)
-      less_past(other, name + [0], 1)
-      prove (name + [0])[1..] == name[1..] + [0]
-    } else {
-      less_past(other, name, 0)
-      less_past(other, name + [0], 0)
-    }
+  if name.size > 0 and other.size > 0 and name[0] == other[0] {
+    no_name_between(name[1..], other[1..])
   }
-
-  less_past(name, name + [0], name.size)
 }
 
 proof fn bounds_hold_table(first: Key, end: Key, key: Key) {
@@ -231,9 +189,6 @@ pub proof fn size_counts_differences(patch: Patch, live: Records) {
   claim (patch.size() == 0) == (View { live, patch }.records() == live.listed())
 
   entries = patch.changes.entries()
-  patch.changes.size_counts_entries()
-  patch.changes.is_ascending_when_valid()
-  if entries.size > 0 { prove patch.changes.has(entries[0].key) }
   prove are_differences(
     entries.map(entry => entry.key),
     View { live, patch }.records(),

@@ -87,7 +87,6 @@ pub proof fn older_parents_stack(database: Database, birth: fn(Name) -> Int) {
     if scenario.base is :parent(parent) { database.depth(parent) < database.depth(name) }
   } by {
     if scenario.base is :parent(parent) {
-      fewer_elders(database.scenarios.entry_list(), birth, parent, birth(name))
       depth_settles(database, birth, parent, database.scenarios.size - 1)
     }
   }
@@ -95,22 +94,6 @@ pub proof fn older_parents_stack(database: Database, birth: fn(Name) -> Int) {
 
 spec fn elders(entries: [MapEntry<Name, Scenario>], birth: fn(Name) -> Int, time: Int) -> Int {
   entries.count(entry => birth(entry.key) < time)
-}
-
-proof fn fewer_elders(
-  entries: [MapEntry<Name, Scenario>],
-  birth: fn(Name) -> Int,
-  name: Name,
-  time: Int,
-) {
-  require birth(name) < time
-  decreases entries.size
-  claim elders(entries, birth, birth(name)) <= elders(entries, birth, time)
-  claim if any entry in entries { entry.key == name } {
-    elders(entries, birth, birth(name)) < elders(entries, birth, time)
-  }
-
-  if entries.size > 0 { fewer_elders(entries[..entries.size - 1], birth, name, time) }
 }
 
 // A scenario has no more beneath it than are older than it, so a higher limit changes nothing.
@@ -121,8 +104,6 @@ proof fn depth_settles(database: Database, birth: fn(Name) -> Int, name: Name, l
   claim database.depth_up_to(name, limit) == database.depth_up_to(name, limit + 1)
 
   if database.scenarios.get(name)?.base is some(:parent(parent)) {
-    fewer_elders(database.scenarios.entry_list(), birth, parent, birth(name))
-    prove limit > 0
     depth_settles(database, birth, parent, limit - 1)
   }
 }
