@@ -51,6 +51,13 @@ pub spec fn stays_within(database: Database, name: Str, commit: Commit) -> Bool 
     and every changed, _ in commit.scenarios { database.family(name).has(changed) }
 }
 
+// Says that a commit saves a scenario with the parent or the snapshot that it had.
+pub spec fn keeps_base(database: Database, name: Name, commit: Commit) -> Bool {
+  database.scenarios.get(name) is some(before)
+    and commit.scenarios.get(name) is some(some(after))
+    and identical(after.base, before.base)
+}
+
 // Says that a commit saves a scenario that's exactly these steps run on `base`, and passes that
 // down.
 pub spec fn is_replanned(

@@ -4,7 +4,7 @@ import ./database { Base, Commit, Database, Name, Scenario, stack_has_plan }
 import ./evaluate { Problem, Scope }
 import ./guarantees {
   assumptions_hold, can_replace, commands_ran, fresh, is_detached, is_passed_down,
-  is_promoted_or_kept, is_refreshed, is_replanned, is_rerun, keeps_sound, shown_above,
+  is_promoted_or_kept, is_refreshed, is_replanned, is_rerun, keeps_base, keeps_sound, shown_above,
   spares_all_but, stays_within, will_show, will_skip_promoted,
 }
 import ./meaning { Context, played }
@@ -122,6 +122,12 @@ pub fn open(database: Database, name: Str, on: Str) -> Commit {
     every changed, _ in result.scenarios { changed == name }
   }
 
+  claim if succeeds {
+    result.scenarios.get(name) is some(some(opened))
+      and opened.steps.size == 0
+      and if on == live_name { opened.base is :snapshot(_) } else { opened.sits_on(on) }
+  }
+
   claim if succeeds and database.is_sound() {
     spares_all_but(database, result, _ => false)
       and will_show(database, result, name, records_named(database, on))
@@ -146,7 +152,10 @@ pub fn open(database: Database, name: Str, on: Str) -> Commit {
 
 // Adds steps at a scenario's end. The earlier ones don't have to run again.
 pub fn append(database: Database, name: Str, added: [Step]) -> Commit {
-  claim if succeeds { stays_within(database, name, result) }
+  claim if succeeds {
+    stays_within(database, name, result) and keeps_base(database, name, result)
+  }
+
   claim if database.is_sound() {
     succeeds
       == (database.scenarios.has(name)
@@ -181,7 +190,10 @@ pub fn append(database: Database, name: Str, added: [Step]) -> Commit {
 // Puts steps before the one with this number, or in its place, and reruns the scenario on the base
 // that it has. Steps are numbered from 1.
 pub fn revise(database: Database, name: Str, number: Int, added: [Step], replaces: Bool) -> Commit {
-  claim if succeeds { stays_within(database, name, result) }
+  claim if succeeds {
+    stays_within(database, name, result) and keeps_base(database, name, result)
+  }
+
   claim if database.is_sound()
       and database.scenarios.get(name) is some(before)
       and 1 <= number <= before.steps.size {
