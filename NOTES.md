@@ -29,6 +29,8 @@ SPEC.md is a short brief. These are the choices that its owner is likeliest to w
    scenarios that were on top of it.
 6. **Nothing that was confirmed is lost, and nothing is half done,** whether the program is killed,
    the power fails, or several people use the store at once.
+7. **A scenario is never out of step with itself.** Its parent is open and isn't on top of it, its
+   records and flags are what its steps give on its base, and `behind` counts only real differences.
 
 ## Other rules
 - An edit of a scenario reruns those on top of it at once, on the snapshot that the stack has.
