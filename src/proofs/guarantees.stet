@@ -369,6 +369,7 @@ pub proof fn only_promotes(database: Database, commit: Commit, name: Name) {
         after.plan(other) == unpromoted_steps(database, name, other)
       }
     } by {
+      prove after.is_sound()  // `only_closes` gave this, and with it that no stack has a cycle.
       skips_promoted(database, commit, after, name, other)
     }
   }
