@@ -279,6 +279,32 @@ test "what show prints makes the same records" (id: Value, value: Value) with sc
   })
 }
 
+// `\u{10fee9}` is how an argument holds the byte E9, which is é in Latin-1.
+test "an argument that isn't UTF-8 is refused, as standard input is" with scenarios {
+  with_mill(() => {
+    for arguments in [
+      "edit live 'put a[\"d\u{10fee9}nim\"] \{}'",
+      "get live 'exists(a[\"d\u{10fee9}nim\"])'",
+      "compare '\"d\u{10fee9}nim\"' live",
+    ] {
+      expect_error(arguments, 2, "the input isn't UTF-8")
+    }
+
+    expect trials("show live") == orders
+  })
+}
+
+test "half a surrogate pair is refused, so that two ids can't become one" with scenarios {
+  with_mill(() => {
+    expect_error(
+      `edit live 'put a["d\udce9nim"] { n: 1 }' 'put a["d\udce8nim"] { n: 2 }'`,
+      2,
+      "line 1, column 7: this text has half a surrogate pair",
+    )
+    expect trials("show live") == orders
+  })
+}
+
 test "promotion goes by the current records, and not by the last refresh" with scenarios {
   with_mill(() => {
     _ = trials("open rush") + trials("open night --on rush")
