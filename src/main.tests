@@ -1,4 +1,6 @@
 // These tests run the real main on a simulated machine.
+import json
+import shlex
 import server/scenarios {
   CommandResult, check_all_or_nothing, check_concurrent, run_command, read_file_bytes, write_file,
 }
@@ -302,6 +304,59 @@ test "half a surrogate pair is refused, so that two ids can't become one" with s
       "line 1, column 7: this text has half a surrogate pair",
     )
     expect trials("show live") == orders
+  })
+}
+
+// A part of a text, as a script may write it between quotes. Two halves are U+1F000 and up.
+type Spelling = plain(Char) | stray_byte(HighByte) | escape(u8) | first_half | second_half(u8)
+type HighByte = u8 where it >= 0xc0
+
+fn Spelling.written(self) -> List<u8> {
+  match self {
+    :plain(c) => copy json.quote("{c}").trim_prefix("\"").trim_suffix("\"").bytes
+    :stray_byte(byte) => [byte]
+    :escape(low) => copy "\\u00{Int(low).hex(2)}".bytes
+    :first_half => copy `\ud83c`.bytes
+    :second_half(low) => copy "\\udc{Int(low).hex(2)}".bytes
+  }
+}
+
+// Returns none if the parts spell no text.
+fn spelled(parts: [Spelling]) -> Text? {
+  match parts {
+    [] => ""
+    [:plain(c), ..] => "{c}" + try spelled(parts[1..])
+    [:escape(low), ..] => "{Char(low)}" + try spelled(parts[1..])
+    [:first_half, :second_half(low), ..] => {
+      "{try Char.of(0x1f000 + u32(low))}" + try spelled(parts[2..])
+    }
+    else => none
+  }
+}
+
+test "a text is taken just as it's spelled or else refused, whichever way it comes" (
+  first: Spelling,
+  second: Spelling?,
+) with scenarios {
+  parts: List<Spelling> = if second is some(next) { [first, next] } else { [first] }
+  quoted = concat(["\"", parts.flat_map(part => part.written()), "\""])
+  step = concat(["put a[1] \{ n: ", quoted, " }"])
+  meant = spelled(parts).map(text => json.quote(text))
+  with_mill(() => {
+    for (arguments, input) in [
+      (shlex.join(["edit", "live", system.decode_file_name(step)]), List<u8>()),
+      ("edit live", step),
+    ] {
+      expect run_command("mill {arguments}", input: input).exit_code
+        == if meant is none { 2 } else { 0 }
+      expect trials("show live a")
+        == if meant is some(text) { "put a[1] \{ n: {text} }\n" } else { "" }
+      _ = trials("edit live 'delete x in a'")
+    }
+
+    got = run_command(shlex.join(["mill", "get", "live", system.decode_file_name(quoted)]))
+    expect (got.exit_code, got.stdout)
+      == if meant is some(text) { (0, "{text}\n") } else { (2, "") }
   })
 }
 

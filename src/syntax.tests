@@ -94,3 +94,9 @@ test "a step that's accepted reads back as the same step" {
 
   expect accepted > 0 and Step.from_stand_in("assume") is none
 }
+
+// Earlier releases accepted these, and a store can't be opened if one of its steps is refused.
+test "a saved step with half a surrogate pair does what it did" {
+  expect Step.from_stand_in(`delete a["\udce9"]`)?.command
+    == parse_step(`delete a["\ufffd"]`).command
+}
