@@ -45,6 +45,8 @@ SPEC.md is a short brief. These are the choices that its owner is likeliest to w
   `live`. It's free again once the scenario closes.
 - Tables, fields and variables have ASCII letters, digits and `_`. Tables needn't be declared, so a
   misspelled one is just empty. No field can be called `id`.
+- Steps and expressions have to be UTF-8, and a text can't have half a surrogate pair, such as
+  `\udce9`. In a step that's already saved, a half means U+FFFD.
 - `order[1]` and `order["1"]` are different records. Numbers sort before texts, and texts by bytes.
 - `/` rounds toward zero. `and`, `or`, `all` and `any` stop once they know their answer, and a
   selection goes in order of id. `min` and `max` of no records fail.

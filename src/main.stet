@@ -179,7 +179,7 @@ fn replan(store: Store, decide: fn(Database) -> Commit fails Refusal) -> Text {
 
 // Call this before the store is locked, since standard input may be slow.
 fn read_steps(commands: [Text]) -> List<Step> {
-  script = if commands.is_empty() { read_input() } else { commands.join("\n") }
+  script = if commands.is_empty() { read_input() } else { read_argument(commands.join("\n")) }
   var parsed = List<Step>()
   for at, line in script.lines() {
     if line.is_blank() or line.trim_start().starts_with("#") { continue }
@@ -191,11 +191,18 @@ fn read_steps(commands: [Text]) -> List<Step> {
 }
 
 fn read_input() -> Text {
-  input = io.read_stdin() catch e { fail BadInput { message: "{e}" } }
+  as_text(io.read_stdin() catch e { fail BadInput { message: "{e}" } })
+}
+
+// An argument comes with its stray bytes escaped, as characters that nobody typed.
+fn read_argument(argument: Str) -> Text { as_text(system.raw_name_bytes(argument)) }
+
+fn as_text(take input: List<u8>) -> Text {
   input.into_text() else fail BadInput { message: "the input isn't UTF-8" }
 }
 
-fn read_expression(text: Str) -> Expression {
+fn read_expression(argument: Str) -> Expression {
+  text = read_argument(argument)
   syntax.parse_expression(text) catch e { fail BadInput { message: "{e}" } }
 }
 

@@ -63,7 +63,7 @@ pub Step is StandIn {
   fn stand_in(self) -> Text { @text }
 
   fn from_stand_in(take text: Text) -> Step? {
-    parse_step(text) catch _ { return none }
+    step_from(text, :saved) catch _ { return none }
   }
 }
 
@@ -73,19 +73,26 @@ pub SyntaxError is Shown {
   fn text(self) -> Text { "column {@column}: {@message}" }
 }
 
-pub fn parse_step(line: Str) -> Step {
-  Step { text: line.trim(), command: parse_whole(line, (edit parser) => parser.command()) }
+// A saved step has to parse as it did when it was accepted, so a stricter rule is only for new
+// input.
+type Origin = input | saved
+
+pub fn parse_step(line: Str) -> Step { step_from(line, :input) }
+
+fn step_from(line: Str, origin: Origin) -> Step {
+  Step { text: line.trim(), command: parse_whole(line, origin, (edit parser) => parser.command()) }
 }
 
 pub fn parse_expression(text: Str) -> Expression {
-  parse_whole(text, (edit parser) => parser.expression())
+  parse_whole(text, :input, (edit parser) => parser.expression())
 }
 
 fn parse_whole<T: Owned>(
   text: Str,
+  origin: Origin,
   rule: fn(edit Parser) -> T fails scan.ParseError | TooDeep,
 ) -> T {
-  var parser = Parser { input: scan.new(text, scan.Comments { line: "#" }) }
+  var parser = Parser { input: scan.new(text, scan.Comments { line: "#" }), origin }
   {
     parsed = rule(edit parser)
     parser.input.expect_end()
@@ -104,7 +111,7 @@ const digits = ascii_set("0123456789")
 const name_bytes = ascii_set_where(c => c is 'a'..='z' | 'A'..='Z' | '0'..='9' | '_')
 const keywords: List<Text> = ["and", "or", "not", "true", "false", "in", "where"]
 
-type Parser { input: scan.Scanner, variables: List<Text> = [] }
+type Parser { input: scan.Scanner, origin: Origin, variables: List<Text> = [] }
 
 fn Parser.eat_keyword(edit self, keyword: Str) -> Bool { @input.eat_keyword(keyword, name_bytes) }
 
@@ -258,8 +265,16 @@ fn Parser.quoted_text(edit self) -> Text {
     if c == '\\' { _ = @input.next() }
   }
 
-  json.try_decode<Text>(@input.text_since(start))
+  quoted = @input.text_since(start)
+  text = json.try_decode<Text>(quoted)
     else fail @input.error_at(start, "expected a text, quoted as in JSON")
+
+  // Every half is decoded as U+FFFD, so different texts would be taken for the same one.
+  if @origin == :input and json.has_lone_surrogate(quoted) {
+    fail @input.error_at(start, "this text has half a surrogate pair")
+  }
+
+  text
 }
 
 fn Parser.arguments_of(edit self, function: Str) -> Expression {
