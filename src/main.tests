@@ -2,7 +2,8 @@
 import json
 import shlex
 import server/scenarios {
-  CommandResult, check_all_or_nothing, check_concurrent, run_command, read_file_bytes, write_file,
+  CommandResult, check_all_or_nothing, check_concurrent, run_command, read_file_bytes,
+  start_command, write_file,
 }
 import ./values { Value }
 
@@ -388,6 +389,22 @@ test "promotion goes by the current records, and not by the last refresh" with s
     expect trials("promote night") == "promoted rush\npromoted night\n"
     expect trials("show live") == "put order[1] \{ loom: \"C\", meters: 550 }\n"
     expect trials("list") == ""
+  })
+}
+
+// Runs a command whose reader has gone, as after `| head` or `| grep -q`.
+fn run_unread(arguments: Str) -> CommandResult {
+  process = start_command("mill {arguments}")
+  process.close_output()
+  exit_code = process.wait_for_exit(10s) else panic("it doesn't end")
+  CommandResult { exit_code, stderr: process.stderr() }
+}
+
+test "a promotion that nobody reads still says whether it was done" with scenarios {
+  with_mill(() => {
+    _ = trials("open rush") + trials("open doomed") + trials("edit doomed 'assume false'")
+    expect [run_unread("promote doomed").exit_code, run_unread("promote rush").exit_code] == [1, 4]
+    expect trials("list").lines().map(line => line.cut('\t').0) == ["doomed"]
   })
 }
 
