@@ -20,6 +20,10 @@ claim before Store.save(_, _, database, commit) {
 claim never uses wal.BlockingLog.append except [Store.save]
 claim never uses files except [Store.create, Store.read, Store.change]
 
+// Any other way to print ends the program if the reader has gone, and hides how the command ended.
+// `cli` only prints the help.
+claim never uses Console except [io.write_stdout, cli.read, cli.report]
+
 // Keeps live records, and what-if scenarios over them, in the folder STORE.
 data Options { store: cli.File, action: Action }
 

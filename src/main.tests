@@ -478,6 +478,42 @@ test "whatever fails, a command happens completely or not at all" with scenarios
   with_busy_mill(() => check_all_or_nothing("mill {writer.arguments}", reads: state_reads))
 }
 
+test "losing a command's output only turns exit code 0 into 4" with scenarios {
+  arguments = each(
+    Writer.all.map(writer => writer.arguments) + [
+      "init",
+      "list",
+      "steps rush",
+      "show rush",
+      "show rush nothing",
+      "get rush 1",
+      "get rush '1 +'",
+      "compare 1",
+      "diff rush",
+      "drop doomed 1",
+      "edit rush 'assume false'",
+      "promote doomed",
+      "promote rush --dry-run",
+      "promote doomed --dry-run",
+      "discard rush",
+    ]
+  )
+  var outcomes = List<(CommandResult, List<CommandResult>)>()
+  for is_read in [true, false] {
+    with_busy_mill(() => {
+      _ = trials("open doomed") + trials("edit doomed 'assume false' 'assume 1 > 2'")
+      ran = if is_read { run_command("mill {arguments}") } else { run_unread(arguments) }
+      outcomes.push((ran, state_reads.map(query => run_command(query))))
+    })
+  }
+
+  [(heard, state), (unheard, same_state)] = outcomes else panic("it ran twice")
+  is_lost = heard.exit_code == 0 and heard.stdout != ""
+  expect unheard
+    == CommandResult { exit_code: if is_lost { 4 } else { heard.exit_code }, stderr: heard.stderr }
+  expect same_state == state
+}
+
 test "whatever fails, init can be run again" with scenarios {
   scenarios.run(main, autostart: false, () => {
     _ = simulate(() => run_command("mill init"))
