@@ -220,8 +220,9 @@ fn run(checkpoint_bytes: Size) -> u8 {
   output = perform(store, options.action) catch e {
     return match e {
       Refusal(refusal) => {
+        // The exit code has to say that nothing changed, whether or not this is read.
         if refusal is :plan_fails(_, flagged) {
-          Console.print(report.obstacles(flagged).trim_end())
+          io.write_stdout(report.obstacles(flagged)) catch _ {}
         }
 
         stop(:refused, "{refusal}")
@@ -233,7 +234,10 @@ fn run(checkpoint_bytes: Size) -> u8 {
     }
   }
 
-  io.with_stdout(print => print(output)) catch e {
+  if output.is_empty() { return 0 }
+  io.write_stdout(output) catch e {
+    // A reader that stops early, as `head` does, needs no message.
+    if e.reason is :closed { return Exit.output_lost.code }
     return stop(:output_lost, "the command was done, but its output was lost: {e}")
   }
 

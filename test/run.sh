@@ -26,5 +26,13 @@ exits_with() {
 exits_with 4 mill promote rush > /dev/full
 [ "$("$PROGRAM" mill get live 'count(o in order)')" = 0 ]
 
+# Descriptor 4 is a pipe whose reader has gone.
+mkfifo pipe
+exec 3<> pipe 4> pipe 3<&-
+exits_with 0 mill open late >&4
+exits_with 4 mill edit late 'assume false' >&4
+exits_with 1 mill promote late >&4
+exits_with 1 mill promote late > /dev/full
+
 exits_with 2 mill edit live < .
 exits_with 3 dump/inner init
