@@ -1,5 +1,5 @@
 import system { FakeDisk }
-import ./database { Scenario }
+import ./database { Base, Scenario }
 import ./records { Patch }
 import ./steps { Outcome }
 import ./syntax
@@ -33,42 +33,95 @@ fn add_to_log(record: [u8]) {
 
 const orders = 400
 
+fn order(number: Int) -> Key {
+  Key { table_name: "order", id: Id.of_value(:number(number)) else panic("a number is an id") }
+}
+
+fn row_of(n: Int) -> Row {
+  Row.empty().with_fields([Field { name: "n", value: :number(n) }])
+}
+
+fn scenario_on(take base: Base) -> Scenario {
+  Scenario { base, steps: [], outcome: Outcome.empty() }
+}
+
 fn update_of_every_order(night: Int) -> Commit {
   var records = Patch.new()
-  row = Row.empty().with_fields([Field { name: "night", value: :number(night) }])
-  for number in 0..orders {
-    records.put(
-      Key { table_name: "order", id: Id.of_value(:number(number)) else continue },
-      :written(row),
-    )
-  }
-
+  for number in 0..orders { records.put(order(number), :written(row_of(night))) }
   Commit { records }
 }
 
-// Opening or refreshing a scenario that has no steps saves this.
+// Opening or refreshing scenarios that have no steps saves this.
 fn fresh_scenarios(first: Int, end: Int) -> Commit {
   var commit = Commit {}
   for number in first..end {
-    commit.scenarios["s{number}"] = Scenario {
-      base: :snapshot(Patch.new()),
-      steps: [],
-      outcome: Outcome.empty(),
-    }
+    commit.scenarios["s{number}"] = scenario_on(:snapshot(Patch.new()))
   }
 
   commit
 }
 
+const nights = 800
+const planners = 400
+
+// Which scenarios are refreshed each night.
+type Habit = everybody | nobody | one_each_night
+
 // The log has 320,000 changes. Taking each through every scenario would outlast the time limit.
-test "a store that's updated and refreshed each night loads in the time that its log takes" {
+test "a store loads in the time that its log takes, however its scenarios are refreshed" {
+  habit = each(Habit.all)
   store = Store { folder: "mill", checkpoint_bytes: 1 << 20 }
   var log = wal.open_blocking("mill", log_name, _ => true)
-  for night in 0..800 {
+  log.append(bytes.encode(fresh_scenarios(0, planners)))
+  for night in 0..nights {
     log.append(bytes.encode(update_of_every_order(night)))
-    log.append(bytes.encode(fresh_scenarios(0, 400)))
+    log.append(bytes.encode(match habit {
+      :everybody => fresh_scenarios(0, planners)
+      :nobody => Commit {}
+      :one_each_night => fresh_scenarios(night % planners, night % planners + 1)
+    }))
   }
 
   _ = take log
-  expect store.read().behind("s0") == 0
+  expect store.read().behind("s0") == if habit == :everybody { 0 } else { orders }
+}
+
+// A write with no value is a deletion. Few keys and values are drawn, so that they often meet.
+type Few = Int where 0 <= it <= 2
+type Write = (Few, Few?)
+type Saving = closed | on_snapshot(List<Write>) | on_parent(Few)
+
+fn patch_of(writes: [Write]) -> Patch {
+  var patch = Patch.new()
+  for (number, value) in writes {
+    patch.put(order(number), if value is some(n) { :written(row_of(n)) } else { :deleted })
+  }
+
+  patch
+}
+
+test "a store loads as its commits left it, before and after a checkpoint" (
+  history: List<(List<(Few, Saving)>, List<Write>)>,
+) {
+  store = Store { folder: "mill", checkpoint_bytes: each(1, 1 << 20) }
+  store.create()
+  var expected = Database.new()
+  for (savings, writes) in history {
+    var commit = Commit { records: patch_of(writes) }
+    for (number, saving) in savings {
+      commit.scenarios["s{number}"] = match saving {
+        :closed => none
+        :on_snapshot(held) => scenario_on(:snapshot(patch_of(held).trimmed(expected.live)))
+        :on_parent(parent) => scenario_on(:parent("s{parent}"))
+      }
+    }
+
+    store.change(_ => commit)
+    expected.apply(commit)
+    loaded = store.read()
+    expect loaded.scenarios == expected.scenarios
+    for number in 0..=2 {
+      expect loaded.live.get(order(number)) == expected.live.get(order(number))
+    }
+  }
 }
