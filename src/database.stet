@@ -1,12 +1,12 @@
-// All that a store holds. It only changes by `apply`, both as a command runs and as the log is read
-// back, so that the two can't disagree.
+// All that a store holds. It only changes by `apply`, and a `Replay` of the log is proved to give
+// the same.
 import bytes { Bytes }
 import ./records { Patch, Record, Records, View }
 import ./steps { Outcome }
 import ./syntax { Step }
-import ./values { Key }
+import ./values { Key, Row }
 
-part stacks, proofs/stacks
+part replay, stacks, proofs/stacks
 
 pub type Name = Text
 

@@ -2,7 +2,7 @@
 import bytes
 import io
 import server/wal
-import ./database { Commit, Database }
+import ./database { Commit, Database, Replay }
 
 const log_name = "trials"
 
@@ -21,16 +21,17 @@ pub fn Store.create(self) {
 // The lock is released before this returns, so a slow query or a slow reader holds nobody up.
 pub fn Store.read(self) -> Database {
   _lock = @lock()
-  var database = Database.new()
-  _ = @open_log(edit database)
-  database
+  var replay = Replay.new()
+  _ = @open_log(edit replay)
+  replay.finish()
 }
 
 // Saves the commit that `decide` returns. No other run can change the store in between.
 pub fn Store.change<E>(self, decide: fn(Database) -> Commit fails E) {
   _lock = @lock()
-  var database = Database.new()
-  var log = @open_log(edit database)
+  var replay = Replay.new()
+  var log = @open_log(edit replay)
+  var database = replay.finish()
   commit = decide(database)
   if commit.is_empty() { return }
 
@@ -58,9 +59,9 @@ fn Store.lock(self) -> io.Lock {
   io.lock("{@folder}/")
 }
 
-fn Store.open_log(self, edit database: Database) -> wal.BlockingLog {
+fn Store.open_log(self, edit replay: Replay) -> wal.BlockingLog {
   wal.open_blocking(@folder, log_name, saved => {
-    database.apply(bytes.try_decode<Commit>(saved) else return false)
+    replay.add(bytes.try_decode<Commit>(saved) else return false)
     true
   })
 }
