@@ -70,3 +70,34 @@ test "a checkpoint has every record, and children that come before their parents
   expect rebuilt.scenarios == database.scenarios
   expect listed(rebuilt, rebuilt.patch_of("top")) == listed(database, database.patch_of("top"))
 }
+
+fn orders_of_night(night: Int) -> Commit {
+  Commit {
+    records: patch_of(List.filled_by(100, n => (Value.number(n), some(Value.number(night))))),
+  }
+}
+
+fn opening(name: Str) -> Commit {
+  scenario = Scenario { base: :snapshot(Patch.new()), steps: [], outcome: Outcome.empty() }
+  Commit { scenarios: Map.of_pairs([(name, scenario)]) }
+}
+
+fn rows_in_checkpoint(database: Database) -> Int {
+  var rows = 0
+  database.dump(part => {
+    rows += part.records.size()
+    for _, scenario in part.scenarios {
+      if scenario?.base is some(:snapshot(snapshot)) { rows += snapshot.size() }
+    }
+  })
+
+  rows
+}
+
+test "a checkpoint holds the old records once, however many scenarios show them" {
+  var database = Database.new()
+  database.apply(orders_of_night(1))
+  for number in 0..60 { database.apply(opening("s{number}")) }
+  database.apply(orders_of_night(2))
+  expect rows_in_checkpoint(database) == 200
+}
