@@ -101,3 +101,21 @@ test "a checkpoint holds the old records once, however many scenarios show them"
   database.apply(orders_of_night(2))
   expect rows_in_checkpoint(database) == 200
 }
+
+// Opening a scenario that's open refreshes it.
+type Planner = Int where 0 <= it <= 5
+
+test "a checkpoint has no more rows than the different snapshots need" (
+  nights: List<List<Planner>>,
+) {
+  var database = Database.new(), last_night = Map<Planner, Int>()
+  for night, planners in nights {
+    database.apply(orders_of_night(night))
+    for planner in planners {
+      database.apply(opening("s{planner}"))
+      last_night[planner] = night
+    }
+
+    expect rows_in_checkpoint(database) == 100 * Set.of(last_night.values() + [night]).size
+  }
+}
