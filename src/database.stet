@@ -205,10 +205,13 @@ pub fn Database.behind(self, name: Str) -> Size {
 
 const records_per_dumped_commit = 4096
 
-// Emits commits that rebuild this database from an empty one.
+// Emits commits that rebuild this database from an empty one. They take the live records through
+// each snapshot in turn and open its scenarios there, so that what snapshots share is saved once.
 pub fn Database.dump(self, emit: fn(Commit)) {
+  snapshots = @snapshots_in_order()
+  var shown = if snapshots.first() is some(first) { copy first.patch } else { Patch.new() }
   var batch = Patch.new()
-  for record in @view(Patch.new()).scan_all() {
+  for record in @view(shown).scan_all() {
     batch.put(record.key, :written(record.row))
     if batch.size() == records_per_dumped_commit {
       emit(Commit { records: replace(edit batch, Patch.new()) })
@@ -217,6 +220,37 @@ pub fn Database.dump(self, emit: fn(Commit)) {
 
   emit(Commit { records: batch })
 
-  // These come last, or their snapshots would take the records above for later changes.
-  for name, scenario in @scenarios { emit(Commit { scenarios: Map.of_pairs([(name, scenario)]) }) }
+  for snapshot in snapshots {
+    if snapshot.patch != shown {
+      emit(Commit { records: @view(shown).changes_to(@view(snapshot.patch)) })
+      shown = snapshot.patch
+    }
+
+    emit(saving(snapshot.name, @scenarios[snapshot.name], :snapshot(Patch.new())))
+  }
+
+  emit(Commit { records: @view(shown).changes_to(@view(Patch.new())) })
+  for name, scenario in @scenarios {
+    if scenario.base is :parent(_) { emit(saving(name, scenario, scenario.base)) }
+  }
+}
+
+fn saving(name: Str, scenario: Scenario, take base: Base) -> Commit {
+  Commit { scenarios: Map.of_pairs([(name, Scenario { ..scenario, base })]) }
+}
+
+data Snapshot { name: Str, patch: read Patch, encoded: List<u8> }
+
+// Any order would be right. This one has the stalest first, and equal ones side by side.
+fn Database.snapshots_in_order(self) -> List<Snapshot> {
+  var snapshots = List<Snapshot>()
+  for name, scenario in @scenarios {
+    if scenario.base is :snapshot(patch) {
+      encoded = bytes.encode(Commit { records: patch })
+      snapshots.push(Snapshot { name, patch, encoded })
+    }
+  }
+
+  snapshots.sort_by(snapshot => (-snapshot.patch.size(), snapshot.encoded[..]))
+  snapshots
 }

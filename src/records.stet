@@ -317,6 +317,27 @@ pub fn View.differences(self, other: View) -> List<Key> {
   @patch.merged(other.patch).changes.keys().filter(key => @get(key) != other.get(key))
 }
 
+// Returns the changes that would make this view show what the other does.
+pub fn View.changes_to(self, other: View) -> Patch {
+  proved require identical(@live, other.live)
+  claim every key: Key {
+    result.over(key, row_in(@records(), key)) == row_in(other.records(), key)
+  }
+
+  var changes = Patch.new()
+  keys = @differences(other)
+  for at, key in keys {
+    invariant every each: Key {
+      changes.over(each, @get(each))
+        == if keys[..at].has(each) { other.get(each) } else { @get(each) }
+    }
+
+    changes.put(key, Change.of_row(other.get(key)))
+  }
+
+  changes
+}
+
 pub data Record { key: read Key, row: read Row }
 
 // Merges a range of the live records with the same range of a patch.
