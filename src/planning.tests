@@ -1,4 +1,5 @@
 import bytes
+import tasks
 import ./model { Line, Mill, World }
 import ./syntax
 
@@ -135,4 +136,32 @@ test "every record, flag and refusal matches the model's" (early: List<Move>, la
     play(edit database, edit mill, move)
     expect_agreement(database, mill)
   }
+}
+
+// Opens `s0` on 5,000 orders, and then `s1` and so on, each on the scenario that's given for it.
+fn tree_over_orders(parents: [Int]) -> Database {
+  var database = Database.new()
+  orders =
+    List.filled_by(5000, n => syntax.parse_step("put order[{n}] \{}") catch e { panic("{e}") })
+  follow(edit database, true, db => edit_live(db, orders))
+  follow(edit database, true, db => open(db, "s0", "live"))
+  for at, parent in parents {
+    follow(edit database, true, db => open(db, "s{at + 1}", "s{parent}"))
+  }
+
+  database
+}
+
+// The changes take under 1 MB, so the limit has room for a few copies, but not one per scenario.
+fn expect_edit_fits(database: Database) {
+  step = syntax.parse_step("update o in order \{ loom: 1 }")
+  rerun = tasks.isolated(
+    limits: tasks.Limits { memory: 8 << 20 },
+    () => append(database, "s0", [step]).scenarios.size,
+  )
+  expect rerun == database.scenarios.size
+}
+
+test "an edit under a deep stack doesn't keep a copy of its changes for each level" {
+  expect_edit_fits(tree_over_orders(List.filled_by(200, level => level)))
 }
