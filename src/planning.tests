@@ -165,3 +165,14 @@ fn expect_edit_fits(database: Database) {
 test "an edit under a deep stack doesn't keep a copy of its changes for each level" {
   expect_edit_fits(tree_over_orders(List.filled_by(200, level => level)))
 }
+
+// Each scenario sits on the one that's so many before it. That makes chains, fans and combs.
+type Reach = Int where 1 <= it <= 100
+
+test "an edit needs no more room for the scenarios on top, whatever tree they make" (
+  odd: Reach,
+  even: Reach,
+) {
+  parents = List.filled_by(200, at => max(at + 1 - if at % 2 == 0 { odd } else { even }, 0))
+  expect_edit_fits(tree_over_orders(parents))
+}
