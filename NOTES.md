@@ -33,7 +33,8 @@ SPEC.md is a short brief. These are the choices that its owner is likeliest to w
    records and flags are what its steps give on its base, and `behind` counts only real differences.
 
 ## Other rules
-- An edit of a scenario reruns those on top of it at once, on the snapshot that the stack has.
+- An edit of a scenario reruns those on top of it at once, on the snapshot that the stack has. Its
+  flags are printed first, and then each child's whole branch, in order of name.
 - A scenario whose parent is promoted stays open, and keeps what it sat on as its snapshot. The
   parent's assumptions no longer bind it.
 - When a scenario is rerun, a command that can't run is flagged and changes nothing. Later steps

@@ -46,9 +46,24 @@ pub spec fn spares_all_but(
 }
 
 // Says that a commit changes nothing but this scenario and those on top of it.
-pub spec fn stays_within(database: Database, name: Str, commit: Commit) -> Bool {
+pub spec fn stays_within(database: Database, name: Name, commit: Commit) -> Bool {
   commit.records.is_empty()
-    and every changed, _ in commit.scenarios { database.family(name).has(changed) }
+    and if database.is_stacked() {
+      every changed, _ in commit.scenarios { database.is_within(changed, name) }
+    }
+}
+
+// Says that a commit has all that it had, and perhaps more scenarios.
+pub spec fn only_adds(before: Commit, after: Commit) -> Bool {
+  identical(after.records, before.records) and every name: Name {
+    if before.scenarios.has(name) {
+      identical(after.scenarios.get(name), before.scenarios.get(name))
+    }
+  }
+}
+
+pub spec fn is_within_any(database: Database, member: Name, names: [Name]) -> Bool {
+  any name in names { database.is_within(member, name) }
 }
 
 // Says that a commit saves a scenario with the parent or the snapshot that it had.

@@ -4,8 +4,8 @@ import ./database { Base, Commit, Database, Name, Scenario, stack_has_plan }
 import ./evaluate { Problem, Scope }
 import ./guarantees {
   assumptions_hold, can_replace, commands_ran, fresh, is_detached, is_passed_down,
-  is_promoted_or_kept, is_refreshed, is_replanned, is_rerun, keeps_base, keeps_sound, shown_above,
-  spares_all_but, stays_within, will_show, will_skip_promoted,
+  is_promoted_or_kept, is_refreshed, is_replanned, is_rerun, keeps_base, keeps_sound, only_adds,
+  is_within_any, spares_all_but, stays_within, will_show, will_skip_promoted,
 }
 import ./meaning { Context, played }
 import ./records { Patch, Record }
@@ -363,47 +363,68 @@ fn pass_down(database: Database, name: Str, take scenario: Scenario, base: Patch
     guarantees.only_reruns(database, result, name, old scenario)
   }
 
-  var commit = Commit {}, shown = Map<Name, Patch>()
-  shown[name] = base.merged(scenario.outcome.changes)
-  proof records.merges(base, scenario.outcome.changes, shown[name], database.live.listed())
+  var commit = Commit {}, shown = base.merged(scenario.outcome.changes)
+  proof records.merges(base, scenario.outcome.changes, shown, database.live.listed())
   commit.scenarios[name] = scenario
-  members = database.family(name)[1..]
-  for at, member in members {
-    invariant commit.records.is_empty()
-      and identical(commit.scenarios.get(name), some(some(old scenario)))
-    invariant every other: Name {
-      commit.scenarios.has(other) == (other == name or members[..at].has(other))
-    }
+  rerun_children(database, name, edit shown, edit commit)
+  commit
+}
 
-    invariant every changed, _ in commit.scenarios { database.family(name).has(changed) }
-    invariant every parent, patch in shown {
-      if database.is_stacked() {
-        database.view(patch).records() == shown_above(database, name, shown_here, parent)
+// Reruns those on top of `parent`, whose records `shown` shows. The whole tree shares that one
+// patch, which may be large: each child's changes are laid on it, and then taken off again.
+fn rerun_children(database: Database, parent: Name, edit shown: Patch, edit commit: Commit) {
+  spec base = database.view(old shown).records()
+  claim database.view(shown).records() == base
+  claim only_adds(old commit, commit)
+
+  claim if database.is_stacked() {
+    every other: Name {
+      if other != parent and database.is_within(other, parent) {
+        is_rerun(database, commit, parent, base, other)
+      } else {
+        identical(commit.scenarios.get(other), (old commit).scenarios.get(other))
       }
     }
+  }
 
-    invariant every other, _ in commit.scenarios {
-      if database.is_stacked() and other != name {
-        is_rerun(database, commit, name, shown_here, other)
+  children = database.children(parent)
+  for at, member in children {
+    invariant database.view(shown).records() == base
+    invariant only_adds(old commit, commit)
+
+    invariant if database.is_stacked() {
+      every other: Name {
+        if is_within_any(database, other, children[..at]) {
+          is_rerun(database, commit, parent, base, other)
+        } else {
+          identical(commit.scenarios.get(other), (old commit).scenarios.get(other))
+        }
       }
     }
 
     if commit.scenarios.has(member) { panic("a stack has no cycle") }
     child = database.scenarios[member]
-    :parent(parent) = child.base else panic("a descendant has a parent")
-    outcome = steps.run(child.steps, database.view(shown[parent]))
-
-    // Most scenarios have no children, and a copy of the parent's records for each would be large.
+    outcome = steps.run(child.steps, database.view(shown))
+    commit.scenarios[member] = Scenario { ..child, outcome }
+    spec above = played(child.steps, base).records
     if not database.children(member).is_empty() {
-      patch = shown[parent].merged(outcome.changes)
-      proof records.merges(shown[parent], outcome.changes, patch, database.live.listed())
-      shown[member] = patch
+      covered = database.view(shown).covered_by(outcome.changes)
+      spec bare = shown
+      shown.merge(outcome.changes)
+      proof records.merges(bare, outcome.changes, shown, database.live.listed())
+      prove database.view(shown).records() == above
+      rerun_children(database, member, edit shown, edit commit)
+      shown.merge(covered)
+      proof records.same_rows(database.view(shown).records(), base)
     }
 
-    commit.scenarios[member] = Scenario { ..child, outcome }
+    proof if database.is_stacked() {
+      guarantees.within_a_child(database, member, database.children(member))
+      guarantees.reruns_above_child(database, commit, parent, base, member)
+    }
   }
 
-  commit
+  proof if database.is_stacked() { guarantees.within_a_child(database, parent, children) }
 }
 
 // Runs the steps of a scenario and those beneath it on the current records, whatever their snapshot

@@ -338,6 +338,25 @@ pub fn View.changes_to(self, other: View) -> Patch {
   changes
 }
 
+// Returns a patch that takes `changes` off again, once they've been laid on this view.
+pub fn View.covered_by(self, changes: Patch) -> Patch {
+  claim every key: Key { result.over(key, changes.over(key, @get(key))) == @get(key) }
+
+  var covered = Patch.new()
+  for entry in changes.changes.iter() {
+    invariant _rest.is_valid() and is_rest_of(_rest.entries(), changes)
+    invariant every key: Key {
+      if is_done(key, _rest.entries()) {
+        covered.over(key, changes.over(key, @get(key))) == @get(key)
+      }
+    }
+
+    covered.put(entry.key, Change.of_row(@get(entry.key)))
+  }
+
+  covered
+}
+
 pub data Record { key: read Key, row: read Row }
 
 // Merges a range of the live records with the same range of a patch.

@@ -393,3 +393,84 @@ proof fn skips_promoted(
     skips_promoted(database, commit, after, name, parent)
   }
 }
+
+// Those on top of a scenario are just those within its children.
+pub proof fn within_a_child(database: Database, name: Name, children: [Name]) {
+  require database.is_stacked()
+  require every child: Name { children.has(child) == database.is_child(child, name) }
+  claim every member: Name {
+    (member != name and database.is_within(member, name))
+      == is_within_any(database, member, children)
+  }
+
+  prove every member: Name {
+    (member != name and database.is_within(member, name))
+      == is_within_any(database, member, children)
+  } by {
+    descends_by_a_child(database, name, children, member)
+  }
+}
+
+proof fn descends_by_a_child(database: Database, name: Name, children: [Name], member: Name) {
+  require database.is_stacked()
+  require every child: Name { children.has(child) == database.is_child(child, name) }
+  decreases database.depth(member)
+  claim (member != name and database.is_within(member, name))
+    == is_within_any(database, member, children)
+
+  if database.parent_of(member) is some(parent) {
+    descends_by_a_child(database, name, children, parent)
+  }
+}
+
+// Rerunning a child, and then those on top of it, is what a rerun of its parent asks of them.
+pub proof fn reruns_above_child(
+  database: Database,
+  commit: Commit,
+  name: Name,
+  shown: [Record],
+  child: Name,
+) {
+  require database.is_stacked(), database.is_child(child, name)
+
+  above = played(database.scenarios[child].steps, shown).records
+  claim every member: Name {
+    if member != child
+        and database.is_within(member, child)
+        and is_rerun(database, commit, child, above, member) {
+      is_rerun(database, commit, name, shown, member)
+    }
+  }
+
+  prove every member: Name {
+    if member != child
+        and database.is_within(member, child)
+        and is_rerun(database, commit, child, above, member) {
+      is_rerun(database, commit, name, shown, member)
+    }
+  } by {
+    if database.parent_of(member) is some(parent) {
+      shown_above_child(database, name, shown, child, parent)
+    }
+  }
+}
+
+proof fn shown_above_child(
+  database: Database,
+  name: Name,
+  shown: [Record],
+  child: Name,
+  member: Name,
+) {
+  require database.is_stacked(), database.is_child(child, name)
+  decreases database.depth(member)
+
+  above = played(database.scenarios[child].steps, shown).records
+  claim if database.is_within(member, child) {
+    shown_above(database, name, shown, member) == shown_above(database, child, above, member)
+  }
+
+  if database.parent_of(member) is some(parent) {
+    shown_above_child(database, name, shown, child, parent)
+  }
+}
