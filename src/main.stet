@@ -90,9 +90,10 @@ fn perform(store: Store, action: Action) -> Text {
   // A command is saved in one piece, and isn't confirmed unless that worked.
   claim wal.BlockingLog.append.calls.size <= 1
   claim if succeeds { wal.BlockingLog.append never failed }
+  claim if succeeds and not is_query(action) and action is not :init { Store.change returned _ }
 
   // A query, a dry run, a refusal and a mistake in the input save nothing.
-  claim if is_query(action) { Store.change never called }
+  claim if is_query(action) { Store.change never called and Store.save never called }
   claim if fails Refusal(_) | BadInput(_) { Store.save never called }
 
   match action {

@@ -28,6 +28,8 @@ pub fn Store.read(self) -> Database {
 
 // Saves the commit that `decide` returns. No other run can change the store in between.
 pub fn Store.change<E>(self, decide: fn(Database) -> Commit fails E) {
+  claim if succeeds { Store.save returned _ or Commit.is_empty returned true }
+
   _lock = @lock()
   var replay = Replay.new()
   var log = @open_log(edit replay)
@@ -44,6 +46,7 @@ pub fn Store.change<E>(self, decide: fn(Database) -> Commit fails E) {
 // The claims in main.stet are about this call. They need the database that the commit is for.
 fn Store.save(self, edit log: wal.BlockingLog, _database: Database, commit: Commit) {
   claim if succeeds { wal.BlockingLog.append returned _ }
+  claim before wal.BlockingLog.append(_, record) { record == bytes.encode(commit) }
 
   log.append(bytes.encode(commit))
 }
