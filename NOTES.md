@@ -15,6 +15,17 @@ SPEC.md is a short brief. These are the choices that its owner is likeliest to w
 - **Can a stacked scenario be refreshed by itself?** Not to newer records, since its base is its
   parent, which it may not change. While its stack is behind, that's refused, and the message names
   the scenario to refresh.
+- **Should a store that has lost its end be refused?** Here it opens, as after a kill. So a backup
+  that was cut short can undo a confirmed promotion, with one warning or none, and one whose two
+  files are both empty opens as an empty store. Refusing those takes a second synced file for each
+  command, and a way to accept the loss.
+- **Should `edit` refuse input that may be incomplete?** Here it takes what it gets. If the program
+  that feeds it dies, the steps so far are saved, and `--instead-of N` with no steps removes step N,
+  even an assumption. A file whose lines end in CR alone is one line, so if it starts with a comment
+  nothing is done. All three exit with 0. The last two could be refused, and the first needs an end
+  marker.
+- **Should printed values be made safe for a terminal?** Here they're quoted as in JSON, which lets
+  direction marks, U+2028 and the controls from U+007F up through. `steps` replaces those.
 
 ## Rules that must always hold
 1. **Trying a plan harms nobody.** Until it's promoted, a scenario changes nothing but itself and
