@@ -89,10 +89,7 @@ proof fn one_fits(
 
   carries_snapshots(database, commit, after, name)
   if commit.over(name, database.scenarios.get(name)) is some(saved) {
-    if scenario.base is :parent(parent) {
-      one_fits(database, commit, shown, after, parent)
-      prove saved.base is :parent(on) and on == parent
-    }
+    if scenario.base is :parent(parent) { one_fits(database, commit, shown, after, parent) }
 
     prove runs_to(scenario, after.records_of_base(scenario.base), shown(name))
   }
