@@ -1,31 +1,7 @@
 # Notes
 
 ## Open questions
-SPEC.md is a short brief. These are the choices that its owner is likeliest to want changed.
-
-- **Does promoting a stacked scenario promote those beneath it?** Here it does, since its plan
-  includes theirs. All of their assumptions have to hold, and they close with it.
-- **Does an assumption cover the commands that come after it?** Here it doesn't. It's tested at its
-  own place among the commands, so one at the start is about the base, and one at the end is about
-  the finished plan. A child can therefore undo something that its parent assumed, and still be
-  promoted. To forbid that, repeat the assumption at the end of the child.
-- **Must a scenario be refreshed before it's promoted?** Here it needn't be. Promotion reruns it on
-  the current records, so it may write something other than what the planner last saw. Only its
-  assumptions say which differences matter.
-- **Can a stacked scenario be refreshed by itself?** Not to newer records, since its base is its
-  parent, which it may not change. While its stack is behind, that's refused, and the message names
-  the scenario to refresh.
-- **Should a store that has lost its end be refused?** Here it opens, as after a kill. So a backup
-  that was cut short can undo a confirmed promotion, with one warning or none, and one whose two
-  files are both empty opens as an empty store. Refusing those takes a second synced file for each
-  command, and a way to accept the loss.
-- **Should `edit` refuse input that may be incomplete?** Here it takes what it gets. If the program
-  that feeds it dies, the steps so far are saved, and `--instead-of N` with no steps removes step N,
-  even an assumption. A file whose lines end in CR alone is one line, so if it starts with a comment
-  nothing is done. All three exit with 0. The last two could be refused, and the first needs an end
-  marker.
-- **Should printed values be made safe for a terminal?** Here they're quoted as in JSON, which lets
-  direction marks, U+2028 and the controls from U+007F up through. `steps` replaces those.
+None.
 
 ## Rules that must always hold
 1. **Trying a plan harms nobody.** Until it's promoted, a scenario changes nothing but itself and
@@ -44,6 +20,16 @@ SPEC.md is a short brief. These are the choices that its owner is likeliest to w
    records and flags are what its steps give on its base, and `behind` counts only real differences.
 
 ## Other rules
+- A stack is promoted whole. Promoting a scenario promotes those beneath it, so all of their
+  assumptions have to hold, and they close with it.
+- A promotion needs no refresh first. It reruns the steps on the current records, so it may write
+  something other than what the planner last saw. Only assumptions say which differences matter.
+- A stacked scenario isn't refreshed to newer records by itself, since it may not change its parent.
+  While its stack is behind, that's refused, and the message names the scenario to refresh.
+- An assumption is tested at its own place, and doesn't bind later steps or children. So a child can
+  undo what its parent assumed, and still be promoted. To forbid that, repeat the assumption at the
+  end of the child.
+- `edit` needs no end marker. If the program that feeds it dies, the steps so far are saved.
 - An edit of a scenario reruns those on top of it at once, on the snapshot that the stack has. Its
   flags are printed first, and then each child's whole branch, in order of name.
 - A scenario whose parent is promoted stays open, and keeps what it sat on as its snapshot. The
