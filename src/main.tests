@@ -446,6 +446,42 @@ test "steps are inserted, replaced and dropped, without a refresh" with scenario
   })
 }
 
+const no_replacement = "--instead-of was given no steps. To remove a step, use drop"
+
+test "a step isn't replaced by nothing, whatever the store holds" with scenarios {
+  with_mill(() => {
+    _ = trials("open rush")
+    flag = trials("edit rush 'assume false'")
+    refused = CommandResult { exit_code: 2, stderr: "trials: {no_replacement}\n" }
+    for input in ["", "# nothing came\n\n", " \t\r\n"] {
+      for (store, name, number) in [
+        ("mill", "rush", 1),
+        ("mill", "rush", 9),
+        ("mill", "live", 1),
+        ("mill", "nothing", 1),
+        ("nowhere", "rush", 1),
+      ] {
+        command = "{store} edit {name} --instead-of {number}"
+        expect run_command(command, input: input) == refused
+        expect run_command("{command} {shlex.join([input])}") == refused
+      }
+    }
+
+    expect trials("steps rush") == flag
+  })
+}
+
+test "any other edit may have no steps" with scenarios {
+  with_mill(() => {
+    _ = trials("open rush")
+    flag = trials("edit rush 'assume false'")
+    expect [trials("edit rush"), trials("edit rush --before 1"), trials("edit live")]
+      == [flag, flag, ""]
+    expect_error("edit rush --before 2", 1, "rush has no step 2")
+    expect trials("steps rush") == flag
+  })
+}
+
 // This makes a checkpoint whenever the log has doubled, so that small tests meet them.
 fn main_with_checkpoints() -> u8 { run(checkpoint_bytes: 1) }
 
