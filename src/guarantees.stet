@@ -53,6 +53,13 @@ pub spec fn stays_within(database: Database, name: Name, commit: Commit) -> Bool
     }
 }
 
+// Says that every scenario stays open, with at least as many steps as it had.
+pub spec fn shortens_no_plan(database: Database, commit: Commit) -> Bool {
+  every name, before in database.scenarios {
+    commit.over(name, before) is some(after) and after.steps.size >= before.steps.size
+  }
+}
+
 // Says that a commit has all that it had, and perhaps more scenarios.
 pub spec fn only_adds(before: Commit, after: Commit) -> Bool {
   identical(after.records, before.records) and every name: Name {

@@ -5,7 +5,7 @@ import io
 import system
 import server/wal
 import ./database { Commit, Database }
-import ./guarantees { keeps_sound }
+import ./guarantees { keeps_sound, shortens_no_plan }
 import ./planning { Refusal }
 import ./records { Patch }
 import ./report
@@ -86,6 +86,13 @@ spec fn is_query(action: Action) -> Bool {
 fn perform(store: Store, action: Action) -> Text {
   // Only a promotion, or an edit of the live records, changes them.
   claim before Store.save(_, _, _, commit) { commit.records.is_empty() or may_change_live(action) }
+
+  // A step only goes, with none in its place, if that's what the command is for.
+  claim before Store.save(_, _, database, commit) {
+    if database.is_sound() and action is not :drop(_, _) | :promote(_, _) | :discard(_, _) {
+      shortens_no_plan(database, commit)
+    }
+  }
 
   // A command is saved in one piece, and isn't confirmed unless that worked.
   claim wal.BlockingLog.append.calls.size <= 1
