@@ -18,6 +18,8 @@ None.
    the power fails, or several people use the store at once.
 7. **A scenario is never out of step with itself.** Its parent is open and isn't on top of it, its
    records and flags are what its steps give on its base, and `behind` counts only real differences.
+8. **An edit loses no step.** One that succeeds never hides a step that it was given, and never
+   removes a step without putting another in its place.
 
 ## Other rules
 - A stack is promoted whole. Promoting a scenario promotes those beneath it, so all of their
@@ -30,6 +32,8 @@ None.
   undo what its parent assumed, and still be promoted. To forbid that, repeat the assumption at the
   end of the child.
 - `edit` needs no end marker. If the program that feeds it dies, the steps so far are saved.
+- With `--instead-of`, input that's empty or has only blanks and comments exits with 2, whatever the
+  store holds, and the message points to `drop`. Any other edit may have no steps.
 - An edit of a scenario reruns those on top of it at once, on the snapshot that the stack has. Its
   flags are printed first, and then each child's whole branch, in order of name.
 - A scenario whose parent is promoted stays open, and keeps what it sat on as its snapshot. The

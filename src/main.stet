@@ -111,6 +111,10 @@ fn perform(store: Store, action: Action) -> Text {
     :open(name, opening) => replan(store, database => planning.open(database, name, opening.on))
     :change(name, commands, placing) => {
       added = read_steps(commands)
+      if added.is_empty() and placing.instead_of is not none {
+        fail BadInput { message: "--instead-of was given no steps. To remove a step, use drop" }
+      }
+
       replan(store, database => add_steps(database, name, added, placing))
     }
     :drop(name, number) => {
