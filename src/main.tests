@@ -482,6 +482,28 @@ test "any other edit may have no steps" with scenarios {
   })
 }
 
+fn stray_return_on(line: Int) -> CommandResult {
+  CommandResult {
+    exit_code: 2,
+    stderr: "trials: line {line} has a carriage return with no line feed after it\n",
+  }
+}
+
+test "a carriage return can't hide a step in a comment" with scenarios {
+  with_mill(() => {
+    _ = trials("open rush")
+    hidden = "put order[3] \{ meters: 900 } # rush\rassume order[3].meters <= 500\r"
+    expect run_command("mill edit rush", input: "put order[2] \{ meters: 1 }\n{hidden}")
+      == stray_return_on(2)
+    expect run_command(shlex.join(["mill", "edit", "live", hidden])) == stray_return_on(1)
+    expect run_command("mill get live 'true # so far\rand false'") == stray_return_on(1)
+    expect trials("steps rush") == "" and trials("show live") == orders
+
+    _ = trials("edit rush", "# Monday\r\nassume true\r\nassume 1 < 2\r")
+    expect trials("steps rush") == "rush\t1\tassume true\tok\nrush\t2\tassume 1 < 2\tok\n"
+  })
+}
+
 // This makes a checkpoint whenever the log has doubled, so that small tests meet them.
 fn main_with_checkpoints() -> u8 { run(checkpoint_bytes: 1) }
 
