@@ -504,6 +504,104 @@ test "a carriage return can't hide a step in a comment" with scenarios {
   })
 }
 
+table Ending  | written: Text | feeds: Int | is_allowed: Bool {
+  feed        | "\n"          | 1          | true
+  return_feed | "\r\n"        | 1          | true
+  lone_return | "\r"          | 0          | false
+  two_returns | "\r\r\n"      | 1          | false
+}
+
+type Content = bare | commented | only_comment | blank
+
+// The text ends with `last`, which adds nothing to it.
+data Script { lines: List<(Content, Ending)>, last: LastLine }
+
+table LastLine | written: Text {
+  absent       | ""
+  unended      | "# end"
+  with_return  | "# end\r"
+}
+
+// `code` gives what a line with this number holds. No line is empty, so no two endings meet.
+fn Script.written(self, code: fn(Int) -> Text) -> Text {
+  var text = ""
+  for at, (content, ending) in @lines {
+    text.add(match content {
+      :bare => code(at)
+      :commented => "{code(at)} # why"
+      :only_comment => "# why"
+      :blank => " "
+    })
+
+    text.add(ending.written)
+  }
+
+  text + @last.written
+}
+
+fn Script.lines_with_code(self) -> List<Int> {
+  List.filled_by(@lines.size, at => at).filter(at => @lines[at].0 is :bare | :commented)
+}
+
+fn Script.first_bad_line(self) -> Int? {
+  var number = 1
+  for at, (_, ending) in @lines {
+    is_last_byte = ending == :lone_return and at == @lines.size - 1 and @last == :absent
+    if not ending.is_allowed and not is_last_byte { return number }
+    number += ending.feeds
+  }
+
+  none
+}
+
+type Route = input | one_argument | an_argument_for_each_line
+
+test "however its lines end, an edit records every step or names the line that it refuses" (
+  script: Script,
+  route: Route,
+) with scenarios {
+  text = script.written(at => "assume {at} >= 0")
+  arguments: List<Text> = match route {
+    :input => []
+    :one_argument => [text]
+    :an_argument_for_each_line => text.split('\n').map(line => copy line)
+  }
+
+  with_mill(() => {
+    _ = trials("open rush")
+    ran = run_command(
+      "mill edit rush {shlex.join(arguments)}",
+      input: if route == :input { text } else { "" },
+    )
+    recorded = trials("steps rush").lines().map(row => row.words().get(3)?.to_int() else -1)
+    if script.first_bad_line() is some(line) {
+      expect ran == stray_return_on(line) and recorded.is_empty()
+    } else {
+      expect ran == CommandResult { exit_code: 0 } and recorded == script.lines_with_code()
+    }
+  })
+}
+
+test "however its lines end, an expression counts every term or names the line that it refuses" (
+  script: Script,
+) with scenarios {
+  expression = shlex.join(["0 " + script.written(_ => "+ 1")])
+  terms = script.lines_with_code().size
+  with_mill(() => {
+    for (command, printed) in [
+      ("get live {expression}", "{terms}\n"),
+      ("compare {expression} live", "live\t{terms}\tflagged=0\tbehind=0\n"),
+    ] {
+      expect run_command("mill {command}")
+        == if script.first_bad_line() is some(line) {
+          stray_return_on(line)
+        } else {
+          CommandResult { exit_code: 0, stdout: printed }
+        }
+    }
+  })
+}
+
 // This makes a checkpoint whenever the log has doubled, so that small tests meet them.
 fn main_with_checkpoints() -> u8 { run(checkpoint_bytes: 1) }
 
@@ -672,5 +770,29 @@ test "a store from the first release opens, and its steps still do the same" wit
     expect trials("refresh")
       == "rush\t4\tassume sum(o in order: o.meters) < 100\tFLAGGED: 612 < 100 is false\n"
     expect trials("show night").lines() == night
+  })
+}
+
+// A release that took any carriage return wrote these. Its texts and flags also hold raw controls.
+const log_with_controls = embed "golden_controls/"
+
+fn with_saved_controls(scene: fn()) {
+  scenarios.run(main, autostart: false, () => {
+    for (name, contents) in log_with_controls { write_file("mill/{name}", contents) }
+    scene()
+  })
+}
+
+test "a saved carriage return is still a blank, or a part of its comment" with scenarios {
+  with_saved_controls(() => {
+    for command in ["list", "refresh"] {
+      _ = trials(command)
+      expect trials("list") == "rush\ton=live\tsteps=3\tflagged=1\tbehind=0\n"
+      expect trials("steps rush").lines()[..2] == [
+        "rush\t1\tput order[1] \{ meters: 600 } # rush\u{fffd}assume order[1].meters <= 500\tok",
+        "rush\t2\tassume\u{fffd}exists(order[1])\tok",
+      ]
+      expect trials("get rush order[1].meters") == "600\n"
+    }
   })
 }
