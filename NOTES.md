@@ -49,6 +49,9 @@ None.
   misspelled one is just empty. No field can be called `id`.
 - Steps and expressions have to be UTF-8, and a text can't have half a surrogate pair, such as
   `\udce9`. In a step that's already saved, a half means U+FFFD.
+- In steps and expressions, a carriage return has to come straight before a line feed, or last. Any
+  other, even in a comment, exits with 2 and names its line, counted by line feeds. Each argument of
+  `edit` starts a new line. In a step that's already saved, it's a blank or a part of the comment.
 - `order[1]` and `order["1"]` are different records. Numbers sort before texts, and texts by bytes.
 - `/` rounds toward zero. `and`, `or`, `all` and `any` stop once they know their answer, and a
   selection goes in order of id. `min` and `max` of no records fail.

@@ -213,8 +213,21 @@ fn read_input() -> Text {
 // An argument comes with its stray bytes escaped, as characters that nobody typed.
 fn read_argument(argument: Str) -> Text { as_text(system.raw_name_bytes(argument)) }
 
+// All new steps and expressions come through here, and saved steps don't.
 fn as_text(take input: List<u8>) -> Text {
-  input.into_text() else fail BadInput { message: "the input isn't UTF-8" }
+  text = input.into_text() else fail BadInput { message: "the input isn't UTF-8" }
+
+  // A carriage return looks like the end of a line, but a comment would run on past it.
+  var number = 1
+  for line in text.split('\n') {
+    if line.trim_suffix("\r").has('\r') {
+      fail BadInput { message: "line {number} has a carriage return with no line feed after it" }
+    }
+
+    number += 1
+  }
+
+  text
 }
 
 fn read_expression(argument: Str) -> Expression {

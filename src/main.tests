@@ -265,9 +265,9 @@ test "a mistake in an expression is reported, and has no value" with scenarios {
 
 test "a step can't break a row of output, or reach the terminal" with scenarios {
   with_mill(() => {
-    _ = trials("open rush") + trials("edit rush", "assume true # a\tb\rc\u{1b}[2J")
+    _ = trials("open rush") + trials("edit rush", "assume true # a\tb\u{c}c\u{1b}[2J")
     row = trials("steps rush")
-    expect row.count("\t") == 3 and not row.contains("\r") and not row.contains("\u{1b}")
+    expect row.count("\t") == 3 and not row.contains("\u{c}") and not row.contains("\u{1b}")
   })
 }
 
