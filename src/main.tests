@@ -282,6 +282,18 @@ test "what show prints makes the same records" (id: Value, value: Value) with sc
   })
 }
 
+test "a direction mark or a control is printed as an escape" with scenarios {
+  with_mill(() => {
+    _ = trials("open rush")
+    _ = trials("edit rush", "put a[1] \{ customer: \"Café\u{200f} \u{9b}1\u{202e}\" }")
+    step = `put a[1] { customer: "Café\u200f \u009b1\u202e" }`
+    expect trials("steps rush") == "rush\t1\t{step}\tok\n"
+    expect trials("show rush a") == "{step}\n"
+    expect trials("diff rush") == "+ {step.trim_prefix("put ")}\n"
+    expect trials("get rush a[1].customer") == `"Café\u200f \u009b1\u202e"` + "\n"
+  })
+}
+
 // `\u{10fee9}` is how an argument holds the byte E9, which is é in Latin-1.
 test "an argument that isn't UTF-8 is refused, as standard input is" with scenarios {
   with_mill(() => {
@@ -794,5 +806,18 @@ test "a saved carriage return is still a blank, or a part of its comment" with s
       ]
       expect trials("get rush order[1].meters") == "600\n"
     }
+  })
+}
+
+test "a control that was saved in a record, a step or a flag is printed as an escape"
+    with scenarios {
+  with_saved_controls(() => {
+    expect trials("show live").lines() == [`put order["a\u200f"] { customer: "b\u009b" }`]
+    expect trials("steps rush").lines()[2].split('\t').list() == [
+      "rush",
+      "3",
+      `assume order["a\u200f"].customer == "b\u202e"`,
+      `FLAGGED: "b\u009b" == "b\u202e" is false`,
+    ]
   })
 }
