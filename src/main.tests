@@ -294,6 +294,82 @@ test "a direction mark or a control is printed as an escape" with scenarios {
   })
 }
 
+// The owner's list, with the first and last of each range.
+const escaped_ranges: List<(Int, Int)> = [
+  (0x7f, 0x9f),
+  (0x61c, 0x61c),
+  (0x200e, 0x200f),
+  (0x2028, 0x202e),
+  (0x2066, 0x2069),
+]
+
+fn as_printed(text: Str) -> Text {
+  var printed = ""
+  for c in json.quote(text).chars {
+    if escaped_ranges.any(((first, last)) => first <= Int(c) <= last) {
+      printed.add("\\u{Int(c).hex(4)}")
+    } else {
+      printed.push_char(c)
+    }
+  }
+
+  printed
+}
+
+// Puts a text in an id, a value, a step and a flag, and tries each command that prints one.
+fn expect_printed_exactly(text: Str) {
+  given = json.quote(text)
+  printed = as_printed(text)
+  record = "a[{printed}] \{ n: {printed} }"
+  flag = "rush\t2\tassume {printed} == 0\tFLAGGED: {printed} can't be compared with 0\n"
+  with_mill(() => {
+    _ = trials("open rush") + trials("open twin")
+    _ = trials("edit rush", "put a[{given}] \{ n: {given} }")
+    for (command, expected) in [
+      ("show rush a", "put {record}\n"),
+      ("get rush 'min(x in a: x.id)'", "{printed}\n"),
+      ("compare 'min(x in a: x.n)' rush", "rush\t{printed}\tflagged=0\tbehind=0\n"),
+      ("diff rush", "+ {record}\n"),
+      ("diff rush live", "- {record}\n"),
+      ("promote rush --dry-run", "+ {record}\n"),
+    ] {
+      expect trials(command) == expected
+    }
+
+    expect trials("edit rush", "assume {given} == 0") == flag and trials("refresh") == flag
+    expect trials("steps rush") == "rush\t1\tput {record}\tok\n{flag}"
+    expect run_command("mill promote rush").stdout == flag
+
+    // What was printed is the same text when it's given back.
+    expect trials("edit twin", "put {record}\nassume a[{given}].n == {given}") == ""
+    expect trials("diff rush twin") == ""
+  })
+}
+
+test "every character is printed as itself or as its escape, by every command" with scenarios {
+  var text = ""
+  for number in 0..=0x10ffff {
+    if Char.of(u32(number)) is some(c) { text.push_char(c) }
+  }
+
+  expect_printed_exactly(text)
+}
+
+// These could run together with an escape, or pass for the end of a text.
+table Piece | written: Text {
+  backslash | "\\"
+  quote     | "\""
+  hash      | "#"
+  unescaped | "u200f"
+  mark      | "\u{200f}"
+  delete    | "\u{7f}"
+}
+
+test "a text is printed exactly, whatever is beside its escapes" (pieces: List<Piece>)
+    with scenarios {
+  expect_printed_exactly(pieces.map(piece => piece.written).join(""))
+}
+
 // `\u{10fee9}` is how an argument holds the byte E9, which is é in Latin-1.
 test "an argument that isn't UTF-8 is refused, as standard input is" with scenarios {
   with_mill(() => {
@@ -354,7 +430,7 @@ test "a text is taken just as it's spelled or else refused, whichever way it com
   parts: List<Spelling> = if second is some(next) { [first, next] } else { [first] }
   quoted = concat(["\"", parts.flat_map(part => part.written()), "\""])
   step = concat(["put a[1] \{ n: ", quoted, " }"])
-  meant = spelled(parts).map(text => json.quote(text))
+  meant = spelled(parts).map(text => as_printed(text))
   with_mill(() => {
     for (arguments, input) in [
       (shlex.join(["edit", "live", system.decode_file_name(step)]), List<u8>()),
