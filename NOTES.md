@@ -20,6 +20,8 @@ None.
    records and flags are what its steps give on its base, and `behind` counts only real differences.
 8. **An edit loses no step.** One that succeeds never hides a step that it was given, and never
    removes a step without putting another in its place.
+9. **What's printed is what's stored.** A text that's printed, given back to `edit`, is the same
+   text.
 
 ## Other rules
 - A stack is promoted whole. Promoting a scenario promotes those beneath it, so all of their
@@ -52,6 +54,8 @@ None.
 - In steps and expressions, a carriage return has to come straight before a line feed, or last. Any
   other, even in a comment, exits with 2 and names its line, counted by line feeds. Each argument of
   `edit` starts a new line. In a step that's already saved, it's a blank or a part of the comment.
+- A step's comment is printed with the same escapes as a text. Outside its texts, a step's tabs are
+  printed as spaces, and its other characters below U+0020 as U+FFFD.
 - `order[1]` and `order["1"]` are different records. Numbers sort before texts, and texts by bytes.
 - `/` rounds toward zero. `and`, `or`, `all` and `any` stop once they know their answer, and a
   selection goes in order of id. `min` and `max` of no records fail.

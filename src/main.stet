@@ -24,6 +24,9 @@ claim never uses files except [Store.create, Store.read, Store.change]
 // `cli` only prints the help.
 claim never uses Console except [io.write_stdout, cli.read, cli.report]
 
+// No output gets past the escaping.
+claim never uses io.write_stdout except [print]
+
 // Keeps live records, and what-if scenarios over them, in the folder STORE.
 data Options { store: cli.File, action: Action }
 
@@ -235,6 +238,8 @@ fn read_expression(argument: Str) -> Expression {
   syntax.parse_expression(text) catch e { fail BadInput { message: "{e}" } }
 }
 
+fn print(take output: Text) { io.write_stdout(report.escaped(output)) }
+
 fn stop(exit: Exit, message: Str) -> u8 {
   io.report(exit.code, "trials: {system.unquoted_line(message)}")
 }
@@ -247,7 +252,7 @@ fn run(checkpoint_bytes: Size) -> u8 {
       Refusal(refusal) => {
         // The exit code has to say that nothing changed, whether or not this is read.
         if refusal is :plan_fails(_, flagged) {
-          io.write_stdout(report.obstacles(flagged)) catch _ {}
+          print(report.obstacles(flagged)) catch _ {}
         }
 
         stop(:refused, "{refusal}")
@@ -260,7 +265,7 @@ fn run(checkpoint_bytes: Size) -> u8 {
   }
 
   if output.is_empty() { return 0 }
-  io.write_stdout(output) catch e {
+  print(output) catch e {
     // A reader that stops early, as `head` does, needs no message.
     if e.reason is :closed { return Exit.output_lost.code }
     return stop(:output_lost, "the command was done, but its output was lost: {e}")

@@ -1,5 +1,4 @@
 // What the commands print. Tables have a line for each row, and tabs between their columns.
-import printf
 import ./database { Commit, Database, Name, Scenario }
 import ./planning { FlaggedStep }
 import ./records { View }
@@ -93,6 +92,39 @@ fn step_row(name: Str, at: Size, step: Step, flag: Text?) -> Text {
   row([name, "{at + 1}", step.text, if flag is some(reason) { "FLAGGED: {reason}" } else { "ok" }])
 }
 
-fn row(cells: [Text]) -> Text {
-  cells.map(cell => printf.replace_control_chars(cell.replace("\t", " "))).join("\t") + "\n"
+fn row(cells: [Text]) -> Text { cells.map(cell => as_cell(cell)).join("\t") + "\n" }
+
+// A quoted text has no raw character below a space, so this only alters a step's blanks and
+// comment.
+fn as_cell(text: Str) -> Text {
+  var cell = ""
+  for c in text.chars {
+    cell.push_char(if c == '\t' { ' ' } else if c < ' ' { '\u{fffd}' } else { c })
+  }
+
+  cell
+}
+
+// Escapes the controls, direction marks and line separators that JSON's quoting lets through. They
+// can only be in a quoted text, where the escape means the same, or in a comment. It's done to the
+// finished output, since steps and flags are saved with theirs raw.
+pub fn escaped(take output: Text) -> Text {
+  var safe = "", copied = 0, at = output.bytes.skip(0, plain_bytes)
+  while output.bytes.decode_char(at) is some((c, size)) {
+    if needs_escape(c) {
+      safe.add("{output[copied..at]}\\u{Int(c).hex(4)}")
+      copied = at + size
+    }
+
+    at = output.bytes.skip(at + size, plain_bytes)
+  }
+
+  if copied == 0 { output } else { safe + output[copied..] }
+}
+
+const plain_bytes = ascii_set_where(byte => not needs_escape(Char(byte)))
+
+fn needs_escape(c: Char) -> Bool {
+  c is '\u{7f}'..='\u{9f}' | '\u{61c}' | '\u{200e}' | '\u{200f}'
+    or c is '\u{2028}'..='\u{202e}' | '\u{2066}'..='\u{2069}'
 }
