@@ -67,6 +67,20 @@ test "only init makes a store, and it keeps one that's there" with scenarios {
   })
 }
 
+const no_store = CommandResult { exit_code: 3, stderr: "trials: there's no store at mill\n" }
+
+test "a store whose files are empty isn't taken for a new one" with scenarios {
+  scenarios.run(main, autostart: false, () => {
+    for n in [0, 1] { write_file("mill/trials.{n}", "") }
+    expect run_command("mill show live") == no_store
+    expect run_command("mill edit live", input: orders) == no_store
+    expect log_files() == [[], []]
+
+    _ = trials("init") + trials("edit live", orders)
+    expect trials("show live") == orders
+  })
+}
+
 test "a scenario's edits stay inside it" with scenarios {
   with_mill(() => {
     _ = trials("open rush") + trials("open other")
