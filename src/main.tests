@@ -2,7 +2,7 @@
 import json
 import shlex
 import server/scenarios {
-  CommandResult, check_all_or_nothing, check_concurrent, run_command, read_file_bytes,
+  CommandResult, check_all_or_nothing, check_concurrent, run_command, read_file, read_file_bytes,
   start_command, write_file,
 }
 import ./values { Value }
@@ -78,6 +78,68 @@ test "a store whose files are empty isn't taken for a new one" with scenarios {
 
     _ = trials("init") + trials("edit live", orders)
     expect trials("show live") == orders
+  })
+}
+
+const all_but_init: List<Text> = [
+  "open rush",
+  "edit live 'put a[1] \{}'",
+  "edit live",
+  "edit rush --instead-of 1 'assume true'",
+  "drop rush 1",
+  "refresh",
+  "refresh rush",
+  "promote rush",
+  "promote rush --dry-run",
+  "discard rush",
+  "list",
+  "steps rush",
+  "show live",
+  "get live 1",
+  "compare 1",
+  "diff rush",
+  "diff live live",
+]
+
+test "only init turns a folder with no log in it into a store" with scenarios {
+  first: Text? = each(none, some(""))
+  second: Text? = each(none, some(""))
+  torn: Text? = each(none, some("a part of a command"))
+  files = [("mill/trials.0", first), ("mill/trials.1", second), ("mill/trials.torn", torn)]
+  scenarios.run(main, autostart: false, () => {
+    for (path, contents) in files {
+      if contents is some(text) { write_file(path, text) }
+    }
+
+    for command in all_but_init {
+      expect run_command("mill {command}") == no_store
+      for (path, contents) in files { expect read_file(path) == contents }
+    }
+
+    expect run_command("mill init").exit_code == 0
+    expect trials("show live") + trials("list") == ""
+  })
+}
+
+test "a store with a byte left in either file is damaged, and isn't made anew" with scenarios {
+  (first, second) = each(("x", ""), ("", "x"))
+  scenarios.run(main, autostart: false, () => {
+    write_file("mill/trials.0", first)
+    write_file("mill/trials.1", second)
+    for command in ["show live", "init"] {
+      ran = run_command("mill {command}")
+      expect ran.exit_code == 3 and ran.stderr.contains("damaged")
+      expect read_file("mill/trials.0") == first and read_file("mill/trials.1") == second
+    }
+  })
+}
+
+test "a command that meets the init of an emptied store comes before it or after" with scenarios {
+  other = each("mill edit live 'put a[1] \{}'", "mill init")
+  (first, second) = each((other, "mill init"), ("mill init", other))
+  scenarios.run(main, autostart: false, () => {
+    for n in [0, 1] { write_file("mill/trials.{n}", "") }
+    check_concurrent(first, second, reads: ["mill show live"])
   })
 }
 
@@ -773,7 +835,9 @@ test "losing a command's output only turns exit code 0 into 4" with scenarios {
 }
 
 test "whatever fails, init can be run again" with scenarios {
+  empty_files = each(0, 2)
   scenarios.run(main, autostart: false, () => {
+    for n in 0..empty_files { write_file("mill/trials.{n}", "") }
     _ = simulate(() => run_command("mill init"))
     expect run_command("mill init").exit_code == 0
     _ = trials("edit live", orders)
