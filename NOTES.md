@@ -63,3 +63,5 @@ None.
 - A damaged store is refused and left as it is. But a log that has lost its end looks like one whose
   last write was interrupted, so it opens without its last commands. A part of one is saved in
   trials.torn, with a warning.
+- If neither trials.0 nor trials.1 holds a byte, there's no store. Every command but `init` exits
+  with 3 and writes nothing, and `init` makes a new store there.

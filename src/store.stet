@@ -54,12 +54,18 @@ fn Store.save(self, edit log: wal.BlockingLog, _database: Database, commit: Comm
 // Readers take turns too. Opening the log may repair it, which makes sure that what a reader is
 // shown after a kill will also survive a power cut.
 fn Store.lock(self) -> io.Lock {
-  // Opening a missing log would make a new one, and hide a mistyped path.
-  if not io.exists("{@folder}/{log_name}.0") and not io.exists("{@folder}/{log_name}.1") {
+  lock = io.lock("{@folder}/") catch io.Error { reason: :missing | :not_folder, .. } {
     fail NoStore {}
   }
 
-  io.lock("{@folder}/")
+  // Opening a missing or empty log would make a new one, and hide a mistyped path or a failed
+  // backup. This needs the lock, or another run could change the files between the two looks.
+  if not @has_bytes_in(0) and not @has_bytes_in(1) { fail NoStore {} }
+  lock
+}
+
+fn Store.has_bytes_in(self, file_number: Int) -> Bool {
+  io.stat("{@folder}/{log_name}.{file_number}") is some(file) and file.size > 0
 }
 
 fn Store.open_log(self, edit replay: Replay) -> wal.BlockingLog {

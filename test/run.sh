@@ -36,3 +36,14 @@ exits_with 1 mill promote late > /dev/full
 
 exits_with 2 mill edit live < .
 exits_with 3 dump/inner init
+
+# A file, a path through one, and a backup that copied no bytes are all no store.
+mkdir emptied
+touch emptied/trials.0 emptied/trials.1
+for store in dump dump/inner emptied; do
+  exits_with 3 "$store" edit live 'put a[1] {}'
+  grep -q "there's no store" errors
+done
+[ "$(cat emptied/* | wc -c)" -eq 0 ]
+"$PROGRAM" emptied init
+"$PROGRAM" emptied edit live 'put a[1] {}'
