@@ -130,6 +130,10 @@ pub fn Database.family(self, name: Str) -> List<Name> {
     }
   }
 
+  claim every member in result { @rests_on(member, name) } by {
+    family_rests_on(self, name, result)
+  }
+
   claim if @is_stacked() {
     every member: Name { result.has(member) == @is_within(member, name) }
   } by {

@@ -45,12 +45,10 @@ pub spec fn spares_all_but(
   }
 }
 
-// Says that a commit changes nothing but this scenario and those on top of it.
+// Says that a commit changes nothing but this scenario and those on top of it, in any database.
 pub spec fn stays_within(database: Database, name: Name, commit: Commit) -> Bool {
   commit.records.is_empty()
-    and if database.is_stacked() {
-      every changed, _ in commit.scenarios { database.is_within(changed, name) }
-    }
+    and every changed, _ in commit.scenarios { database.rests_on(changed, name) }
 }
 
 // Says that every scenario stays open, with at least as many steps as it had.

@@ -1,6 +1,6 @@
 // What a user can do to a database. Each action only reads it, and returns the commit that would
 // carry it out, so one that's refused has changed nothing.
-import ./database { Base, Commit, Database, Name, Scenario, stack_has_plan }
+import ./database { Base, Commit, Database, Name, Scenario, child_rests_on, stack_has_plan }
 import ./evaluate { Problem, Scope }
 import ./guarantees {
   assumptions_hold, can_replace, commands_ran, fresh, is_detached, is_passed_down,
@@ -376,6 +376,11 @@ fn rerun_children(database: Database, parent: Name, edit shown: Patch, edit comm
   spec base = database.view(old shown).records()
   claim database.view(shown).records() == base
   claim only_adds(old commit, commit)
+  claim every name: Name {
+    if database.rests_on(parent, name) and stays_within(database, name, old commit) {
+      stays_within(database, name, commit)
+    }
+  }
 
   claim if database.is_stacked() {
     every other: Name {
@@ -391,6 +396,11 @@ fn rerun_children(database: Database, parent: Name, edit shown: Patch, edit comm
   for at, member in children {
     invariant database.view(shown).records() == base
     invariant only_adds(old commit, commit)
+    invariant every name: Name {
+      if database.rests_on(parent, name) and stays_within(database, name, old commit) {
+        stays_within(database, name, commit)
+      }
+    }
 
     invariant if database.is_stacked() {
       every other: Name {
@@ -403,6 +413,12 @@ fn rerun_children(database: Database, parent: Name, edit shown: Patch, edit comm
     }
 
     if commit.scenarios.has(member) { panic("a stack has no cycle") }
+    prove every name: Name {
+      if database.rests_on(parent, name) { database.rests_on(member, name) }
+    } by {
+      child_rests_on(database, member, parent, name)
+    }
+
     child = database.scenarios[member]
     outcome = steps.run(child.steps, database.view(shown))
     commit.scenarios[member] = Scenario { ..child, outcome }

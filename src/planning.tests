@@ -138,6 +138,29 @@ test "every record, flag and refusal matches the model's" (early: List<Move>, la
   }
 }
 
+// No command makes such a database, but a slip in saving one could.
+test "a scenario changes only those on top of it, beside a lost parent and a cycle" {
+  var database = Database.new(), damage = Commit {}
+  follow(edit database, true, db => open(db, "rush", "live"))
+  for (name, parent) in [("night", "rush"), ("orphan", "lost"), ("hen", "egg"), ("egg", "hen")] {
+    damage.scenarios[name] = Scenario { base: :parent(parent), steps: [], outcome: Outcome.empty() }
+  }
+
+  database.apply(damage)
+  added = parsed([:put(0, 1)])
+  follow(edit database, true, db => append(db, "rush", added))
+  for commit in [
+    append(database, "rush", added),
+    revise(database, "rush", 1, added, replaces: true),
+    refresh(database, "rush"),
+    discard(database, "rush", recursive: true),
+  ] {
+    expect commit.records.is_empty() and commit.scenarios.keys() == ["rush", "night"]
+  }
+
+  expect discard(database, "orphan", recursive: true).scenarios.keys() == ["orphan"]
+}
+
 // Opens `s0` on 5,000 orders, and then `s1` and so on, each on the scenario that's given for it.
 fn tree_over_orders(parents: [Int]) -> Database {
   var database = Database.new()

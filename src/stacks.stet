@@ -57,6 +57,34 @@ pub spec fn Database.stack(self, name: Name) -> [Name] {
 // Says that `member` is this scenario, or is somewhere on top of it.
 pub spec fn Database.is_within(self, member: Name, name: Name) -> Bool { @stack(member).has(name) }
 
+// Says the same of any database, even one with a cycle or a missing parent: following `member`'s
+// parents leads to this scenario.
+pub spec fn Database.rests_on(self, member: Name, name: Name) -> Bool {
+  opaque
+
+  claim if member == name { result }
+  claim if result and @is_stacked() { @is_within(member, name) } by {
+    prove every levels: Levels {
+      if @leads_to(member, name, levels.count) { @is_within(member, name) }
+    } by {
+      leads_within(self, member, name, levels.count)
+    }
+  }
+
+  any levels: Levels { @leads_to(member, name, levels.count) }
+}
+
+spec data Levels { count: Int }  // An `any` over a bare Int would stop at 64 bits.
+
+spec fn Database.leads_to(self, member: Name, name: Name, levels: Int) -> Bool {
+  decreases levels
+
+  member == name
+    or (levels > 0
+      and @scenarios.get(member)?.base is some(:parent(parent))
+      and @leads_to(parent, name, levels - 1))
+}
+
 // The steps of the scenarios beneath this one, from the bottom up, and then its own.
 pub spec fn Database.plan(self, name: Name) -> [Step] {
   decreases @depth(name)

@@ -50,6 +50,54 @@ proof fn closure_has(database: Database, name: Name, names: [Name], member: Name
   if database.parent_of(member) is some(parent) { closure_has(database, name, names, parent) }
 }
 
+proof fn leads_within(database: Database, member: Name, name: Name, levels: Int) {
+  require database.is_stacked()
+  decreases levels
+  claim if database.leads_to(member, name, levels) { database.is_within(member, name) }
+
+  if levels > 0 and database.parent_of(member) is some(parent) {
+    leads_within(database, parent, name, levels - 1)
+  }
+}
+
+// A child rests on all that its parent does.
+pub proof fn child_rests_on(database: Database, child: Name, parent: Name, name: Name) {
+  require database.is_child(child, parent)
+  claim if database.rests_on(parent, name) { database.rests_on(child, name) }
+
+  prove every levels: Levels {
+    if database.leads_to(parent, name, levels.count) { database.rests_on(child, name) }
+  } by {
+    leads_to_rest(database, child, name, Levels { count: max(levels.count, 0) + 1 })
+  }
+}
+
+proof fn leads_to_rest(database: Database, member: Name, name: Name, levels: Levels) {
+  claim if database.leads_to(member, name, levels.count) { database.rests_on(member, name) }
+}
+
+proof fn family_rests_on(database: Database, name: Name, names: [Name]) {
+  require names.first() == name
+  require every at in 1..names.size {
+    any parent in names[..at] { database.is_child(names[at], parent) }
+  }
+
+  decreases names.size
+  claim every member in names { database.rests_on(member, name) }
+
+  last = names.size - 1
+  if last > 0 {
+    family_rests_on(database, name, names[..last])
+    prove every parent in names[..last] {
+      if database.is_child(names[last], parent) { database.rests_on(names[last], name) }
+    } by {
+      if database.is_child(names[last], parent) {
+        child_rests_on(database, names[last], parent, name)
+      }
+    }
+  }
+}
+
 pub proof fn stack_has_plan(database: Database, name: Name, names: [Name]) {
   require database.is_stacked(), names == database.stack(name)
   require every member in names { database.scenarios.has(member) }
