@@ -1,7 +1,12 @@
 # Notes
 
 ## Open questions
-None.
+- **Should other line breaks in a comment be refused, as a carriage return is?** Here they aren't.
+  Only a line feed ends a line, so whatever follows a form feed, a vertical tab, U+0085, U+2028 or
+  U+2029 in a comment is a part of it, though an editor may show it as a step on the next line.
+- **How should a saved step with half a surrogate pair be printed?** Here it's as it was written, so
+  `edit` refuses it with 2 if it's given back. Printing `\ufffd`, which is what it means, would keep
+  rule 9 but reword the step. Only a store from before halves were refused can have one.
 
 ## Rules that must always hold
 1. **Trying a plan harms nobody.** Until it's promoted, a scenario changes nothing but itself and
