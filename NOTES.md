@@ -1,12 +1,7 @@
 # Notes
 
 ## Open questions
-- **Should other line breaks in a comment be refused, as a carriage return is?** Here they aren't.
-  Only a line feed ends a line, so whatever follows a form feed, a vertical tab, U+0085, U+2028 or
-  U+2029 in a comment is a part of it, though an editor may show it as a step on the next line.
-- **How should a saved step with half a surrogate pair be printed?** Here it's as it was written, so
-  `edit` refuses it with 2 if it's given back. Printing `\ufffd`, which is what it means, would keep
-  rule 9 but reword the step. Only a store from before halves were refused can have one.
+None.
 
 ## Rules that must always hold
 1. **Trying a plan harms nobody.** Until it's promoted, a scenario changes nothing but itself and
@@ -27,6 +22,10 @@
    removes a step without putting another in its place.
 9. **What's printed is what's stored.** A text that's printed, given back to `edit`, is the same
    text.
+10. **No promotion breaks a mill rule.** It never makes a record breach a rule that it kept, or
+    makes a breach worse.
+11. **Mill rules and plans stay apart.** Saving or removing a rule changes no record, step or flag,
+    and only `rule` and `unrule` change the rules.
 
 ## Other rules
 - A stack is promoted whole. Promoting a scenario promotes those beneath it, so all of their
@@ -37,7 +36,16 @@
   While its stack is behind, that's refused, and the message names the scenario to refresh.
 - An assumption is tested at its own place, and doesn't bind later steps or children. So a child can
   undo what its parent assumed, and still be promoted. To forbid that, repeat the assumption at the
-  end of the child.
+  end of the child, or make it a mill rule.
+- A promotion is tested against the mill rules as they are then, and only on its finished result. A
+  breach refuses it, unless the same record breaches that rule in the current live records, and it's
+  no worse. A record that's deleted and put back under its id is the same record.
+- A breach is no worse if neither it nor the live one can be worked out, or if both are false and
+  the miss hasn't grown. So going from one kind to the other is worse, in either direction.
+- A mill rule refuses nothing but a promotion. Edits, `refresh` and `list` don't test the rules.
+- A mill rule is read as a step is, and keeps its comment. It may end with a line ending, but any
+  second line, even a blank one, exits with 2. That's checked before its name.
+- `rule` warns once of each table with no live record, in the order in which the rule names them.
 - `edit` needs no end marker. If the program that feeds it dies, the steps so far are saved.
 - With `--instead-of`, input that's empty or has only blanks and comments exits with 2, whatever the
   store holds, and the message points to `drop`. Any other edit may have no steps.
@@ -51,14 +59,18 @@
   recorded and flagged, since it may yet come true. In `edit live`, it refuses the edit.
 - A command reads the records as they were before it, and never its own changes.
 - A scenario's name has ASCII letters, digits, `_`, `-` and `.`, doesn't start with `-`, and isn't
-  `live`. It's free again once the scenario closes.
+  `live`. It's free again once the scenario closes. A mill rule's name has the same form, and a rule
+  and a scenario may share one.
 - Tables, fields and variables have ASCII letters, digits and `_`. Tables needn't be declared, so a
   misspelled one is just empty. No field can be called `id`.
 - Steps and expressions have to be UTF-8, and a text can't have half a surrogate pair, such as
-  `\udce9`. In a step that's already saved, a half means U+FFFD.
+  `\udce9`. In a step that's already saved, a half means U+FFFD. That step is printed as it was
+  written, so `edit` refuses it with 2 if it's given back.
 - In steps and expressions, a carriage return has to come straight before a line feed, or last. Any
   other, even in a comment, exits with 2 and names its line, counted by line feeds. Each argument of
   `edit` starts a new line. In a step that's already saved, it's a blank or a part of the comment.
+- Only a line feed ends a line. Whatever follows a form feed, a vertical tab, U+0085, U+2028 or
+  U+2029 in a comment is a part of that comment.
 - A step's comment is printed with the same escapes as a text. Outside its texts, a step's tabs are
   printed as spaces, and its other characters below U+0020 as U+FFFD.
 - `order[1]` and `order["1"]` are different records. Numbers sort before texts, and texts by bytes.
