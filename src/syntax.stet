@@ -1,4 +1,5 @@
-// The language of commands and expressions, and its parser. README.md describes it for users.
+// The language of commands, rules and expressions, and its parser. README.md describes it for
+// users.
 import json
 import scan
 import ./values { Value }
@@ -67,20 +68,47 @@ pub Step is StandIn {
   }
 }
 
+// What goes inside `all(…)`, with the line that it was written as. Each record that's selected has
+// to pass the test, whose only outer variable is that record.
+pub type Rule {
+  pub readonly text: Text,
+  pub readonly selection: Selection,
+  pub readonly test: Expression,
+}
+
+// A rule is saved as its text too.
+pub Rule is StandIn {
+  fn stand_in(self) -> Text { @text }
+
+  fn from_stand_in(take text: Text) -> Rule? {
+    rule_from(text, :saved) catch _ { return none }
+  }
+}
+
 pub data SyntaxError { message: Text, column: Int }
 
 pub SyntaxError is Shown {
   fn text(self) -> Text { "column {@column}: {@message}" }
 }
 
-// A saved step has to parse as it did when it was accepted, so a stricter rule is only for new
-// input.
+// A saved step or rule has to parse as it did when it was accepted, so a stricter check is only for
+// new input.
 type Origin = input | saved
 
 pub fn parse_step(line: Str) -> Step { step_from(line, :input) }
 
 fn step_from(line: Str, origin: Origin) -> Step {
   Step { text: line.trim(), command: parse_whole(line, origin, (edit parser) => parser.command()) }
+}
+
+pub fn parse_rule(line: Str) -> Rule { rule_from(line, :input) }
+
+fn rule_from(line: Str, origin: Origin) -> Rule {
+  parse_whole(line, origin, (edit parser) => {
+    selection = parser.selection(parser.name("a variable"))
+    parser.input.expect_token(":")
+    Rule { text: line.trim(), selection, test: parser.expression() }
+  })
 }
 
 pub fn parse_expression(text: Str) -> Expression {

@@ -61,23 +61,24 @@ test "a damaged command is parsed or refused, without a panic" (at: u8, length: 
   _ = error_of(noise)
 }
 
+const edges: List<Text> = [
+  "",
+  " ",
+  "\t",
+  "\r",
+  "\u{b}",
+  "\u{c}",
+  "\u{a0}",
+  "\u{feff}",
+  "\u{2028}",
+  "\0",
+  "#",
+  "# é\r",
+]
+
 // A step is saved as its text. If that didn't parse the same way again, its store couldn't be
 // opened.
 test "a step that's accepted reads back as the same step" {
-  edges = [
-    "",
-    " ",
-    "\t",
-    "\r",
-    "\u{b}",
-    "\u{c}",
-    "\u{a0}",
-    "\u{feff}",
-    "\u{2028}",
-    "\0",
-    "#",
-    "# é\r",
-  ]
   var accepted = 0
   for before in edges {
     for inside in edges {
@@ -99,4 +100,47 @@ test "a step that's accepted reads back as the same step" {
 test "a saved step with half a surrogate pair does what it did" {
   expect Step.from_stand_in(`delete a["\udce9"]`)?.command
     == parse_step(`delete a["\ufffd"]`).command
+}
+
+test "a rule is what goes inside all, and keeps its comment" {
+  for inside in ["l in loom: l.n > 0", "l in loom where l.on: any(o in order: o.loom == l.id)"] {
+    rule = parse_rule(" {inside} # why ")
+    expect rule.text == "{inside} # why"
+    expect parse_expression("all({inside})") == :aggregate(:all, rule.selection, rule.test)
+  }
+}
+
+fn rule_error_of(line: Str) -> Text {
+  _ = parse_rule(line) catch e { return "{e}" }
+  "no error"
+}
+
+test "a mistake in a rule is reported with its column" {
+  expect rule_error_of("") == "column 1: expected a variable"
+  expect rule_error_of("all(l in loom: true)") == "column 4: expected `in`"
+  expect rule_error_of("l in loom:") == "column 11: expected a value"
+  expect rule_error_of("l in loom: o.n > 0") == "column 13: there's no variable o"
+  expect rule_error_of(`l in a: l.n == "\udce9"`)
+    == "column 16: this text has half a surrogate pair"
+  for line in ["l in loom", "l in loom where true", "l in a: true) or all(l in a: true"] {
+    expect parse_rule(line) fails SyntaxError { .. }
+  }
+}
+
+test "a rule that's accepted reads back as the same rule" {
+  var accepted = 0
+  for before in edges {
+    for inside in edges {
+      for after in edges {
+        rule = parse_rule("{before}{inside}l in a:{inside} true{inside}{after}") catch _ {
+          continue
+        }
+
+        expect Rule.from_stand_in(rule.stand_in()) == rule
+        accepted += 1
+      }
+    }
+  }
+
+  expect accepted > 0 and Rule.from_stand_in("l in a") is none
 }
