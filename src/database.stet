@@ -3,7 +3,7 @@
 import bytes { Bytes }
 import ./records { Patch, Record, Records, View }
 import ./steps { Outcome }
-import ./syntax { Step }
+import ./syntax { Rule, Step }
 import ./values { Key, Row }
 
 part replay, stacks, proofs/stacks
@@ -19,15 +19,26 @@ pub data Scenario { base: Base, steps: List<Step>, outcome: Outcome }
 
 pub fn Scenario.sits_on(self, name: Str) -> Bool { @base is :parent(parent) and parent == name }
 
-pub type Database { pub readonly live: Records, pub readonly scenarios: Map<Name, Scenario> }
+pub type Database {
+  pub readonly live: Records,
+  pub readonly scenarios: Map<Name, Scenario>,
+  pub readonly rules: Map<Name, Rule>,
+}
 
 // One atomic change. It holds results and not requests, so reading the log reruns nothing.
-// A scenario that's none is closed. A snapshot here is over the live records before the commit.
-pub data Commit { scenarios: Map<Name, Scenario?> = Map(), records: Patch = Patch.new() }
+// A scenario that's none is closed, and a rule that's none is removed. A snapshot here is over the
+// live records before the commit.
+pub data Commit {
+  scenarios: Map<Name, Scenario?> = Map(),
+  records: Patch = Patch.new(),
+  rules: Map<Name, Rule?> = Map(),
+}
 
 pub Commit is Bytes { is_saved = true }
 
-pub fn Commit.is_empty(self) -> Bool { @scenarios.is_empty() and @records.is_empty() }
+pub fn Commit.is_empty(self) -> Bool {
+  @scenarios.is_empty() and @records.is_empty() and @rules.is_empty()
+}
 
 // What a commit makes of a scenario, if it's `before` without it.
 pub spec fn Commit.over(self, name: Name, before: Scenario?) -> Scenario? {
@@ -37,7 +48,7 @@ pub spec fn Commit.over(self, name: Name, before: Scenario?) -> Scenario? {
 pub fn Database.new() -> Database {
   claim result.is_sound()
 
-  Database { live: Records.new(), scenarios: Map() }
+  Database { live: Records.new(), scenarios: Map(), rules: Map() }
 }
 
 // Says that a scenario is the same one, and sits on the same records once `coming` is live.
@@ -90,6 +101,13 @@ pub fn Database.apply(edit self, commit: Commit) {
 
   for _, edit scenario in @scenarios { scenario.preserve(@live, commit.records) }
   @live.apply(commit.records)
+  amend(edit @rules, commit)
+}
+
+fn amend(edit rules: Map<Name, Rule>, commit: Commit) {
+  for name, changed in commit.rules {
+    if changed is some(rule) { rules[name] = rule } else { rules.swap_remove(name) }
+  }
 }
 
 fn Scenario.preserve(edit self, live: Records, coming: Patch) {
@@ -237,6 +255,8 @@ pub fn Database.dump(self, emit: fn(Commit)) {
   for name, scenario in @scenarios {
     if scenario.base is :parent(_) { emit(saving(name, scenario, scenario.base)) }
   }
+
+  for name, rule in @rules { emit(Commit { rules: Map.of_pairs([(name, rule)]) }) }
 }
 
 fn saving(name: Str, scenario: Scenario, take base: Base) -> Commit {

@@ -34,9 +34,12 @@ test "a commit reads back as it was saved" (
   commit.scenarios["bottom"] = Scenario { base: :snapshot(patch_of(snapshot)), steps, outcome }
   commit.scenarios["top"] = Scenario { base: :parent("bottom"), steps, outcome }
   commit.scenarios["closed"] = none
+  commit.rules["kept"] = syntax.parse_rule("r in t where r.id != {value}: r.n == {value}")
+  commit.rules["removed"] = none
 
   saved = read_back(commit)
   expect saved.scenarios == commit.scenarios and saved.records == commit.records
+  expect saved.rules == commit.rules
 }
 
 fn listed(database: Database, patch: Patch) -> List<Text> {

@@ -10,7 +10,7 @@ import ./planning { Refusal }
 import ./records { Patch }
 import ./report
 import ./store { NoStore, Store }
-import ./syntax { Expression, Step }
+import ./syntax { Expression, Rule, Step }
 
 // Whatever any command saves keeps the database sound, and there's no other way to add to the log.
 claim before Store.save(_, _, database, commit) {
@@ -45,6 +45,9 @@ type Action =
   | get(name: Text, expression: Text)  // print an expression's value in NAME or live
   | compare(expression: Text, names: List<Text>)  // print it for several scenarios, or for all
   | diff(name: Text, other: Text?)  // print what NAME changes, or how OTHER differs from it
+  | rule(name: Text, rule: Text)  // save a mill rule, which every promotion has to keep
+  | unrule(name: Text)  // remove a mill rule
+  | rules  // print the mill rules
 
 data Opening {
   on: Text = planning.live_name,  // the scenario to stack it on
@@ -81,7 +84,7 @@ spec fn may_change_live(action: Action) -> Bool {
 }
 
 spec fn is_query(action: Action) -> Bool {
-  action is :list | :steps(_) | :show(_, _) | :get(_, _) | :compare(_, _) | :diff(_, _)
+  action is :list | :steps(_) | :show(_, _) | :get(_, _) | :compare(_, _) | :diff(_, _) | :rules
     or (action is :promote(_, promoting) and promoting.dry_run)
 }
 
@@ -171,6 +174,12 @@ fn perform(store: Store, action: Action) -> Text {
         database.view(planning.patch_named(database, other)),
       )
     }
+    :rule(name, text) => {
+      rule = read_rule(text)
+      replan(store, _ => planning.save_rule(name, rule))
+    }
+    :unrule(name) => replan(store, database => planning.remove_rule(database, name))
+    :rules => report.mill_rules(store.read())
   }
 }
 
@@ -216,7 +225,7 @@ fn read_input() -> Text {
 // An argument comes with its stray bytes escaped, as characters that nobody typed.
 fn read_argument(argument: Str) -> Text { as_text(system.raw_name_bytes(argument)) }
 
-// All new steps and expressions come through here, and saved steps don't.
+// All new steps, rules and expressions come through here, and saved ones don't.
 fn as_text(take input: List<u8>) -> Text {
   text = input.into_text() else fail BadInput { message: "the input isn't UTF-8" }
 
@@ -236,6 +245,13 @@ fn as_text(take input: List<u8>) -> Text {
 fn read_expression(argument: Str) -> Expression {
   text = read_argument(argument)
   syntax.parse_expression(text) catch e { fail BadInput { message: "{e}" } }
+}
+
+// The parser would take a line feed for a blank, but `rules` has to print each rule on one line.
+fn read_rule(argument: Str) -> Rule {
+  text = read_argument(argument)
+  [line] = text.lines() else fail BadInput { message: "a rule takes one line" }
+  syntax.parse_rule(line) catch e { fail BadInput { message: "{e}" } }
 }
 
 fn print(take output: Text) { io.write_stdout(report.escaped(output)) }

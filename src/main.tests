@@ -99,6 +99,9 @@ const all_but_init: List<Text> = [
   "compare 1",
   "diff rush",
   "diff live live",
+  "rule small 'o in order: true'",
+  "unrule small",
+  "rules",
 ]
 
 test "only init turns a folder with no log in it into a store" with scenarios {
@@ -766,6 +769,74 @@ test "however its lines end, an expression counts every term or names the line t
   })
 }
 
+test "rules are saved, replaced, listed by name and removed" with scenarios {
+  with_mill(() => {
+    expect trials("rules") == ""
+    _ = trials("rule small 'o in order: o.meters < 900'") + trials("rule Z.1 'o in order: true'")
+    _ = trials("rule small ' o in order where o.id > 1:\to.meters < 400 # \u{202e}B\u{1b} '")
+    small = "small\to in order where o.id > 1: o.meters < 400 # \\u202eB\u{fffd}\n"
+    expect trials("rules") == "Z.1\to in order: true\n{small}"
+
+    expect trials("unrule Z.1") == "" and trials("rules") == small
+    expect_error("unrule Z.1", 1, "there's no rule Z.1")
+  })
+}
+
+test "a rule is named as a scenario is, and may share its name" with scenarios {
+  with_mill(() => {
+    rule = "'o in order: true'"
+    expect_error("rule live {rule}", 1, "the name live is taken")
+    for name in ["'a b'", "''", "-- -a"] {
+      expect run_command("mill rule {name} {rule}").exit_code == 1
+    }
+
+    _ = trials("open rush") + trials("rule rush {rule}") + trials("promote rush")
+    expect trials("rules") == "rush\to in order: true\n"
+    _ = trials("open rush") + trials("unrule rush")
+    expect trials("show rush") == orders
+  })
+}
+
+test "a rule is one line, which is read as a step is" with scenarios {
+  with_mill(() => {
+    for ending in ["", "\n", "\r\n", "\r"] {
+      _ = trials("rule small 'o in order: true{ending}'")
+      expect trials("rules") == "small\to in order: true\n"
+    }
+
+    for (rule, message) in [
+      ("", "a rule takes one line"),
+      ("o in order:\ntrue", "a rule takes one line"),
+      ("o in order: true # so far\nand false", "a rule takes one line"),
+      ("o in order: true\n\n", "a rule takes one line"),
+      (
+        "o in order: true # so far\rand false",
+        "line 1 has a carriage return with no line feed after it",
+      ),
+      ("o in order: o.loom != \"\u{10fee9}\"", "the input isn't UTF-8"),
+      ("# nothing", "column 10: expected a variable"),
+      ("o in order: 1 +", "column 16: expected a value"),
+    ] {
+      for name in ["small", "live"] { expect_error(shlex.join(["rule", name, rule]), 2, message) }
+    }
+
+    expect trials("rules") == "small\to in order: true\n"
+  })
+}
+
+test "saving or removing a rule changes no record, step or flag" with scenarios {
+  with_mill(() => {
+    open_stack()
+    _ = trials("edit night 'assume false'") + trials("edit live 'delete order[2]'")
+    reads = ["show live", "list", "show late", "steps night"]
+    before = reads.map(query => trials(query))
+    for command in ["rule late 'o in order: false'", "unrule late"] {
+      _ = trials(command)
+      expect reads.map(query => trials(query)) == before
+    }
+  })
+}
+
 // This makes a checkpoint whenever the log has doubled, so that small tests meet them.
 fn main_with_checkpoints() -> u8 { run(checkpoint_bytes: 1) }
 
@@ -776,11 +847,17 @@ fn with_busy_mill(scene: fn()) {
     _ = trials("edit rush 'assume exists(order[2])' 'update order[1] \{ meters: it.meters + 1 }'")
     _ = trials("edit night 'update order[1] \{ meters: it.meters * 2 }'")
     _ = trials("edit live 'update order[1] \{ meters: 600 }'")
+    _ = trials("rule small 'o in order: o.meters < 2000'")
     scene()
   })
 }
 
-const state_reads: List<Text> = ["mill show live", "mill list", "mill compare order[1].meters"]
+const state_reads: List<Text> = [
+  "mill show live",
+  "mill list",
+  "mill compare order[1].meters",
+  "mill rules",
+]
 
 table Writer | arguments: Text {
   edit_live  | "edit live 'delete order[2]' 'put order[1] \{ meters: 7 }'"
@@ -791,6 +868,8 @@ table Writer | arguments: Text {
   refresh    | "refresh"
   promote    | "promote rush"
   discard    | "discard rush --recursive"
+  rule       | "rule small 'o in order: o.meters <= 600'"
+  unrule     | "unrule small"
 }
 
 test "whatever fails, a command happens completely or not at all" with scenarios {
@@ -810,6 +889,7 @@ test "losing a command's output only turns exit code 0 into 4" with scenarios {
       "get rush '1 +'",
       "compare 1",
       "diff rush",
+      "rules",
       "drop doomed 1",
       "edit rush 'assume false'",
       "promote doomed",
@@ -889,6 +969,15 @@ test "a checkpoint drops what's closed, and keeps what's open" with scenarios {
   })
 }
 
+test "a checkpoint has the rules as they are, and none that was removed" with scenarios {
+  with_busy_mill(() => {
+    _ = trials("rule doomed 'o in order: true'") + trials("unrule doomed")
+    _ = trials(Writer.long_edit.arguments)
+    expect not log_files().any(file => file.contains("doomed"))
+    expect trials("rules") == "small\to in order: o.meters < 2000\n"
+  })
+}
+
 test "a command that changes nothing writes nothing" with scenarios {
   with_mill(() => {
     _ = trials("list")  // The first run after a write trims the log's spare room.
@@ -926,7 +1015,7 @@ test "a store from the first release opens, and its steps still do the same" wit
       `put order[3] { loom: "A", low: 3, meters: 14, rank: 2 }`,
       `put shift["n"] { ok: true, top: 601 }`,
     ]
-    expect trials("show night").lines() == night
+    expect trials("show night").lines() == night and trials("rules") == ""
     expect trials("get live order[2].loom") == "\"é\"\n"
     expect trials("list").lines() == [
       "night\ton=rush\tsteps=4\tflagged=0\tbehind=1", "rush\ton=live\tsteps=4\tflagged=1\tbehind=1",

@@ -10,7 +10,7 @@ import ./guarantees {
 import ./meaning { Context, played }
 import ./records { Patch, Record }
 import ./steps { Outcome }
-import ./syntax { Expression, Step }
+import ./syntax { Expression, Rule, Step }
 import ./values { Value }
 
 // Commands take this in place of a scenario's name, to mean the live records.
@@ -21,6 +21,7 @@ pub type Refusal =
   | name_taken(Name)
   | no_scenario(Name)
   | no_step(Name, number: Int)
+  | no_rule(Name)
   | has_child(Name, child: Name)
   | parent_is_behind(Name, bottom: Name)
   | plan_fails(Name, List<FlaggedStep>)
@@ -36,6 +37,7 @@ pub Refusal is Shown {
       :name_taken(name) => "the name {name} is taken"
       :no_scenario(name) => "there's no open scenario {name}"
       :no_step(name, number) => "{name} has no step {number}"
+      :no_rule(name) => "there's no rule {name}"
       :has_child(name, child) => "{child} sits on {name}, so it takes --recursive to discard it"
       :parent_is_behind(name, bottom) => "{name} is on top of {bottom}, so refresh {bottom}"
       :plan_fails(name, flagged) => {
@@ -587,5 +589,23 @@ pub fn discard(database: Database, name: Str, recursive: Bool) -> Commit {
 
   var commit = Commit {}
   for member in family { commit.scenarios[member] = none }
+  commit
+}
+
+// Replaces any rule of that name. A rule is saved whether or not the records keep it.
+pub fn save_rule(name: Str, rule: Rule) -> Commit {
+  if not is_name(name) { fail Refusal.bad_name(name) }
+  if name == live_name { fail Refusal.name_taken(name) }
+
+  var commit = Commit {}
+  commit.rules[name] = rule
+  commit
+}
+
+pub fn remove_rule(database: Database, name: Str) -> Commit {
+  if not database.rules.has(name) { fail Refusal.no_rule(name) }
+
+  var commit = Commit {}
+  commit.rules[name] = none
   commit
 }

@@ -7,6 +7,7 @@ part of database
 pub type Replay {
   live: Records,
   scenarios: Map<Name, Scenario>,
+  rules: Map<Name, Rule>,
   era_of: Map<Name, Size>,
   eras: List<Patch>,
 }
@@ -51,7 +52,7 @@ spec fn is_kept(
 pub fn Replay.new() -> Replay {
   claim result.stands_for(Database.new())
 
-  Replay { live: Records.new(), scenarios: Map(), era_of: Map(), eras: [] }
+  Replay { live: Records.new(), scenarios: Map(), rules: Map(), era_of: Map(), eras: [] }
 }
 
 pub fn Replay.add(edit self, commit: Commit) {
@@ -98,6 +99,7 @@ pub fn Replay.add(edit self, commit: Commit) {
   // With no scenario open, nobody needs the records as they were.
   if @scenarios.is_empty() { @eras.clear() }
   advance(edit @live, edit @eras, commit.records)
+  amend(edit @rules, commit)
 }
 
 fn advance(edit live: Records, edit eras: List<Patch>, coming: Patch) {
@@ -150,7 +152,7 @@ pub fn Replay.finish(take self) -> Database {
     }
   }
 
-  Database { live: take @live, scenarios: take @scenarios }
+  Database { live: take @live, scenarios: take @scenarios, rules: take @rules }
 }
 
 // Says what `finish` has made of a scenario, once it has gone back as far as this era.

@@ -60,6 +60,10 @@ pub fn scenarios(database: Database) -> Text {
   lines
 }
 
+pub fn mill_rules(database: Database) -> Text {
+  database.rules.keys().sorted().map(name => row([name, database.rules[name].text])).join("")
+}
+
 pub fn steps(name: Str, scenario: Scenario) -> Text {
   var lines = ""
   for at, step in scenario.steps {
