@@ -101,11 +101,21 @@ fn Scope.has(self, tests: [Expression], wanted: Bool) -> Bool {
   false
 }
 
-// Fails unless the assumption is true. For a comparison, the problem has both of its sides.
+// Fails unless the assumption is true.
 pub fn Scope.check(self, assumption: Expression) {
-  if @truth(assumption) { return }
-  :compare(left, comparison, right) = assumption else fail Problem.false_assumption
-  fail Problem.false_comparison(@value(left), comparison, @value(right))
+  if @why_false(assumption) is some(problem) { fail problem }
+}
+
+// Returns none if the test is true, and fails if it can't be worked out. For a comparison, the
+// problem has both of its sides.
+pub fn Scope.why_false(self, test: Expression) -> Problem? {
+  :compare(left, comparison, right) = test else {
+    return if @truth(test) { none } else { Problem.false_assumption }
+  }
+
+  a = @value(left)
+  b = @value(right)
+  if compare(a, comparison, b) { none } else { Problem.false_comparison(a, comparison, b) }
 }
 
 pub fn Scope.truth(self, expression: Expression) -> Bool {

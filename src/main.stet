@@ -4,6 +4,7 @@ import error
 import io
 import system
 import server/wal
+import ./breaches
 import ./database { Commit, Database }
 import ./guarantees { keeps_sound, shortens_no_plan }
 import ./planning { Refusal }
@@ -48,6 +49,7 @@ type Action =
   | rule(name: Text, rule: Text)  // save a mill rule, which every promotion has to keep
   | unrule(name: Text)  // remove a mill rule
   | rules  // print the mill rules
+  | check(name: Text)  // print the records of NAME or live that breach a mill rule
 
 data Opening {
   on: Text = planning.live_name,  // the scenario to stack it on
@@ -84,7 +86,8 @@ spec fn may_change_live(action: Action) -> Bool {
 }
 
 spec fn is_query(action: Action) -> Bool {
-  action is :list | :steps(_) | :show(_, _) | :get(_, _) | :compare(_, _) | :diff(_, _) | :rules
+  action is :list | :steps(_) | :show(_, _) | :get(_, _) | :compare(_, _) | :diff(_, _)
+    or action is :rules | :check(_)
     or (action is :promote(_, promoting) and promoting.dry_run)
 }
 
@@ -135,7 +138,7 @@ fn perform(store: Store, action: Action) -> Text {
     }
     :promote(name, _) => {
       var promoted = ""
-      store.change(database => {
+      _ = store.change(database => {
         commit = planning.promote(database, name)
         promoted = report.promoted(database.lineage(name))
         commit
@@ -176,10 +179,12 @@ fn perform(store: Store, action: Action) -> Text {
     }
     :rule(name, text) => {
       rule = read_rule(text)
-      replan(store, _ => planning.save_rule(name, rule))
+      database = store.change(_ => planning.save_rule(name, rule))
+      report.broken(planning.live_name, breaches.of_rule(name, rule, database.view(Patch.new())))
     }
     :unrule(name) => replan(store, database => planning.remove_rule(database, name))
     :rules => report.mill_rules(store.read())
+    :check(name) => report.broken(name, planning.breaches_in(store.read(), name))
   }
 }
 
@@ -196,7 +201,7 @@ fn add_steps(database: Database, name: Str, added: [Step], placing: Placing) -> 
 // Saves a commit, and returns the flags of the scenarios that it changed.
 fn replan(store: Store, decide: fn(Database) -> Commit fails Refusal) -> Text {
   var flags = ""
-  store.change(database => {
+  _ = store.change(database => {
     commit = decide(database)
     flags = report.flags(commit)
     commit

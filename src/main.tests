@@ -102,6 +102,7 @@ const all_but_init: List<Text> = [
   "rule small 'o in order: true'",
   "unrule small",
   "rules",
+  "check live",
 ]
 
 test "only init turns a folder with no log in it into a store" with scenarios {
@@ -323,6 +324,7 @@ test "each command refuses a scenario that isn't open" with scenarios {
       "discard x",
       "steps x",
       "show x",
+      "check x",
       "get x 1",
       "compare 1 live x",
       "diff x",
@@ -422,6 +424,12 @@ fn expect_printed_exactly(text: Str) {
     // What was printed is the same text when it's given back.
     expect trials("edit twin", "put {record}\nassume a[{given}].n == {given}") == ""
     expect trials("diff rush twin") == ""
+
+    _ = trials("edit live", "put {record}")
+    breach = "live\tr\ta[{printed}]\tBROKEN: {printed} != {printed} is false\n"
+    rule = system.decode_file_name("x in a: x.n != {given}")
+    expect trials(shlex.join(["rule", "r", rule])) == breach
+    expect trials("check live") == breach and trials("rules") == "r\tx in a: x.n != {printed}\n"
   })
 }
 
@@ -824,6 +832,37 @@ test "a rule is one line, which is read as a step is" with scenarios {
   })
 }
 
+test "rule prints its own breaches in live, and check prints those of every rule" with scenarios {
+  with_mill(() => {
+    small = [
+      "live\tsmall\torder[1]\tBROKEN: 500 < 100 is false",
+      "live\tsmall\torder[2]\tBROKEN: 300 < 100 is false",
+    ]
+    due = ["live\tdue\torder[2]\tBROKEN: order[2] has no field due"]
+    expect trials("check live") == ""
+    expect trials("rule small 'o in order: o.meters < 100'").lines() == small
+    expect trials(`rule due 'o in order where o.loom == "B": o.due > 0'`).lines() == due
+    expect trials("check live").lines() == due[..] + small
+  })
+}
+
+test "a rule refuses no edit, and check goes by what a scenario shows" with scenarios {
+  with_mill(() => {
+    _ = trials("rule small 'o in order: o.meters <= 500'")
+    _ = trials("open rush") + trials("open night --on rush")
+    expect trials(`edit rush 'update order[1] { meters: 501 }'`) == ""
+    expect trials(`edit live 'update order[2] { meters: 502 }'`) == ""
+    first = "night\tsmall\torder[1]\tBROKEN: 501 <= 500 is false\n"
+    expect trials("check night") == first
+    expect trials("list").lines() == [
+      "night\ton=rush\tsteps=0\tflagged=0\tbehind=1", "rush\ton=live\tsteps=1\tflagged=0\tbehind=1",
+    ]
+
+    expect trials("refresh") == ""
+    expect trials("check night") == first + "night\tsmall\torder[2]\tBROKEN: 502 <= 500 is false\n"
+  })
+}
+
 test "saving or removing a rule changes no record, step or flag" with scenarios {
   with_mill(() => {
     open_stack()
@@ -890,6 +929,8 @@ test "losing a command's output only turns exit code 0 into 4" with scenarios {
       "compare 1",
       "diff rush",
       "rules",
+      "rule none 'o in order: false'",
+      "check rush",
       "drop doomed 1",
       "edit rush 'assume false'",
       "promote doomed",

@@ -1,5 +1,6 @@
 // What a user can do to a database. Each action only reads it, and returns the commit that would
 // carry it out, so one that's refused has changed nothing.
+import ./breaches { Breach }
 import ./database { Base, Commit, Database, Name, Scenario, child_rests_on, stack_has_plan }
 import ./evaluate { Problem, Scope }
 import ./guarantees {
@@ -84,6 +85,12 @@ pub fn value_in(database: Database, name: Str, expression: Expression) -> Value 
   Scope { view: database.view(patch) }.value(expression) catch problem {
     fail Refusal.no_value(name, problem)
   }
+}
+
+// A scenario is tested as it stands, however far behind it is.
+pub fn breaches_in(database: Database, name: Str) -> List<Breach> {
+  patch = patch_named(database, name)
+  breaches.of_all(database.rules, database.view(patch))
 }
 
 // Here an assumption is a precondition: if it fails, so does the whole edit.

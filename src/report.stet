@@ -1,4 +1,5 @@
 // What the commands print. Tables have a line for each row, and tabs between their columns.
+import ./breaches { Breach }
 import ./database { Commit, Database, Name, Scenario }
 import ./planning { FlaggedStep }
 import ./records { View }
@@ -88,6 +89,15 @@ pub fn flags(commit: Commit) -> Text {
 
 pub fn obstacles(flagged: [FlaggedStep]) -> Text {
   flagged.map(each => step_row(each.scenario, each.at, each.step, each.reason)).join("")
+}
+
+pub fn broken(view_name: Str, found: [Breach]) -> Text {
+  var lines = ""
+  for breach in found {
+    lines.add(row([view_name, breach.rule, "{breach.key}", "BROKEN: {breach.fault.problem()}"]))
+  }
+
+  lines
 }
 
 pub fn promoted(names: [Name]) -> Text { names.map(name => "promoted {name}\n").join("") }

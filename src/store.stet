@@ -26,8 +26,9 @@ pub fn Store.read(self) -> Database {
   replay.finish()
 }
 
-// Saves the commit that `decide` returns. No other run can change the store in between.
-pub fn Store.change<E>(self, decide: fn(Database) -> Commit fails E) {
+// Saves the commit that `decide` returns. No other run can change the store in between. Returns
+// the database as that left it, which can be read without the lock.
+pub fn Store.change<E>(self, decide: fn(Database) -> Commit fails E) -> Database {
   claim if succeeds { Store.save returned _ or Commit.is_empty returned true }
 
   _lock = @lock()
@@ -35,12 +36,13 @@ pub fn Store.change<E>(self, decide: fn(Database) -> Commit fails E) {
   var log = @open_log(edit replay)
   var database = replay.finish()
   commit = decide(database)
-  if commit.is_empty() { return }
+  if commit.is_empty() { return database }
 
   @save(edit log, database, commit)
   database.apply(commit)
   log.set_checkpoint_size(@checkpoint_bytes)
   log.checkpoint_if_due(put => database.dump(part => put(bytes.encode(part))))
+  database
 }
 
 // The claims in main.stet are about this call. They need the database that the commit is for.

@@ -116,7 +116,7 @@ test "a store loads as its commits left it, before and after a checkpoint" (
       }
     }
 
-    store.change(_ => commit)
+    _ = store.change(_ => commit)
     expected.apply(commit)
     loaded = store.read()
     expect loaded.scenarios == expected.scenarios
