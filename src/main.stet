@@ -8,7 +8,7 @@ import ./breaches
 import ./database { Commit, Database }
 import ./guarantees { keeps_sound, shortens_no_plan }
 import ./planning { Refusal }
-import ./records { Patch }
+import ./records { Patch, View }
 import ./report
 import ./store { NoStore, Store }
 import ./syntax { Expression, Rule, Step }
@@ -180,7 +180,9 @@ fn perform(store: Store, action: Action) -> Text {
     :rule(name, text) => {
       rule = read_rule(text)
       database = store.change(_ => planning.save_rule(name, rule))
-      report.broken(planning.live_name, breaches.of_rule(name, rule, database.view(Patch.new())))
+      live = database.view(Patch.new())
+      warn_of_empty_tables(rule, live)
+      report.broken(planning.live_name, breaches.of_rule(name, rule, live))
     }
     :unrule(name) => replan(store, database => planning.remove_rule(database, name))
     :rules => report.mill_rules(store.read())
@@ -195,6 +197,15 @@ fn add_steps(database: Database, name: Str, added: [Step], placing: Placing) -> 
     planning.edit_live(database, added)
   } else {
     planning.append(database, name, added)
+  }
+}
+
+// Tables aren't declared, so a rule that misspells one could pass for ever.
+fn warn_of_empty_tables(rule: Rule, live: View) {
+  for table_name in rule.tables() {
+    if live.scan(table_name).first() is none {
+      io.print_error("trials: warning: the table {table_name} has no live record")
+    }
   }
 }
 

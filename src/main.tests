@@ -846,6 +846,22 @@ test "rule prints its own breaches in live, and check prints those of every rule
   })
 }
 
+test "rule warns of each table with no live record, and is saved all the same" with scenarios {
+  with_mill(() => {
+    _ = trials("edit live 'put gone[1] \{}' 'delete gone[1]'")
+    _ = trials("open rush") + trials("edit rush 'put loom[1] \{}'")
+    rule = "l in loom: count(o in orde) + count(o in order) + gone[1].n + loom[1].n > 0"
+    expect run_command("mill rule load '{rule}'") == CommandResult {
+      exit_code: 0,
+      stderr: ["loom", "orde", "gone"]
+        .map(name => "trials: warning: the table {name} has no live record\n")
+        .join(""),
+    }
+
+    expect trials("rules") == "load\t{rule}\n" and trials("check live") == ""
+  })
+}
+
 test "a rule refuses no edit, and check goes by what a scenario shows" with scenarios {
   with_mill(() => {
     _ = trials("rule small 'o in order: o.meters <= 500'")

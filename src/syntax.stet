@@ -85,6 +85,38 @@ pub Rule is StandIn {
   }
 }
 
+// Returns the tables that a rule names, each once, in the order that they're written.
+pub fn Rule.tables(self) -> List<Text> {
+  var names = Set<Text>()
+  Expression.aggregate(:all, @selection, @test).add_tables(edit names)
+  names.keys()
+}
+
+fn Expression.add_tables(self, edit names: Set<Text>) {
+  match self {
+    :literal(_) => {}
+    :field(reference, _) | :exists(reference, _) => if reference is :keyed(address) {
+      names.add(address.table_name)
+      address.id.add_tables(edit names)
+    }
+    :arithmetic(first, rest) => {
+      first.add_tables(edit names)
+      for (_, operand) in rest { operand.add_tables(edit names) }
+    }
+    :compare(left, _, right) => {
+      left.add_tables(edit names)
+      right.add_tables(edit names)
+    }
+    :negation(inner) => inner.add_tables(edit names)
+    :conjunction(parts) | :disjunction(parts) => for each in parts { each.add_tables(edit names) }
+    :aggregate(_, selection, body) => {
+      names.add(selection.table_name)
+      selection.filter.add_tables(edit names)
+      body.add_tables(edit names)
+    }
+  }
+}
+
 pub data SyntaxError { message: Text, column: Int }
 
 pub SyntaxError is Shown {

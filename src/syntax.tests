@@ -110,6 +110,14 @@ test "a rule is what goes inside all, and keeps its comment" {
   }
 }
 
+test "a rule's tables are found wherever they're named, and once each" {
+  rule = parse_rule(
+    `x in a where not exists(b[c[x.id].n]) or -d[1].n * e[1].n < f[1].n and x.y == "z[1]": `
+      + "max(y in g where exists(h[1].n): i[1].n + count(z in j) + a[1].n) > 0 # k[1]"
+  )
+  expect rule.tables().join("") == "abcdefghij"
+}
+
 fn rule_error_of(line: Str) -> Text {
   _ = parse_rule(line) catch e { return "{e}" }
   "no error"
