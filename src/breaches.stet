@@ -14,6 +14,27 @@ pub fn Fault.problem(self) -> read Problem {
   }
 }
 
+// How far apart the numbers are, if the test is a false `<`, `<=`, `>` or `>=` of two.
+fn Fault.miss(self) -> i128? {
+  :untrue(:false_comparison(:number(left), comparison, :number(right))) = self else return none
+  match comparison {
+    :less | :at_most => i128(left) - i128(right)
+    :greater | :at_least => i128(right) - i128(left)
+    :equal | :unequal => none
+  }
+}
+
+// `was` is how the same record breached the same rule before, if it did.
+fn Fault.is_no_worse_than(self, was: Fault?) -> Bool {
+  match (self, was) {
+    (:unworkable(_), some(:unworkable(_))) => true
+    (:untrue(_), some(:untrue(_))) => {
+      not (@miss() is some(now) and was?.miss() is some(before) and now > before)
+    }
+    else => false
+  }
+}
+
 pub data Breach { rule: Name, key: Key, fault: Fault }
 
 // Returns the breaches of every rule, by the rule's name and then by id.
@@ -32,6 +53,15 @@ pub fn of_rule(name: Name, rule: Rule, view: View) -> List<Breach> {
   }
 
   found
+}
+
+// Returns the breaches in `after` that are new, or worse than they were in `before`.
+pub fn worsened(rules: Map<Name, Rule>, before: View, after: View) -> List<Breach> {
+  of_all(rules, after).filter(breach => {
+    row = before.get(breach.key) else return true
+    was = fault_of(Record { key: breach.key, row }, rules[breach.rule], before)
+    not breach.fault.is_no_worse_than(was)
+  })
 }
 
 fn fault_of(record: Record, rule: Rule, view: View) -> Fault? {

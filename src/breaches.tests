@@ -52,3 +52,78 @@ test "a reason has both sides only if the whole test is a comparison" {
   expect breaches_of("r in u: r.id > 1 and true") == ["u[1]: it's false"]
   expect breaches_of("r in u: not r.id == 1") == ["u[1]: it's false"]
 }
+
+// Says whether a rule stops the second step, after the first has made the live records.
+fn refuses(rule: Str, before: Text, after: Text) -> Bool {
+  was = records_after([before])
+  now = records_after([before, after])
+  patch = Patch.new()
+  not worsened(rules_of(rule), View { live: was, patch }, View { live: now, patch }).is_empty()
+}
+
+fn refuses_change(test: Str, before: Str, after: Str) -> Bool {
+  refuses("r in t: {test}", "put t[1] \{ {before} }", "put t[1] \{ {after} }")
+}
+
+test "a breach may stay of its kind, or go" {
+  // These keep the rule, make it false, and twice can't be worked out.
+  rows = ["n: 0", "n: 1", "", `n: "x"`]
+  expect rows.map(before => {
+    rows.map(after => if refuses_change("r.n <= 0", before, after) { "x" } else { "." }).join("")
+  }) == [".xxx", "..xx", ".x..", ".x.."]
+}
+
+test "a miss may shrink or stay, whichever side moves" {
+  (test, limit, past) = each(
+    ("r.a < r.b", "b", "a"),
+    ("r.a <= r.b", "b", "a"),
+    ("r.a > r.b", "a", "b"),
+    ("(r.a >= r.b)", "a", "b"),
+  )
+  for (high, low, is_worse) in [
+    (7, 5, false),
+    (6, 5, false),
+    (107, 105, false),
+    (-5, -7, false),
+    (8, 5, true),
+    (7, 4, true),
+    (3, 0, true),
+  ] {
+    expect refuses_change(test, "{past}: 7, {limit}: 5", "{past}: {high}, {limit}: {low}")
+      == is_worse
+  }
+}
+
+test "a tie misses a strict comparison by nothing" {
+  expect refuses_change("r.n < 5", "n: 4", "n: 5") and refuses_change("r.n < 5", "n: 5", "n: 6")
+  expect not refuses_change("r.n < 5", "n: 5", "n: 5, m: 1")
+}
+
+test "a miss is exact beyond 64 bits" {
+  test = each("r.a <= r.b", "r.b > r.a")
+  widest = "a: {Int.max_value()}, b: {Int.min_value()}"
+  for narrower in ["a: {Int.max_value() - 1}, b: {Int.min_value()}", "a: 1, b: 0"] {
+    expect refuses_change(test, narrower, widest) and not refuses_change(test, widest, narrower)
+  }
+}
+
+test "a false test has got no worse unless it has a miss both times" {
+  for test in ["r.n == 0", "r.n <= 0 and true", "not r.n > 0", "(r.n <= 0) == true"] {
+    expect not refuses_change(test, "n: 1", "n: 9")
+  }
+
+  numbers = "a: 9, b: 0"
+  texts = `a: "b", b: "a"`
+  for (before, after) in [(numbers, texts), (texts, numbers), (texts, `a: "z", b: "a"`)] {
+    expect not refuses_change("r.a <= r.b", before, after)
+  }
+}
+
+test "a breach is only excused by one of the same record" {
+  rule = "r in t where r.on: r.n <= 0"
+  breaching = "put t[1] \{ on: true, n: 9 }"
+  expect refuses(rule, breaching, `put t["1"] { on: true, n: 1 }`)
+  expect refuses(rule, "put t[1] \{ on: false, n: 9 }", breaching)
+  expect not refuses(rule, breaching, "delete t[1]")
+  expect not refuses(rule, breaching, "update t[1] \{ on: false, n: 99 }")
+}

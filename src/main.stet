@@ -38,7 +38,7 @@ type Action =
   | change(name: Text, commands: List<Text>, Placing)
   | drop(name: Text, number: Int)  // remove one of a scenario's steps
   | refresh(name: Text?)  // rerun a scenario, or all of them, on the current records
-  | promote(name: Text, Promoting)  // make a scenario live, if its assumptions hold
+  | promote(name: Text, Promoting)  // make a scenario live, if assumptions and mill rules allow
   | discard(name: Text, Discarding)  // close a scenario without promoting it
   | list  // print the open scenarios
   | steps(name: Text)  // print a scenario's commands and assumptions
@@ -285,6 +285,8 @@ fn run(checkpoint_bytes: Size) -> u8 {
         // The exit code has to say that nothing changed, whether or not this is read.
         if refusal is :plan_fails(_, flagged) {
           print(report.obstacles(flagged)) catch _ {}
+        } else if refusal is :plan_breaches(name, worse) {
+          print(report.broken(name, worse)) catch _ {}
         }
 
         stop(:refused, "{refusal}")

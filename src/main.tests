@@ -879,6 +879,106 @@ test "a rule refuses no edit, and check goes by what a scenario shows" with scen
   })
 }
 
+const overloaded = """
+  put loom["A"] \{ capacity: 1000 }
+  put loom["B"] \{ capacity: 500 }
+  put loom["C"] \{ capacity: 500 }
+  put loom["D"] \{ capacity: 500 }
+  put loom["E"] \{}
+  put order[1] \{ loom: "A", meters: 900 }
+  put order[2] \{ loom: "B", meters: 700 }
+  put order[3] \{ loom: "C", meters: 700 }
+  put order[4] \{ loom: "D", meters: 700 }
+  """
+
+const rush_steps = """
+  insert order[5] \{ loom: "A", meters: 400 }
+  update order[2] \{ meters: 600 }
+  update order[3] \{ meters: 701 }
+  update loom["D"] \{ capacity: 700 }
+  """
+
+const capacity = "'l in loom: sum(o in order where o.loom == l.id: o.meters) <= l.capacity'"
+
+fn over_capacity(view: Str, looms: [(Str, Str)]) -> Text {
+  looms.map(((id, reason)) => "{view}\tcapacity\tloom[\"{id}\"]\tBROKEN: {reason}\n").join("")
+}
+
+test "a plan may ease an overloaded loom or leave it alone, but not add to it" with scenarios {
+  with_mill(() => {
+    _ = trials("edit live", overloaded) + trials("open rush") + trials("edit rush", rush_steps)
+    a = ("A", "1300 <= 1000 is false")
+    c = ("C", "701 <= 500 is false")
+    e = ("E", `loom["E"] has no field capacity`)
+    over = "700 <= 500 is false"
+    expect trials("rule capacity {capacity}")
+      == over_capacity("live", [("B", over), ("C", over), ("D", over), e])
+    expect trials("check rush") == over_capacity("rush", [a, ("B", "600 <= 500 is false"), c, e])
+
+    before = trials("show live") + trials("list")
+    for command in ["promote rush", "promote rush --dry-run"] {
+      expect run_command("mill {command}") == CommandResult {
+        exit_code: 1,
+        stdout: over_capacity("rush", [a, c]),
+        stderr: "trials: rush can't be promoted, as it would cause or worsen 2 breaches of the "
+          + "mill's rules\n",
+      }
+    }
+
+    expect trials("show live") + trials("list") == before
+
+    // A child may mend what its parent broke.
+    _ = trials("open mend --on rush") + trials("edit mend 'delete order[5]'")
+    expect run_command("mill promote mend").stdout == over_capacity("mend", [c])
+    _ = trials("edit mend 'update order[3] \{ meters: 700 }'")
+    expect trials("promote mend") == "promoted rush\npromoted mend\n"
+    expect trials("check live")
+      == over_capacity("live", [("B", "600 <= 500 is false"), ("C", over), e])
+  })
+}
+
+test "a promotion goes by today's rules and records, and by its flags first" with scenarios {
+  with_mill(() => {
+    _ = trials(`edit live 'put loom["A"] { capacity: 1000 }'`) + trials("open rush")
+    _ = trials(`edit rush 'assume exists(order[2])' 'insert order[3] { loom: "A", meters: 400 }'`)
+    _ = trials("rule capacity {capacity}")
+    _ = trials("edit live 'update order[1] \{ meters: 601 }' 'delete order[2]'")
+    expect trials("check rush") == ""
+    expect run_command("mill promote rush").stdout
+      == "rush\t1\tassume exists(order[2])\tFLAGGED: it's false\n"
+
+    _ = trials("drop rush 1")
+    expect run_command("mill promote rush").stdout
+      == over_capacity("rush", [("A", "1001 <= 1000 is false")])
+    _ = trials("unrule capacity")
+    expect trials("promote rush") == "promoted rush\n"
+  })
+}
+
+test "a breach of one rule doesn't excuse that of another" with scenarios {
+  with_mill(() => {
+    _ = trials("rule tiny 'o in order: o.meters < 0'")
+      + trials("rule big 'o in order: o.meters > 299'")
+    _ = trials("open rush") + trials("edit rush 'update order[2] \{ meters: 299 }'")
+    expect run_command("mill promote rush").stdout
+      == "rush\tbig\torder[2]\tBROKEN: 299 > 299 is false\n"
+  })
+}
+
+test "two plans that each fit a loom can't overload it together" with scenarios {
+  with_mill(() => {
+    _ = trials(`edit live 'put loom["A"] { capacity: 1000 }'`) + trials("rule capacity {capacity}")
+    for n in [3, 4] {
+      _ = trials("open s{n}") + trials("edit s{n} 'put order[{n}] \{ loom: \"A\", meters: 400 }'")
+    }
+
+    check_concurrent("mill promote s3", "mill promote s4", reads: [
+      "mill show live", "mill check live",
+    ])
+    expect trials("check live") == ""
+  })
+}
+
 test "saving or removing a rule changes no record, step or flag" with scenarios {
   with_mill(() => {
     open_stack()
@@ -952,6 +1052,7 @@ test "losing a command's output only turns exit code 0 into 4" with scenarios {
       "promote doomed",
       "promote rush --dry-run",
       "promote doomed --dry-run",
+      "promote greedy",
       "discard rush",
     ]
   )
@@ -959,6 +1060,7 @@ test "losing a command's output only turns exit code 0 into 4" with scenarios {
   for is_read in [true, false] {
     with_busy_mill(() => {
       _ = trials("open doomed") + trials("edit doomed 'assume false' 'assume 1 > 2'")
+      _ = trials("open greedy") + trials("edit greedy 'update order[1] \{ meters: 2000 }'")
       ran = if is_read { run_command("mill {arguments}") } else { run_unread(arguments) }
       outcomes.push((ran, state_reads.map(query => run_command(query))))
     })

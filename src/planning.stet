@@ -26,6 +26,7 @@ pub type Refusal =
   | has_child(Name, child: Name)
   | parent_is_behind(Name, bottom: Name)
   | plan_fails(Name, List<FlaggedStep>)
+  | plan_breaches(Name, List<Breach>)
   | no_value(Name, Problem)
   | step_failed(step: Text, reason: Text)
 
@@ -44,6 +45,10 @@ pub Refusal is Shown {
       :plan_fails(name, flagged) => {
         failures = flagged.size.with_noun("step fails", "steps fail")
         "{name} can't be promoted, as {failures} on the current records"
+      }
+      :plan_breaches(name, worse) => {
+        count = worse.size.with_noun("breach", "breaches")
+        "{name} can't be promoted, as it would cause or worsen {count} of the mill's rules"
       }
       :no_value(name, problem) => "in {name}, {problem}"
       :step_failed(step, reason) => "{step}: {reason}"
@@ -453,7 +458,7 @@ fn rerun_children(database: Database, parent: Name, edit shown: Patch, edit comm
 }
 
 // Runs the steps of a scenario and those beneath it on the current records, whatever their snapshot
-// and flags were, and closes them all.
+// and flags were, and closes them all. The mill rules are tested on the finished result alone.
 pub fn promote(database: Database, name: Str) -> Commit {
   // It succeeds just when no step fails on the current records, and writes just what the steps do.
   spec planned = played(database.plan(name), database.live.listed())
@@ -495,10 +500,14 @@ pub fn promote(database: Database, name: Str) -> Commit {
 
   _ = find(database, name)
   lineage = database.lineage(name)
-  outcome = steps.run(plan_of(database, name), database.view(Patch.new()))
+  live = database.view(Patch.new())
+  outcome = steps.run(plan_of(database, name), live)
   if outcome.flagged() > 0 {
     fail Refusal.plan_fails(name, flagged_steps(database, lineage, outcome.flags))
   }
+
+  worse = breaches.worsened(database.rules, live, database.view(outcome.changes))
+  if not worse.is_empty() { fail Refusal.plan_breaches(name, worse) }
 
   var scenarios = Map<Name, Scenario?>()
   for other, scenario in database.scenarios {
