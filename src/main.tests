@@ -914,6 +914,8 @@ test "a plan may ease an overloaded loom or leave it alone, but not add to it" w
     expect trials("rule capacity {capacity}")
       == over_capacity("live", [("B", over), ("C", over), ("D", over), e])
     expect trials("check rush") == over_capacity("rush", [a, ("B", "600 <= 500 is false"), c, e])
+    expect trials("compare 'sum(o in order: o.meters)' live rush")
+      == "live\t3000\tflagged=0\tbehind=0\tbroken=4\nrush\t3301\tflagged=0\tbehind=0\tbroken=4\n"
 
     before = trials("show live") + trials("list")
     for command in ["promote rush", "promote rush --dry-run"] {
@@ -976,6 +978,18 @@ test "two plans that each fit a loom can't overload it together" with scenarios 
       "mill show live", "mill check live",
     ])
     expect trials("check live") == ""
+  })
+}
+
+test "compare counts each view's breaches, just while there's a rule" with scenarios {
+  with_mill(() => {
+    _ = trials("open rush") + trials("edit rush 'update o in order \{ meters: 900 }'")
+    for name in ["a", "b"] { _ = trials("rule {name} 'o in order: o.meters < 900'") }
+    expect trials("compare 0 live rush").lines()
+      == ["live\t0\tflagged=0\tbehind=0\tbroken=0", "rush\t0\tflagged=0\tbehind=0\tbroken=4"]
+
+    _ = trials("unrule a") + trials("unrule b")
+    expect trials("compare 0") == "rush\t0\tflagged=0\tbehind=0\n"
   })
 }
 

@@ -27,7 +27,8 @@ pub fn differences(before: View, after: View) -> Text {
 }
 
 // Prints a row for each name. A value is only as good as the scenario that it comes from, so the
-// row also counts the flags in it and beneath it, and says how stale its snapshot is.
+// row also counts the flags in it and beneath it, says how stale its snapshot is, and
+// counts its breaches if the mill has rules.
 pub fn comparison(database: Database, expression: Expression, names: [Name]) -> Text {
   var lines = ""
   for name in names {
@@ -38,7 +39,12 @@ pub fn comparison(database: Database, expression: Expression, names: [Name]) -> 
       behind = database.behind(name)
     }
 
-    lines.add("{name}\t{value}\tflagged={flagged}\tbehind={behind}\n")
+    lines.add("{name}\t{value}\tflagged={flagged}\tbehind={behind}")
+    if not database.rules.is_empty() {
+      lines.add("\tbroken={planning.breaches_in(database, name).size}")
+    }
+
+    lines.add("\n")
   }
 
   lines
