@@ -57,11 +57,75 @@ fn run_lines(lines: [Line], base: World) -> Run {
   run
 }
 
+// A mill rule, which each record has to keep.
+pub type Law = at_most(Amount) | above(Slot) | share_of_total(Amount) | even_if_above(Slot, Amount)
+
+pub fn Law.source(self) -> Text {
+  match self {
+    :at_most(n) => "r in t: r.n <= {n}"
+    :above(slot) => "r in t where r.id != {slot}: r.n > t[{slot}].n"
+    :share_of_total(n) => "r in t: sum(o in t: o.n) < r.n + {n}"
+    :even_if_above(slot, n) => "r in t where t[{slot}].n > {n}: r.n % 2 == 0"
+  }
+}
+
+type Verdict = kept | unknown | wrong | missed_by(Int)
+
+fn Law.verdict(self, world: World, slot: Int) -> Verdict {
+  n = world[slot] else return :kept
+  match self {
+    :at_most(limit) => if n <= limit { :kept } else { :missed_by(n - limit) }
+    :above(other) => {
+      floor = world[other] else return :unknown
+      if other == slot or n > floor { :kept } else { :missed_by(floor - n) }
+    }
+    :share_of_total(limit) => {
+      rest = world.sum(each => each else 0) - n
+      if rest < limit { :kept } else { :missed_by(rest - limit) }
+    }
+    :even_if_above(other, limit) => {
+      if (world[other] else return :unknown) > limit and n % 2 == 1 { :wrong } else { :kept }
+    }
+  }
+}
+
+fn is_worse(now: Verdict, was: Verdict) -> Bool {
+  if now is :missed_by(miss) and was is :missed_by(earlier) { return miss > earlier }
+  now != :kept and now != was
+}
+
 pub type Footing = frozen(World) | on(Text)
 pub data Plan { footing: Footing, lines: List<Line> = [] }
 
 // Each action returns false, and changes nothing, if it's refused.
-pub data Mill { live: World = [1, 2, none], plans: Map<Text, Plan> = Map() }
+pub data Mill {
+  live: World = [1, 2, none],
+  plans: Map<Text, Plan> = Map(),
+  laws: Map<Text, Law> = Map(),
+}
+
+// Lists the rules and records that `is_listed` picks.
+fn Mill.cases(self, is_listed: fn(Law, Int) -> Bool) -> List<Text> {
+  var cases = List<Text>()
+  for name in @laws.keys().sorted() {
+    for slot in 0..3 {
+      if is_listed(@laws[name], slot) { cases.push("{name} t[{slot}]") }
+    }
+  }
+
+  cases
+}
+
+pub fn Mill.breaches(self, world: World) -> List<Text> {
+  @cases((law, slot) => law.verdict(world, slot) != :kept)
+}
+
+// The breaches that stand in a promotion's way. There are none if a step fails.
+pub fn Mill.objections(self, name: Str) -> List<Text> {
+  run = run_lines(@stack(name).flat_map(member => @plans[member].lines), @live)
+  if run.failed.has(true) { return [] }
+  @cases((law, slot) => is_worse(law.verdict(run.world, slot), law.verdict(@live, slot)))
+}
 
 fn Mill.base(self, name: Str) -> World {
   match @plans[name].footing {
@@ -112,6 +176,7 @@ pub fn Mill.refresh(edit self, name: Str) -> Bool {
 }
 
 pub fn Mill.promote(edit self, name: Str) -> Bool {
+  if not @objections(name).is_empty() { return false }
   before = copy self
   stack = before.stack(name)
   if not @edit_live(stack.flat_map(member => before.plans[member].lines)) { return false }

@@ -1,6 +1,6 @@
 import bytes
 import tasks
-import ./model { Line, Mill, World }
+import ./model { Law, Line, Mill, World }
 import ./syntax
 
 // Chooses among the open scenarios, or among a scenario's steps.
@@ -15,6 +15,8 @@ type Move =
   | refresh_all
   | promote(Pick)
   | discard(Pick, recursive: Bool)
+  | rule(name: Pick, Law)
+  | unrule(name: Pick)
   | checkpoint
 
 fn parsed(lines: [Line]) -> List<Step> {
@@ -56,6 +58,15 @@ fn play(edit database: Database, edit mill: Mill, move: Move) {
     :refresh_all => {
       for name in names { _ = mill.refresh(name) }
       follow(edit database, true, db => refresh_all(db))
+    }
+    :rule(number, law) => {
+      mill.laws["s{number}"] = law
+      rule = syntax.parse_rule(law.source()) catch e { panic("{e}") }
+      follow(edit database, true, _ => save_rule("s{number}", rule))
+    }
+    :unrule(number) => {
+      name = "s{number}"
+      follow(edit database, mill.laws.swap_remove(name) is not none, db => remove_rule(db, name))
     }
     :checkpoint => {
       var rebuilt = Database.new()
@@ -104,8 +115,25 @@ fn expect_shows(database: Database, name: Str, world: World) {
   expect database.view(patch).scan_all().map(record => "{record.key} {record.row}") == expected
 }
 
+fn named(found: [Breach]) -> List<Text> { found.map(breach => "{breach.rule} {breach.key}") }
+
+fn objections(database: Database, name: Str) -> List<Text> {
+  _ = promote(database, name) catch e {
+    return if e is :plan_breaches(_, worse) { named(worse) } else { [] }
+  }
+
+  []
+}
+
+fn expect_breaches(database: Database, name: Str, expected: [Text]) {
+  expect named(breaches_in(database, name) catch e { panic("{e}") }) == expected
+}
+
 fn expect_agreement(database: Database, mill: Mill) {
   expect_shows(database, "live", mill.live)
+  expect_breaches(database, "live", mill.breaches(mill.live))
+  expect database.rules.map((name, rule) => (name, rule.text)).sorted()
+    == mill.laws.map((name, law) => (name, law.source())).sorted()
   expect database.scenarios.keys().sorted() == mill.plans.keys().sorted()
   for name, scenario in database.scenarios {
     run = mill.look(name)
@@ -114,6 +142,8 @@ fn expect_agreement(database: Database, mill: Mill) {
       == mill.plans[name].lines.map(line => line.source())
     expect scenario.outcome.flags.map(flag => flag is not none) == run.failed
     expect database.behind(name) == mill.behind(name)
+    expect_breaches(database, name, mill.breaches(run.world))
+    expect objections(database, name) == mill.objections(name)
   }
 }
 
@@ -129,7 +159,10 @@ const opening: List<Move> = [
   :append(3, :insert(2, 1), none),
 ]
 
-test "every record, flag and refusal matches the model's" (early: List<Move>, late: List<Move>) {
+test "every record, flag, breach and refusal matches the model's" (
+  early: List<Move>,
+  late: List<Move>,
+) {
   var database = Database.new(), mill = Mill {}
   follow(edit database, true, db => edit_live(db, parsed([:put(0, 1), :put(1, 2)])))
   for move in opening + early + opening + late {
