@@ -45,8 +45,13 @@ pub spec fn Commit.over(self, name: Name, before: Scenario?) -> Scenario? {
   if @scenarios.get(name) is some(changed) { changed } else { before }
 }
 
+// What a commit makes of a rule, if it's `before` without it.
+pub spec fn Commit.rule_over(self, name: Name, before: Rule?) -> Rule? {
+  if @rules.get(name) is some(changed) { changed } else { before }
+}
+
 pub fn Database.new() -> Database {
-  claim result.is_sound()
+  claim result.is_sound() and result.rules.is_empty()
 
   Database { live: Records.new(), scenarios: Map(), rules: Map() }
 }
@@ -70,6 +75,10 @@ pub spec fn Database.becomes(self, commit: Commit, after: Database) -> Bool {
   (every key: Key {
     after.live.get(key) == commit.records.over(key, @live.get(key))
   })
+    // So do the rules.
+    and (every name: Name {
+      after.rules.get(name) == commit.rule_over(name, @rules.get(name))
+    })
     // So do the scenarios: a change to the live records doesn't show in any of them.
     and every name: Name {
       match commit.over(name, @scenarios.get(name)) {
@@ -105,7 +114,16 @@ pub fn Database.apply(edit self, commit: Commit) {
 }
 
 fn amend(edit rules: Map<Name, Rule>, commit: Commit) {
+  claim every name: Name {
+    rules.get(name) == commit.rule_over(name, (old rules).get(name))
+  }
+
   for name, changed in commit.rules {
+    invariant every other: Name {
+      before = (old rules).get(other)
+      rules.get(other) == if _rest.has(other) { before } else { commit.rule_over(other, before) }
+    }
+
     if changed is some(rule) { rules[name] = rule } else { rules.swap_remove(name) }
   }
 }

@@ -96,6 +96,15 @@ fn perform(store: Store, action: Action) -> Text {
   // Only a promotion, or an edit of the live records, changes them.
   claim before Store.save(_, _, _, commit) { commit.records.is_empty() or may_change_live(action) }
 
+  // Only `rule` and `unrule` change the rules, and they change nothing else.
+  claim before Store.save(_, _, _, commit) {
+    if action is :rule(_, _) | :unrule(_) {
+      commit.records.is_empty() and commit.scenarios.is_empty()
+    } else {
+      commit.rules.is_empty()
+    }
+  }
+
   // A step only goes, with none in its place, if that's what the command is for.
   claim before Store.save(_, _, database, commit) {
     if database.is_sound() and action is not :drop(_, _) | :promote(_, _) | :discard(_, _) {

@@ -6,7 +6,7 @@ import ./evaluate { Problem, Scope }
 import ./guarantees {
   assumptions_hold, can_replace, commands_ran, fresh, is_detached, is_passed_down,
   is_promoted_or_kept, is_refreshed, is_replanned, is_rerun, keeps_base, keeps_sound, only_adds,
-  is_within_any, spares_all_but, stays_within, will_show, will_skip_promoted,
+  only_sets_rule, is_within_any, spares_all_but, stays_within, will_show, will_skip_promoted,
 }
 import ./meaning { Context, played }
 import ./records { Patch, Record }
@@ -103,7 +103,9 @@ pub fn edit_live(database: Database, added: [Step]) -> Commit {
   spec edited = played(added, database.live.listed())
   claim succeeds == edited.flags.all(flag => flag is none)
   claim if succeeds {
-    result.scenarios.is_empty() and database.view(result.records).records() == edited.records
+    result.scenarios.is_empty()
+      and result.rules.is_empty()
+      and database.view(result.records).records() == edited.records
   }
 
   claim if succeeds and database.is_sound() { spares_all_but(database, result, _ => false) } by {
@@ -304,7 +306,7 @@ pub fn refresh(database: Database, name: Str) -> Commit {
 }
 
 pub fn refresh_all(database: Database) -> Commit {
-  claim if succeeds { result.records.is_empty() }
+  claim if succeeds { result.records.is_empty() and result.rules.is_empty() }
   claim if database.is_sound() {
     succeeds
       and keeps_sound(database, result)
@@ -318,7 +320,7 @@ pub fn refresh_all(database: Database) -> Commit {
   var commit = Commit {}
   names = database.scenarios.keys().sorted()
   for at, name in names {
-    invariant commit.records.is_empty()
+    invariant commit.records.is_empty() and commit.rules.is_empty()
     invariant every other, _ in commit.scenarios {
       not database.is_sound() or is_refreshed(database, commit, other)
     }
@@ -335,7 +337,7 @@ pub fn refresh_all(database: Database) -> Commit {
     refreshed = refresh(database, name)
     spec earlier = commit
     for member, scenario in refreshed.scenarios {
-      invariant commit.records.is_empty()
+      invariant commit.records.is_empty() and commit.rules.is_empty()
       invariant every other: Name {
         identical(
           commit.scenarios.get(other),
@@ -610,6 +612,14 @@ pub fn discard(database: Database, name: Str, recursive: Bool) -> Commit {
 
 // Replaces any rule of that name. A rule is saved whether or not the records keep it.
 pub fn save_rule(name: Str, rule: Rule) -> Commit {
+  claim succeeds == (is_name(name) and name != live_name)
+  claim if succeeds { only_sets_rule(result, name, rule) }
+  claim every database: Database {
+    if succeeds and database.is_sound() { spares_all_but(database, result, _ => false) }
+  } by {
+    guarantees.only_closes(database, result)
+  }
+
   if not is_name(name) { fail Refusal.bad_name(name) }
   if name == live_name { fail Refusal.name_taken(name) }
 
@@ -619,6 +629,12 @@ pub fn save_rule(name: Str, rule: Rule) -> Commit {
 }
 
 pub fn remove_rule(database: Database, name: Str) -> Commit {
+  claim succeeds == database.rules.has(name)
+  claim if succeeds { only_sets_rule(result, name, none) }
+  claim if succeeds and database.is_sound() { spares_all_but(database, result, _ => false) } by {
+    guarantees.only_closes(database, result)
+  }
+
   if not database.rules.has(name) { fail Refusal.no_rule(name) }
 
   var commit = Commit {}

@@ -20,15 +20,17 @@ spec fn rewound(eras: [Patch], era: Int, key: Key, now: Row?) -> Row? {
 
 // Says that this is the database that applying the commits so far would have made.
 pub spec fn Replay.stands_for(self, database: Database) -> Bool {
-  (every key: Key { @live.get(key) == database.live.get(key) }) and every name: Name {
-    match database.scenarios.get(name) {
-      some(scenario) => @scenarios.get(name) is some(saved)
-        and @era_of.get(name) is some(era)
-        and era < @eras.size
-        and is_kept(scenario, saved, @live, @eras, era)
-      none => not @scenarios.has(name)
+  (every key: Key { @live.get(key) == database.live.get(key) })
+    and (every name: Name { @rules.get(name) == database.rules.get(name) })
+    and every name: Name {
+      match database.scenarios.get(name) {
+        some(scenario) => @scenarios.get(name) is some(saved)
+          and @era_of.get(name) is some(era)
+          and era < @eras.size
+          and is_kept(scenario, saved, @live, @eras, era)
+        none => not @scenarios.has(name)
+      }
     }
-  }
 }
 
 spec fn is_kept(
