@@ -1,6 +1,7 @@
 // Tests the mill rules on the records that a view shows.
 import ./database { Name }
 import ./evaluate { Problem, Scope }
+import ./meaning { Standing, standing, worsens }
 import ./records { Record, View }
 import ./syntax { Rule }
 import ./values { Key }
@@ -24,6 +25,15 @@ fn Fault.miss(self) -> i128? {
   }
 }
 
+spec fn Fault.stands_for(self, meant: Standing) -> Bool {
+  match meant {
+    :kept => false
+    :unworkable => self is :unworkable(_)
+    :untrue(none) => self is :untrue(_) and @miss() is none
+    :untrue(some(distance)) => @miss() is some(miss) and miss == distance
+  }
+}
+
 // `was` is how the same record breached the same rule before, if it did.
 fn Fault.is_no_worse_than(self, was: Fault?) -> Bool {
   match (self, was) {
@@ -37,16 +47,65 @@ fn Fault.is_no_worse_than(self, was: Fault?) -> Bool {
 
 pub data Breach { rule: Name, key: Key, fault: Fault }
 
+pub spec fn lists(found: [Breach], name: Name, key: Key) -> Bool {
+  any breach in found { breach.rule == name and breach.key == key }
+}
+
+// Says that a list has every breach of these rules by these records, and no other.
+pub spec fn are_all(found: [Breach], rules: Map<Name, Rule>, records: [Record]) -> Bool {
+  (every breach in found {
+    rules.get(breach.rule) is some(rule)
+      and breach.fault.stands_for(standing(rule, records, breach.key))
+  })
+    and every name, rule in rules {
+      every key: Key {
+        standing(rule, records, key) is :kept or lists(found, name, key)
+      }
+    }
+}
+
 // Returns the breaches of every rule, by the rule's name and then by id.
 pub fn of_all(rules: Map<Name, Rule>, view: View) -> List<Breach> {
+  claim are_all(result, rules, view.records())
+
   var found = List<Breach>()
-  for name in rules.keys().sorted() { found.append(of_rule(name, rules[name], view)) }
+  names = rules.keys().sorted()
+  for at, name in names {
+    invariant every done in names[..at] {
+      rules.get(done) is some(rule) and every key: Key {
+        standing(rule, view.records(), key) is :kept or lists(found, done, key)
+      }
+    }
+
+    found.append(of_rule(name, rules[name], view))
+  }
+
   found
 }
 
 pub fn of_rule(name: Name, rule: Rule, view: View) -> List<Breach> {
+  claim every breach in result {
+    breach.rule == name and breach.fault.stands_for(standing(rule, view.records(), breach.key))
+  }
+
+  claim every key: Key {
+    standing(rule, view.records(), key) is :kept or lists(result, name, key)
+  }
+
+  proof records.has_own_rows(view.records())
   var found = List<Breach>()
   for record in view.scan(rule.selection.table_name) {
+    invariant every waiting in _rest.remaining() {
+      waiting.key.table_name == rule.selection.table_name
+        and records.row_in(view.records(), waiting.key) == waiting.row
+    }
+
+    invariant every key: Key {
+      standing(rule, view.records(), key) is :kept
+        or lists(found, name, key)
+        or any waiting in _rest.remaining() { waiting.key == key }
+    }
+
     if fault_of(record, rule, view) is some(fault) {
       found.push(Breach { rule: name, key: record.key, fault })
     }
@@ -57,14 +116,45 @@ pub fn of_rule(name: Name, rule: Rule, view: View) -> List<Breach> {
 
 // Returns the breaches in `after` that are new, or worse than they were in `before`.
 pub fn worsened(rules: Map<Name, Rule>, before: View, after: View) -> List<Breach> {
-  of_all(rules, after).filter(breach => {
-    row = before.get(breach.key) else return true
-    was = fault_of(Record { key: breach.key, row }, rules[breach.rule], before)
-    not breach.fault.is_no_worse_than(was)
-  })
+  claim every breach in result {
+    rules.get(breach.rule) is some(rule)
+      and worsens(rule, before.records(), after.records(), breach.key)
+  }
+
+  claim every name, rule in rules {
+    every key: Key {
+      if worsens(rule, before.records(), after.records(), key) { lists(result, name, key) }
+    }
+  }
+
+  found = of_all(rules, after)
+  var worse = List<Breach>()
+  for at, breach in found {
+    invariant every done in found[..at] {
+      if rules.get(done.rule) is some(rule)
+          and worsens(rule, before.records(), after.records(), done.key) {
+        lists(worse, done.rule, done.key)
+      }
+    }
+
+    was = if before.get(breach.key) is some(row) {
+      fault_of(Record { key: breach.key, row }, rules[breach.rule], before)
+    } else {
+      none
+    }
+
+    if not breach.fault.is_no_worse_than(was) { worse.push(breach) }
+  }
+
+  worse
 }
 
 fn fault_of(record: Record, rule: Rule, view: View) -> Fault? {
+  spec meant = standing(rule, view.records(), record.key)
+  proved require record.key.table_name == rule.selection.table_name
+  proved require records.row_in(view.records(), record.key) == record.row
+  claim if result is some(fault) { fault.stands_for(meant) } else { meant is :kept }
+
   scope = Scope { view, variables: [record] }
   {
     if not scope.truth(rule.selection.filter) { return none }

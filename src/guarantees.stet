@@ -1,9 +1,10 @@
 // The terms in which the planning module's claims are stated. None of this runs.
 import ./database { Base, Commit, Database, Name, Scenario, carries_snapshots, older_parents_stack }
-import ./meaning { Context, played }
+import ./meaning { Context, played, standing, worsens }
 import ./records { Record }
 import ./steps
 import ./syntax { Rule, Step }
+import ./values { Key }
 
 part proofs/guarantees
 
@@ -183,6 +184,27 @@ pub spec fn assumptions_hold(plan: [Step], base: [Record]) -> Bool {
   every at, step in plan {
     if step.command is :assume(assumption) {
       Context { records: played(plan[..at], base).records }.value(assumption) returns :truth(true)
+    }
+  }
+}
+
+// Says that these records may take the place of the live ones, as far as the mill rules go.
+pub spec fn rules_allow(database: Database, after: [Record]) -> Bool {
+  every _, rule in database.rules {
+    every key: Key { not worsens(rule, database.live.listed(), after, key) }
+  }
+}
+
+// Says that a commit leaves no record breaching a rule that it kept, no test that could be worked
+// out unworkable, and no limit missed by more.
+pub spec fn harms_no_record(database: Database, commit: Commit) -> Bool {
+  every _, rule in database.rules {
+    every key: Key {
+      was = standing(rule, database.live.listed(), key)
+      now = standing(rule, database.view(commit.records).records(), key)
+      (if was is :kept { now is :kept })
+        and (if now is :unworkable { was is :unworkable })
+        and if was is :untrue(some(earlier)) and now is :untrue(some(miss)) { miss <= earlier }
     }
   }
 }

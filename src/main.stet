@@ -6,7 +6,7 @@ import system
 import server/wal
 import ./breaches
 import ./database { Commit, Database }
-import ./guarantees { keeps_sound, shortens_no_plan }
+import ./guarantees { harms_no_record, keeps_sound, shortens_no_plan }
 import ./planning { Refusal }
 import ./records { Patch, View }
 import ./report
@@ -95,6 +95,11 @@ spec fn is_query(action: Action) -> Bool {
 fn perform(store: Store, action: Action) -> Text {
   // Only a promotion, or an edit of the live records, changes them.
   claim before Store.save(_, _, _, commit) { commit.records.is_empty() or may_change_live(action) }
+
+  // Whatever a promotion saves has kept the mill rules.
+  claim before Store.save(_, _, database, commit) {
+    if action is :promote(_, _) { harms_no_record(database, commit) }
+  }
 
   // Only `rule` and `unrule` change the rules, and they change nothing else.
   claim before Store.save(_, _, _, commit) {

@@ -1,12 +1,12 @@
-// What steps and expressions mean, on a plain list of records. None of this runs. The evaluator is
-// proved to agree with it, so an answer can't depend on how the records are split between a patch
-// and the live ones.
+// What steps, rules and expressions mean, on a plain list of records. None of this runs. The
+// evaluator is proved to agree with it, so an answer can't depend on how the records are split
+// between a patch and the live ones.
 import ./evaluate { Problem, calculate, compare }
 import ./records { Change, Record, row_in, table_in, with_change }
 import ./steps { describe }
 import ./syntax {
-  Address, Aggregate, Assignment, Command, Comparison, Expression, Operator, Reference, Selection,
-  Step, Target,
+  Address, Aggregate, Assignment, Command, Comparison, Expression, Operator, Reference, Rule,
+  Selection, Step, Target,
 }
 import ./values { Field, Id, Key, Row, Value }
 
@@ -61,6 +61,40 @@ pub spec fn performed(command: Command, records: [Record]) -> [Record] fails Pro
       :compare(left, comparison, right) = assumption else fail Problem.false_assumption
       fail Problem.false_comparison(context.value(left), comparison, context.value(right))
     }
+  }
+}
+
+// How a record stands with a mill rule.
+pub spec type Standing = kept | unworkable | untrue(miss: Int?)
+
+// A record that's missing, or in another table, breaches nothing.
+pub spec fn standing(rule: Rule, records: [Record], key: Key) -> Standing {
+  opaque
+  if key.table_name != rule.selection.table_name { return :kept }
+  row = row_in(records, key) else return :kept
+  context = Context { records }.binding(Record { key, row })
+  {
+    if not context.truth(rule.selection.filter) or context.truth(rule.test) { return :kept }
+    Standing.untrue(context.miss(rule.test))
+  } catch _ {
+    Standing.unworkable
+  }
+}
+
+// The distance between the two numbers that a test compares by size.
+pub spec fn Context.miss(self, test: Expression) -> Int? fails Problem {
+  :compare(left, :less | :at_most | :greater | :at_least, right) = test else return none
+  (:number(a), :number(b)) = (@value(left), @value(right)) else return none
+  max(a, b) - min(a, b)
+}
+
+// Says that a change from one list of records to another gives this one a new breach, or a worse.
+pub spec fn worsens(rule: Rule, before: [Record], after: [Record], key: Key) -> Bool {
+  match (standing(rule, before, key), standing(rule, after, key)) {
+    (_, :kept) | (:unworkable, :unworkable) => false
+    (:untrue(some(was)), :untrue(some(now))) => now > was
+    (:untrue(_), :untrue(_)) => false
+    else => true
   }
 }
 

@@ -6,7 +6,8 @@ import ./evaluate { Problem, Scope }
 import ./guarantees {
   assumptions_hold, can_replace, commands_ran, fresh, is_detached, is_passed_down,
   is_promoted_or_kept, is_refreshed, is_replanned, is_rerun, keeps_base, keeps_sound, only_adds,
-  only_sets_rule, is_within_any, spares_all_but, stays_within, will_show, will_skip_promoted,
+  only_sets_rule, rules_allow, harms_no_record, is_within_any, spares_all_but, stays_within,
+  will_show, will_skip_promoted,
 }
 import ./meaning { Context, played }
 import ./records { Patch, Record }
@@ -94,6 +95,11 @@ pub fn value_in(database: Database, name: Str, expression: Expression) -> Value 
 
 // A scenario is tested as it stands, however far behind it is.
 pub fn breaches_in(database: Database, name: Str) -> List<Breach> {
+  claim succeeds == is_view(database, name)
+  claim if succeeds and database.is_stacked() {
+    breaches.are_all(result, database.rules, records_named(database, name))
+  }
+
   patch = patch_named(database, name)
   breaches.of_all(database.rules, database.view(patch))
 }
@@ -462,10 +468,14 @@ fn rerun_children(database: Database, parent: Name, edit shown: Patch, edit comm
 // Runs the steps of a scenario and those beneath it on the current records, whatever their snapshot
 // and flags were, and closes them all. The mill rules are tested on the finished result alone.
 pub fn promote(database: Database, name: Str) -> Commit {
-  // It succeeds just when no step fails on the current records, and writes just what the steps do.
+  // It succeeds just when no step fails on the current records and the rules allow the result, and
+  // writes just what the steps do.
   spec planned = played(database.plan(name), database.live.listed())
   claim if database.is_stacked() {
-    succeeds == (database.scenarios.has(name) and planned.flags.all(flag => flag is none))
+    succeeds
+        == (database.scenarios.has(name)
+          and planned.flags.all(flag => flag is none)
+          and rules_allow(database, planned.records))
       and if succeeds { database.view(result.records).records() == planned.records }
   }
 
@@ -474,6 +484,11 @@ pub fn promote(database: Database, name: Str) -> Commit {
     assumptions_hold(database.plan(name), database.live.listed())
   } by {
     guarantees.unflagged_assumptions_hold(database.plan(name), database.live.listed())
+  }
+
+  // Nothing that goes live breaks a rule that was kept, or makes a breach worse.
+  claim if succeeds {
+    harms_no_record(database, result) and result.rules.is_empty()
   }
 
   // If the scenario isn't behind, what goes live is what the planner last saw.

@@ -195,3 +195,9 @@ pub proof fn size_counts_differences(patch: Patch, live: Records) {
     live.listed(),
   )
 }
+
+// No two records of a list that's in order have the same key.
+pub proof fn has_own_rows(records: [Record]) {
+  require is_in_order(records)
+  claim every record in records { row_in(records, record.key) == record.row }
+}
