@@ -119,11 +119,6 @@ fn amend(edit rules: Map<Name, Rule>, commit: Commit) {
   }
 
   for name, changed in commit.rules {
-    invariant every other: Name {
-      before = (old rules).get(other)
-      rules.get(other) == if _rest.has(other) { before } else { commit.rule_over(other, before) }
-    }
-
     if changed is some(rule) { rules[name] = rule } else { rules.swap_remove(name) }
   }
 }

@@ -532,6 +532,7 @@ pub fn promote(database: Database, name: Str) -> Commit {
       (scenarios.get(each) is some(none)) == (lineage.has(each) and not _rest.has(each))
     }
 
+    // Each scenario that's done has been closed, detached or left alone, as it should be.
     invariant every each: Name {
       if _rest.has(each) {
         not scenarios.has(each)
