@@ -9,6 +9,8 @@ trials init
 trials edit live 'put woven[1] { meters: 0 }' 'put shipped[1] { meters: 0 }'
 trials open kept
 trials edit kept 'update woven[1] { meters: it.meters - 7 }'
+balanced='w in woven: w.meters == shipped[w.id].meters'
+trials rule balanced "$balanced"
 
 # The padding makes the log reach a checkpoint every few rounds.
 padding=$(head -c 50000 /dev/zero | tr '\0' x)
@@ -22,6 +24,8 @@ planner() {
       'update shipped[1] { meters: it.meters + 1 }'
     timeout -s KILL "0.0$(printf %02d "$round")" "$PROGRAM" mill promote "$plan" || true
     if trials steps "$plan"; then trials promote "$plan"; fi
+    timeout -s KILL "0.0$(printf %02d "$round")" "$PROGRAM" mill rule "$plan" "$balanced" || true
+    if trials rules | grep "^$plan	"; then trials unrule "$plan"; fi
   done
 }
 
@@ -36,3 +40,5 @@ for process in $planners; do wait "$process" || { cat errors-*; exit 1; }; done
 [ "$(trials get live 'shipped[1].meters')" = 100 ]
 [ "$(trials list | cut -f1)" = kept ]
 [ "$(trials get kept 'woven[1].meters')" = -7 ]
+[ "$(trials rules)" = "balanced	$balanced" ]
+[ "$(trials check kept | cut -f4)" = 'BROKEN: -7 == 0 is false' ]
