@@ -7,7 +7,7 @@ None.
 1. **Trying a plan harms nobody.** Until it's promoted, a scenario changes nothing but itself and
    the scenarios on top of it.
 2. **My plan doesn't shift under me.** However the live records change, a scenario shows the same
-   records until it, or one beneath it, is edited or refreshed.
+   records until it, or one beneath it, is edited, refreshed or restacked.
 3. **A refreshed scenario is exactly its commands, run in order on its new base,** and so is each
    scenario on top of it. Every assumption that fails there is flagged.
 4. **No plan goes live on a false assumption.** Promotion is refused if any assumption fails, or any
@@ -26,14 +26,25 @@ None.
     makes a breach worse.
 11. **Mill rules and plans stay apart.** Saving or removing a rule changes no record, step or flag,
     and only `rule` and `unrule` change the rules.
+12. **A restack moves a plan, and nothing else.** It changes no step, no live record, and no
+    scenario but that one and those on top of it.
+13. **A restacked scenario is exactly its steps, run in order on what its new parent shows.**
 
 ## Other rules
 - A stack is promoted whole. Promoting a scenario promotes those beneath it, so all of their
   assumptions have to hold, and they close with it.
 - A promotion needs no refresh first. It reruns the steps on the current records, so it may write
   something other than what the planner last saw. Only assumptions say which differences matter.
-- A stacked scenario isn't refreshed to newer records by itself, since it may not change its parent.
-  While its stack is behind, that's refused, and the message names the scenario to refresh.
+- A stacked scenario isn't refreshed to newer records by itself, since that would change those
+  beneath it. While its stack is behind, that's refused, and the message names the one to refresh.
+- A scenario can't be restacked on itself, or on one that's anywhere on top of it, by rule 7. That
+  exits with 1. To swap two, first restack the upper one elsewhere.
+- A scenario that's restacked on another is as far behind as that one, even if its own records were
+  newer. Any snapshot that it had is gone, and restacking it back doesn't restore that.
+- A restack on the parent that a scenario already has is allowed while the stack is behind, and
+  leaves it behind.
+- Only the stack that a scenario is in now counts for it. The assumptions of one that it has left
+  don't bind it, and promoting or discarding that one doesn't touch it.
 - An assumption is tested at its own place, and doesn't bind later steps or children. So a child can
   undo what its parent assumed, and still be promoted. To forbid that, repeat the assumption at the
   end of the child, or make it a mill rule.
@@ -42,20 +53,21 @@ None.
   no worse. A record that's deleted and put back under its id is the same record.
 - A breach is no worse if neither it nor the live one can be worked out, or if both are false and
   the miss hasn't grown. So going from one kind to the other is worse, in either direction.
-- A mill rule refuses nothing but a promotion. Edits, `refresh` and `list` don't test the rules.
+- A mill rule refuses nothing but a promotion. Edits, `restack`, `refresh` and `list` don't test the
+  rules.
 - A mill rule is read as a step is, and keeps its comment. It may end with a line ending, but any
   second line, even a blank one, exits with 2. That's checked before its name.
 - `rule` warns once of each table with no live record, in the order in which the rule names them.
 - `edit` needs no end marker. If the program that feeds it dies, the steps so far are saved.
 - With `--instead-of`, input that's empty or has only blanks and comments exits with 2, whatever the
   store holds, and the message points to `drop`. Any other edit may have no steps.
-- An edit of a scenario reruns those on top of it at once, on the snapshot that the stack has. Its
-  flags are printed first, and then each child's whole branch, in order of name.
+- An edit or a restack reruns those on top of the scenario at once, on the snapshot that its stack
+  then has. Its flags are printed first, and then each child's whole branch, in order of name.
 - A scenario whose parent is promoted stays open, and keeps what it sat on as its snapshot. The
   parent's assumptions no longer bind it.
 - When a scenario is rerun, a command that can't run is flagged and changes nothing. Later steps
   still run.
-- An edit is refused whole if one of its own commands can't run. An assumption that's false is
+- An `edit` is refused whole if one of its own commands can't run. An assumption that's false is
   recorded and flagged, since it may yet come true. In `edit live`, it refuses the edit.
 - A command reads the records as they were before it, and never its own changes.
 - A scenario's name has ASCII letters, digits, `_`, `-` and `.`, doesn't start with `-`, and isn't
