@@ -38,6 +38,7 @@ type Action =
   | change(name: Text, commands: List<Text>, Placing)
   | drop(name: Text, number: Int)  // remove one of a scenario's steps
   | refresh(name: Text?)  // rerun a scenario, or all of them, on the current records
+  | restack(name: Text, parent: Text)  // move a scenario onto PARENT or live, and rerun it
   | promote(name: Text, Promoting)  // make a scenario live, if assumptions and mill rules allow
   | discard(name: Text, Discarding)  // close a scenario without promoting it
   | list  // print the open scenarios
@@ -145,6 +146,7 @@ fn perform(store: Store, action: Action) -> Text {
     }
     :refresh(some(name)) => replan(store, database => planning.refresh(database, name))
     :refresh(none) => replan(store, database => planning.refresh_all(database))
+    :restack(name, parent) => replan(store, database => planning.restack(database, name, parent))
     :promote(name, promoting) if promoting.dry_run => {
       database = store.read()
       commit = planning.promote(database, name)

@@ -26,6 +26,7 @@ pub type Refusal =
   | no_rule(Name)
   | has_child(Name, child: Name)
   | parent_is_behind(Name, bottom: Name)
+  | parent_is_on_top(Name, parent: Name)
   | plan_fails(Name, List<FlaggedStep>)
   | plan_breaches(Name, List<Breach>)
   | no_value(Name, Problem)
@@ -43,6 +44,8 @@ pub Refusal is Shown {
       :no_rule(name) => "there's no rule {name}"
       :has_child(name, child) => "{child} sits on {name}, so it takes --recursive to discard it"
       :parent_is_behind(name, bottom) => "{name} is on top of {bottom}, so refresh {bottom}"
+      :parent_is_on_top(name, parent) if parent == name => "{name} can't sit on itself"
+      :parent_is_on_top(name, parent) => "{name} can't sit on {parent}, which is on top of it"
       :plan_fails(name, flagged) => {
         failures = flagged.size.with_noun("step fails", "steps fail")
         "{name} can't be promoted, as {failures} on the current records"
@@ -133,6 +136,13 @@ fn is_name(name: Str) -> Bool {
   not name.is_empty() and not name.starts_with("-") and name.bytes.all(c => name_bytes.has(c))
 }
 
+// Returns the base of a scenario that's put on this parent now, or on the live records.
+fn base_named(database: Database, name: Str) -> Base {
+  if name == live_name { return :snapshot(Patch.new()) }
+  _ = find(database, name)
+  :parent(name)
+}
+
 // `on` names the parent, or the live records.
 pub fn open(database: Database, name: Str, on: Str) -> Commit {
   claim succeeds == (is_name(name) and not is_view(database, name) and is_view(database, on))
@@ -164,9 +174,8 @@ pub fn open(database: Database, name: Str, on: Str) -> Commit {
 
   if not is_name(name) { fail Refusal.bad_name(name) }
   if name == live_name or database.scenarios.has(name) { fail Refusal.name_taken(name) }
-  if on != live_name { _ = find(database, on) }
 
-  base: Base = if on == live_name { :snapshot(Patch.new()) } else { :parent(on) }
+  base = base_named(database, on)
   var commit = Commit {}
   commit.scenarios[name] = Scenario { base, steps: [], outcome: Outcome.empty() }
   commit
@@ -369,6 +378,20 @@ pub fn refresh_all(database: Database) -> Commit {
   }
 
   commit
+}
+
+// Moves a scenario to another parent, or to the live records, and reruns it and those on top of it.
+// The parent is taken as it stands, however far behind it is.
+pub fn restack(database: Database, name: Str, on: Str) -> Commit {
+  scenario = find(database, name)
+  base = base_named(database, on)
+  if base is :parent(parent) and database.lineage(parent).has(name) {
+    fail Refusal.parent_is_on_top(name, parent)
+  }
+
+  patch = database.patch_of_base(base)
+  outcome = steps.run(scenario.steps, database.view(patch))
+  pass_down(database, name, Scenario { base, steps: scenario.steps, outcome }, patch)
 }
 
 // Saves a scenario that has just run on `base`, and reruns all those on top of it.
