@@ -136,7 +136,7 @@ fn Mill.base(self, name: Str) -> World {
 
 pub fn Mill.look(self, name: Str) -> Run { run_lines(@plans[name].lines, @base(name)) }
 
-fn Mill.stack(self, name: Str) -> List<Text> {
+pub fn Mill.stack(self, name: Str) -> List<Text> {
   if @plans[name].footing is :on(parent) { @stack(parent) + [name] } else { [name] }
 }
 
@@ -172,6 +172,12 @@ pub fn Mill.splice(edit self, name: Str, at: Int, removed: Int, added: [Line]) -
 pub fn Mill.refresh(edit self, name: Str) -> Bool {
   if @plans[name].footing is :on(_) { return @behind(name) == 0 }
   @plans[name].footing = :frozen(@live)
+  true
+}
+
+pub fn Mill.restack(edit self, name: Str, parent: Text?) -> Bool {
+  if parent is some(on) and @stack(on).has(name) { return false }
+  @plans[name].footing = if parent is some(on) { :on(on) } else { :frozen(@live) }
   true
 }
 

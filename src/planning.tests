@@ -13,6 +13,7 @@ type Move =
   | revise(Pick, at: Pick, Line?, replaces: Bool)
   | refresh(Pick)
   | refresh_all
+  | restack(Pick, parent: Pick?)
   | promote(Pick)
   | discard(Pick, recursive: Bool)
   | rule(name: Pick, Law)
@@ -94,6 +95,11 @@ fn play(edit database: Database, edit mill: Mill, move: Move) {
       name = names[pick % names.size]
       follow(edit database, mill.refresh(name), db => refresh(db, name))
     }
+    :restack(pick, onto) => {
+      name = names[pick % names.size]
+      parent = onto.map(at => copy names[at % names.size])
+      follow(edit database, mill.restack(name, parent), db => restack(db, name, parent else "live"))
+    }
     :promote(pick) => {
       name = names[pick % names.size]
       follow(edit database, mill.promote(name), db => promote(db, name))
@@ -141,6 +147,7 @@ fn expect_agreement(database: Database, mill: Mill) {
     expect scenario.steps.map(step => step.text)
       == mill.plans[name].lines.map(line => line.source())
     expect scenario.outcome.flags.map(flag => flag is not none) == run.failed
+    expect database.lineage(name) == mill.stack(name)
     expect database.behind(name) == mill.behind(name)
     expect_breaches(database, name, mill.breaches(run.world))
     expect objections(database, name) == mill.objections(name)
@@ -186,6 +193,7 @@ test "a scenario changes only those on top of it, beside a lost parent and a cyc
     append(database, "rush", added),
     revise(database, "rush", 1, added, replaces: true),
     refresh(database, "rush"),
+    restack(database, "rush", "live"),
     discard(database, "rush", recursive: true),
   ] {
     expect commit.records.is_empty() and commit.scenarios.keys() == ["rush", "night"]
