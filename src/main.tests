@@ -1161,6 +1161,7 @@ table Writer | arguments: Text {
   open       | "open day --on rush"
   edit_rush  | "edit rush 'update order[1] \{ meters: it.meters + 10 }'"
   refresh    | "refresh"
+  restack    | "restack night live"
   promote    | "promote rush"
   discard    | "discard rush --recursive"
   rule       | "rule small 'o in order: o.meters <= 600'"
@@ -1189,6 +1190,8 @@ test "losing a command's output only turns exit code 0 into 4" with scenarios {
       "check rush",
       "drop doomed 1",
       "edit rush 'assume false'",
+      "restack doomed rush",
+      "restack rush night",
       "promote doomed",
       "promote rush --dry-run",
       "promote doomed --dry-run",
@@ -1245,6 +1248,30 @@ test "commands on one stack take turns" with scenarios {
     ("refresh", Writer.edit_live.arguments),
   )
   with_busy_mill(() => check_concurrent("mill {first}", "mill {second}", reads: state_reads))
+}
+
+test "whatever fails, a branch is restacked whole or not at all" with scenarios {
+  with_busy_mill(() => {
+    _ = trials("open day") + trials("edit day 'update order[1] \{ meters: 7 }'")
+    check_all_or_nothing("mill restack rush day", reads: state_reads)
+  })
+}
+
+// If both went by what they read before the other had saved, these would close a loop, lose the new
+// parent, run on its stale records, or lose a step.
+test "a restack takes its turn with commands on either stack" with scenarios {
+  other = each(
+    "restack day night",
+    "discard day",
+    "promote day",
+    "edit day 'update order[1] \{ meters: 7 }'",
+    "edit night 'update order[1] \{ meters: it.meters * 3 }'",
+  )
+  (first, second) = each(("restack rush day", other), (other, "restack rush day"))
+  with_busy_mill(() => {
+    _ = trials("open day")
+    check_concurrent("mill {first}", "mill {second}", reads: state_reads)
+  })
 }
 
 test "a query or an init neither disturbs a checkpoint nor fails for it" with scenarios {

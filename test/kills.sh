@@ -1,6 +1,6 @@
 #!/bin/sh
-# Several planners promote at once, while their commands are killed at random. Each plan adds one to
-# two records, so a lost, repeated or partial promotion shows in the totals.
+# Several planners restack and promote at once, while their commands are killed at random. Each plan
+# adds one to two records, so a lost, repeated or partial promotion shows in the totals.
 set -eu
 
 trials() { "$PROGRAM" mill "$@"; }
@@ -18,10 +18,12 @@ padding=$(head -c 50000 /dev/zero | tr '\0' x)
 planner() {
   for round in $(seq 25); do
     plan=plan-$1-$round
-    trials open "$plan"
+    trials open "$plan" --on kept
     trials edit "$plan" 'assume woven[1].meters == shipped[1].meters' \
       "update woven[1] { meters: it.meters + 1, note: \"$padding\" }" \
       'update shipped[1] { meters: it.meters + 1 }'
+    timeout -s KILL "0.0$(printf %02d "$round")" "$PROGRAM" mill restack "$plan" live ||
+      trials restack "$plan" live
     timeout -s KILL "0.0$(printf %02d "$round")" "$PROGRAM" mill promote "$plan" || true
     if trials steps "$plan"; then trials promote "$plan"; fi
     timeout -s KILL "0.0$(printf %02d "$round")" "$PROGRAM" mill rule "$plan" "$balanced" || true

@@ -26,6 +26,14 @@ trials edit live 'update o in order { meters: o.meters + 1 }'
 [ "$(trials list | grep -c 'behind=100000$')" -eq 201 ]
 [ "$(trials compare 'order[1].meters' | cut -f2 | sort -u | paste -sd ' ')" = '10 20' ]
 
+# The upper half of the stack moves to the current records, and back to the old ones.
+trials restack level101 live
+[ "$(trials get level200 "$total")" = 1320000 ]
+[ "$(trials get level200 'shift[199].earlier')" = 98 ]
+[ "$(trials list | grep -c 'behind=0$')" -eq 100 ]
+trials restack level101 level100
+[ "$(trials get level200 "$total")" = 1200000 ]
+
 trials open side --on level100
 [ "$(trials promote level200 | wc -l)" -eq 201 ]
 [ "$(trials get live "$total")" = 1320000 ]
