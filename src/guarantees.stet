@@ -68,6 +68,13 @@ pub spec fn shortens_no_plan(database: Database, commit: Commit) -> Bool {
   }
 }
 
+// Says that every scenario stays open, with just the steps that it had.
+pub spec fn changes_no_step(database: Database, commit: Commit) -> Bool {
+  every name, before in database.scenarios {
+    commit.over(name, before) is some(after) and after.steps == before.steps
+  }
+}
+
 // Says that a commit has all that it had, and perhaps more scenarios.
 pub spec fn only_adds(before: Commit, after: Commit) -> Bool {
   identical(after.records, before.records)

@@ -6,7 +6,10 @@ import system
 import server/wal
 import ./breaches
 import ./database { Commit, Database }
-import ./guarantees { harms_no_record, keeps_sound, shortens_no_plan }
+import ./guarantees {
+  changes_no_step, harms_no_record, keeps_sound, shortens_no_plan, stays_within, will_show,
+}
+import ./meaning { played }
 import ./planning { Refusal }
 import ./records { Patch, View }
 import ./report
@@ -115,6 +118,22 @@ fn perform(store: Store, action: Action) -> Text {
   claim before Store.save(_, _, database, commit) {
     if database.is_sound() and action is not :drop(_, _) | :promote(_, _) | :discard(_, _) {
       shortens_no_plan(database, commit)
+    }
+  }
+
+  // A restack changes no step and nothing outside NAME's branch, and NAME then shows its steps run
+  // on what PARENT shows.
+  claim before Store.save(_, _, database, commit) {
+    if database.is_sound() and action is :restack(name, parent) {
+      changes_no_step(database, commit)
+        and stays_within(database, name, commit)
+        and database.scenarios.get(name) is some(moved)
+        and will_show(
+          database,
+          commit,
+          name,
+          played(moved.steps, planning.records_named(database, parent)).records,
+        )
     }
   }
 

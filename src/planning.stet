@@ -68,7 +68,7 @@ spec fn is_view(database: Database, name: Name) -> Bool {
   name == live_name or database.scenarios.has(name)
 }
 
-spec fn records_named(database: Database, name: Name) -> [Record] {
+pub spec fn records_named(database: Database, name: Name) -> [Record] {
   if name == live_name { database.live.listed() } else { database.records_of(name) }
 }
 
@@ -383,6 +383,27 @@ pub fn refresh_all(database: Database) -> Commit {
 // Moves a scenario to another parent, or to the live records, and reruns it and those on top of it.
 // The parent is taken as it stands, however far behind it is.
 pub fn restack(database: Database, name: Str, on: Str) -> Commit {
+  claim if succeeds { stays_within(database, name, result) }
+  claim if database.is_stacked() {
+    succeeds
+      == (database.scenarios.has(name)
+        and is_view(database, on)
+        and (on == live_name or not database.is_within(on, name)))
+  }
+
+  claim if succeeds {
+    result.scenarios.get(name) is some(some(moved))
+      and if on == live_name {
+        moved.base is :snapshot(snapshot) and snapshot.is_empty()
+      } else {
+        moved.sits_on(on)
+      }
+  }
+
+  claim if succeeds and database.is_sound() and database.scenarios.get(name) is some(before) {
+    is_replanned(database, result, name, before.steps, records_named(database, on))
+  }
+
   scenario = find(database, name)
   base = base_named(database, on)
   if base is :parent(parent) and database.lineage(parent).has(name) {

@@ -3,19 +3,20 @@
 part of guarantees
 
 // Says that a scenario, as a commit leaves it, is right if each shows what `shown` gives for it.
+// It has to rank above its parent, which rules out a cycle.
 pub spec fn fits(
   database: Database,
   commit: Commit,
   shown: fn(Name) -> [Record],
+  rank: fn(Name) -> Int,
   name: Name,
 ) -> Bool {
   scenario = commit.over(name, database.scenarios.get(name)) else return true
   match scenario.base {
     :snapshot(snapshot) => snapshot.is_trimmed(database.live)
       and runs_to(scenario, database.view(snapshot).records(), shown(name))
-    :parent(parent) => database.scenarios.has(parent)
-      and commit.over(parent, database.scenarios.get(parent)) is not none
-      and (database.is_child(name, parent) or not database.scenarios.has(name))
+    :parent(parent) => commit.over(parent, database.scenarios.get(parent)) is not none
+      and rank(parent) < rank(name)
       and runs_to(scenario, shown(parent), shown(name))
   }
 }
@@ -25,8 +26,13 @@ pub spec fn runs_to(scenario: Scenario, base: [Record], shown: [Record]) -> Bool
     and scenario.outcome.changes.applied_to(base) == shown
 }
 
-pub proof fn all_fit(database: Database, commit: Commit, shown: fn(Name) -> [Record]) {
-  require database.is_stacked(), every name: Name { fits(database, commit, shown, name) }
+pub proof fn all_fit(
+  database: Database,
+  commit: Commit,
+  shown: fn(Name) -> [Record],
+  rank: fn(Name) -> Int,
+) {
+  require every name: Name { fits(database, commit, shown, rank, name) }
   claim keeps_sound(database, commit)
   claim every name: Name {
     if commit.over(name, database.scenarios.get(name)) is not none {
@@ -40,7 +46,7 @@ pub proof fn all_fit(database: Database, commit: Commit, shown: fn(Name) -> [Rec
         and every name, _ in after.scenarios { after.records_of(name) == shown(name) }
     }
   } by {
-    all_fit_in(database, commit, shown, after)
+    all_fit_in(database, commit, shown, rank, after)
   }
 }
 
@@ -48,26 +54,22 @@ proof fn all_fit_in(
   database: Database,
   commit: Commit,
   shown: fn(Name) -> [Record],
+  rank: fn(Name) -> Int,
   after: Database,
 ) {
-  require database.is_stacked(), database.becomes(commit, after)
-  require every name: Name { fits(database, commit, shown, name) }
+  require database.becomes(commit, after)
+  require every name: Name { fits(database, commit, shown, rank, name) }
   claim after.is_sound()
   claim every name, _ in after.scenarios { after.records_of(name) == shown(name) }
 
-  // A new scenario is younger than all the others, whose order stays as it was.
-  older_parents_stack(after, name => if database.scenarios.has(name) {
-    database.depth(name)
-  } else {
-    database.scenarios.size + 1
-  })
+  older_parents_stack(after, rank)
 
   prove every name, scenario in after.scenarios {
     after.records_of(name) == shown(name)
       and steps.is_run(scenario.steps, after.records_of_base(scenario.base), scenario.outcome)
       and if scenario.base is :snapshot(snapshot) { snapshot.is_trimmed(after.live) }
   } by {
-    one_fits(database, commit, shown, after, name)
+    one_fits(database, commit, shown, rank, after, name)
   }
 }
 
@@ -75,11 +77,12 @@ proof fn one_fits(
   database: Database,
   commit: Commit,
   shown: fn(Name) -> [Record],
+  rank: fn(Name) -> Int,
   after: Database,
   name: Name,
 ) {
   require after.is_stacked(), database.becomes(commit, after), after.scenarios.has(name)
-  require every other: Name { fits(database, commit, shown, other) }
+  require every other: Name { fits(database, commit, shown, rank, other) }
   decreases after.depth(name)
 
   scenario = after.scenarios[name]
@@ -89,7 +92,7 @@ proof fn one_fits(
 
   carries_snapshots(database, commit, after, name)
   if commit.over(name, database.scenarios.get(name)) is some(saved) {
-    if scenario.base is :parent(parent) { one_fits(database, commit, shown, after, parent) }
+    if scenario.base is :parent(parent) { one_fits(database, commit, shown, rank, after, parent) }
 
     prove runs_to(scenario, after.records_of_base(scenario.base), shown(name))
   }
@@ -109,7 +112,7 @@ pub proof fn only_closes(database: Database, commit: Commit) {
   require database.is_sound(), every name: Name { is_closed_or_kept(database, commit, name) }
   claim spares_all_but(database, commit, name => commit.scenarios.get(name) is some(none))
 
-  all_fit(database, commit, each => database.records_of(each))
+  all_fit(database, commit, each => database.records_of(each), each => database.depth(each))
 }
 
 pub spec fn is_closed_or_kept(database: Database, commit: Commit, name: Name) -> Bool {
@@ -139,11 +142,12 @@ pub proof fn only_opens(database: Database, commit: Commit, name: Name, base: Ba
   claim spares_all_but(database, commit, _ => false)
   claim will_show(database, commit, name, database.records_of_base(base))
 
-  all_fit(database, commit, each => if each == name {
-    database.records_of_base(base)
-  } else {
-    database.records_of(each)
-  })
+  all_fit(
+    database,
+    commit,
+    each => if each == name { database.records_of_base(base) } else { database.records_of(each) },
+    each => if each == name { database.scenarios.size + 1 } else { database.depth(each) },
+  )
 }
 
 pub proof fn only_discards(database: Database, commit: Commit, name: Name) {
@@ -157,13 +161,14 @@ pub proof fn only_discards(database: Database, commit: Commit, name: Name) {
   only_closes(database, commit)
 }
 
-// Says that a scenario may take the place of this one: it has the same parent, or else a snapshot.
+// Says that a scenario may take the place of this one: it has a snapshot, or a parent that's
+// open and is neither this one nor on top of it.
 pub spec fn can_replace(database: Database, name: Name, scenario: Scenario) -> Bool {
   database.scenarios.has(name)
     and steps.is_run(scenario.steps, database.records_of_base(scenario.base), scenario.outcome)
     and match scenario.base {
       :snapshot(snapshot) => snapshot.is_trimmed(database.live)
-      :parent(parent) => database.is_child(name, parent)
+      :parent(parent) => database.scenarios.has(parent) and not database.is_within(parent, name)
     }
 }
 
@@ -178,12 +183,29 @@ pub proof fn only_reruns(database: Database, commit: Commit, name: Name, scenari
   claim is_replanned(database, commit, name, scenario.steps, base)
 
   prove every other: Name {
-    fits(database, commit, each => shown_after(database, name, shown, each), other)
+    fits(
+      database,
+      commit,
+      each => shown_after(database, name, shown, each),
+      each => rank_after(database, name, each),
+      other,
+    )
   } by {
     rerun_fits(database, commit, name, scenario, other)
   }
 
-  all_fit(database, commit, each => shown_after(database, name, shown, each))
+  all_fit(
+    database,
+    commit,
+    each => shown_after(database, name, shown, each),
+    each => rank_after(database, name, each),
+  )
+}
+
+// A branch that's rerun keeps its own order, and ranks above all that it could have moved onto.
+spec fn rank_after(database: Database, name: Name, other: Name) -> Int {
+  database.depth(other)
+    + if database.is_within(other, name) { database.scenarios.size + 1 } else { 0 }
 }
 
 spec fn shown_after(database: Database, name: Name, shown: [Record], other: Name) -> [Record] {
@@ -207,7 +229,13 @@ proof fn rerun_fits(
   require identical(commit.scenarios.get(name), some(some(scenario)))
   require is_passed_down(database, commit, name, shown)
 
-  claim fits(database, commit, each => shown_after(database, name, shown, each), other)
+  claim fits(
+    database,
+    commit,
+    each => shown_after(database, name, shown, each),
+    each => rank_after(database, name, each),
+    other,
+  )
 
   within_by_parent(database, name, other)
 }
@@ -305,11 +333,13 @@ pub proof fn refreshes_all(database: Database, commit: Commit) {
     will_show(database, commit, name, fresh(database, name))
   }
 
-  prove every name: Name { fits(database, commit, each => fresh(database, each), name) } by {
+  prove every name: Name {
+    fits(database, commit, each => fresh(database, each), each => database.depth(each), name)
+  } by {
     fresh_by_parent(database, name)
   }
 
-  all_fit(database, commit, each => fresh(database, each))
+  all_fit(database, commit, each => fresh(database, each), each => database.depth(each))
 }
 
 pub proof fn has_a_bottom(database: Database, name: Name) {
