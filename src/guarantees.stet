@@ -240,3 +240,30 @@ spec fn unpromoted_steps(database: Database, name: Name, other: Name) -> [Step] 
   parent = database.parent_of(other) else return scenario.steps
   unpromoted_steps(database, name, parent) + scenario.steps
 }
+
+// Says that once this commit has restacked `name`, a promotion of `other` will run `beneath` in
+// place of the steps that were beneath `name`, and otherwise just those that it did before.
+pub spec fn will_follow_restack(
+  database: Database,
+  commit: Commit,
+  name: Name,
+  beneath: [Step],
+  other: Name,
+) -> Bool {
+  opaque
+  every after: Database {
+    if database.becomes(commit, after) {
+      after.plan(other) == restacked_steps(database, name, beneath, other)
+    }
+  }
+}
+
+spec fn restacked_steps(database: Database, name: Name, beneath: [Step], other: Name) -> [Step] {
+  decreases database.depth(other)
+  claim if not database.is_within(other, name) { result == database.plan(other) }
+
+  scenario = database.scenarios.get(other) else return []
+  if other == name { return beneath + scenario.steps }
+  parent = database.parent_of(other) else return scenario.steps
+  restacked_steps(database, name, beneath, parent) + scenario.steps
+}

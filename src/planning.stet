@@ -7,7 +7,7 @@ import ./guarantees {
   assumptions_hold, can_replace, commands_ran, fresh, is_detached, is_passed_down,
   is_promoted_or_kept, is_refreshed, is_replanned, is_rerun, keeps_base, keeps_sound, only_adds,
   only_sets_rule, rules_allow, harms_no_record, is_within_any, spares_all_but, stays_within,
-  will_show, will_skip_promoted,
+  will_follow_restack, will_show, will_skip_promoted,
 }
 import ./meaning { Context, played }
 import ./records { Patch, Record }
@@ -402,6 +402,15 @@ pub fn restack(database: Database, name: Str, on: Str) -> Commit {
 
   claim if succeeds and database.is_sound() and database.scenarios.get(name) is some(before) {
     is_replanned(database, result, name, before.steps, records_named(database, on))
+  }
+
+  // No step or assumption of the stack that it left goes live with it, and none of the new one's is
+  // left out.
+  spec beneath = if on == live_name { [] } else { database.plan(on) }
+  claim if succeeds and database.is_sound() {
+    every other: Name { will_follow_restack(database, result, name, beneath, other) }
+  } by {
+    guarantees.only_restacks(database, result, name, beneath)
   }
 
   scenario = find(database, name)

@@ -421,6 +421,61 @@ proof fn skips_promoted(
   }
 }
 
+// Says that a commit moves this scenario onto these steps, and changes no other's parent.
+pub spec fn moves_onto(database: Database, commit: Commit, name: Name, beneath: [Step]) -> Bool {
+  changes_no_step(database, commit) and every other: Name {
+    if commit.over(other, database.scenarios.get(other)) is some(scenario) {
+      database.scenarios.has(other) and match scenario.base {
+        :snapshot(_) => if other == name {
+          beneath.size == 0
+        } else {
+          database.parent_of(other) is none
+        }
+        :parent(parent) => if other == name {
+          not database.is_within(parent, name) and beneath == database.plan(parent)
+        } else {
+          database.is_child(other, parent)
+        }
+      }
+    }
+  }
+}
+
+pub proof fn only_restacks(database: Database, commit: Commit, name: Name, beneath: [Step]) {
+  require database.is_stacked(), keeps_sound(database, commit)
+  require moves_onto(database, commit, name, beneath)
+  claim every other: Name { will_follow_restack(database, commit, name, beneath, other) }
+
+  prove every other: Name { will_follow_restack(database, commit, name, beneath, other) } by {
+    prove every after: Database {
+      if database.becomes(commit, after) {
+        after.plan(other) == restacked_steps(database, name, beneath, other)
+      }
+    } by {
+      prove after.is_sound()
+      follows_restack(database, commit, after, name, beneath, other)
+    }
+  }
+}
+
+proof fn follows_restack(
+  database: Database,
+  commit: Commit,
+  after: Database,
+  name: Name,
+  beneath: [Step],
+  other: Name,
+) {
+  require database.is_stacked(), after.is_stacked(), database.becomes(commit, after)
+  require moves_onto(database, commit, name, beneath)
+  decreases after.depth(other)
+  claim after.plan(other) == restacked_steps(database, name, beneath, other)
+
+  if after.parent_of(other) is some(parent) {
+    follows_restack(database, commit, after, name, beneath, parent)
+  }
+}
+
 // Those on top of a scenario are just those within its children.
 pub proof fn within_a_child(database: Database, name: Name, children: [Name]) {
   require database.is_stacked()
