@@ -182,18 +182,6 @@ pub proof fn only_reruns(database: Database, commit: Commit, name: Name, scenari
 
   claim is_replanned(database, commit, name, scenario.steps, base)
 
-  prove every other: Name {
-    fits(
-      database,
-      commit,
-      each => shown_after(database, name, shown, each),
-      each => rank_after(database, name, each),
-      other,
-    )
-  } by {
-    rerun_fits(database, commit, name, scenario, other)
-  }
-
   all_fit(
     database,
     commit,
@@ -214,30 +202,6 @@ spec fn shown_after(database: Database, name: Name, shown: [Record], other: Name
   } else {
     database.records_of(other)
   }
-}
-
-proof fn rerun_fits(
-  database: Database,
-  commit: Commit,
-  name: Name,
-  scenario: Scenario,
-  other: Name,
-) {
-  shown = played(scenario.steps, database.records_of_base(scenario.base)).records
-
-  require database.is_sound(), can_replace(database, name, scenario)
-  require identical(commit.scenarios.get(name), some(some(scenario)))
-  require is_passed_down(database, commit, name, shown)
-
-  claim fits(
-    database,
-    commit,
-    each => shown_after(database, name, shown, each),
-    each => rank_after(database, name, each),
-    other,
-  )
-
-  within_by_parent(database, name, other)
 }
 
 pub proof fn within_by_parent(database: Database, name: Name, member: Name) {
@@ -452,7 +416,7 @@ pub proof fn only_restacks(database: Database, commit: Commit, name: Name, benea
         after.plan(other) == restacked_steps(database, name, beneath, other)
       }
     } by {
-      prove after.is_sound()
+      prove after.is_sound()  // `keeps_sound` gives this, and with it that no stack has a cycle.
       follows_restack(database, commit, after, name, beneath, other)
     }
   }
