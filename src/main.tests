@@ -1430,3 +1430,23 @@ test "a control that was saved in a record, a step or a flag is printed as an es
     ]
   })
 }
+
+// A release that took any date for arithmetic wrote these.
+const log_with_dates = embed "golden_dates/"
+
+test "a date that was saved in a step or a rule is still arithmetic, and prints as it did"
+    with scenarios {
+  scenarios.run(main, autostart: false, () => {
+    for (name, contents) in log_with_dates { write_file("mill/{name}", contents) }
+    for command in ["list", "refresh"] {
+      _ = trials(command)
+      expect trials("steps rush").lines() == [
+        "rush\t1\tupdate order[1] \{ due: 2027-03-31, week: 30/3/2 }\tok",
+        "rush\t2\tassume order[1].due <= 2027-01-31\tok",
+      ]
+      expect trials("show rush") == "put order[1] \{ due: 1993, week: 5 }\n"
+      expect trials("rules") == "due\to in order: o.due <= 2027-01-31\n"
+      expect trials("check live") == "live\tdue\torder[1]\tBROKEN: 2011 <= 1995 is false\n"
+    }
+  })
+}

@@ -33,6 +33,86 @@ test "a mistake is reported with its column" {
   }
 }
 
+table Operand | written: Text | is_number: Bool {
+  year        | "2027"        | true
+  month       | "01"          | true
+  field       | "o.week1"     | false
+  bracketed   | "(3)"         | false
+  quoted      | `"1-2/3/4"`   | false
+}
+
+table Joint   | written: Text {
+  dash        | "-"
+  slash       | "/"
+  star        | "*"
+  dash_blank  | "- "
+  blank_dash  | " -"
+  slash_blank | "/\t"
+  blank_slash | " /"
+}
+
+// Some operands, each followed by an operator, and then a last one.
+data Formula { start: List<(Operand, Joint)>, last: Operand }
+
+fn Formula.written(self) -> Text {
+  @start.map(((operand, joint)) => operand.written + joint.written).join("") + @last.written
+}
+
+fn Formula.spaced(self) -> Text {
+  @start.map(((operand, joint)) => "{operand.written} {joint.written} ").join("") + @last.written
+}
+
+fn Formula.joins_numbers(self, at: Int, by: Joint) -> Bool {
+  (operand, joint) = @start.get(at) else return false
+  operand.is_number and joint == by and (@start.get(at + 1)?.0 else @last).is_number
+}
+
+// Returns how many characters come before the first date, if there is one.
+fn Formula.first_date(self) -> Int? {
+  var offset = 0
+  for at, (operand, joint) in @start {
+    is_slashed = @joins_numbers(at, :slash) and @joins_numbers(at + 1, :slash)
+    if is_slashed or @joins_numbers(at, :dash) { return offset }
+    offset += operand.written.size + joint.written.size
+  }
+
+  none
+}
+
+table Place  | before: Text                   | after: Text {
+  id         | "assume any(o in t: exists(t[" | "]))"
+  field      | "update o in t \{ n: "         | " }"
+  condition  | "delete o in t where 0 < "     | " # since 2027-01-15"
+  rule       | "o in t: 0 <= "                | ""
+  expression | "sum(o in t: "                 | ")"
+}
+
+fn Place.read(self, formula: Str, origin: Origin) -> Text {
+  text = "{@before}{formula}{@after}"
+  match (self, origin) {
+    (:rule, :input) => "{parse_rule(text).test}"
+    (:rule, :saved) => "{Rule.from_stand_in(text)?.test else panic("a saved rule is refused")}"
+    (:expression, _) => "{parse_expression(text)}"
+    (_, :input) => "{parse_step(text).command}"
+    (_, :saved) => "{Step.from_stand_in(text)?.command else panic("a saved step is refused")}"
+  }
+}
+
+test "numbers that are joined as in a date are refused, and no other arithmetic is" (
+  formula: Formula,
+) {
+  place = each(Place.all)
+  meant = place.read(formula.spaced(), :input)
+  if place != :expression { expect place.read(formula.written(), :saved) == meant }
+  if formula.first_date() is some(offset) {
+    column = place.before.size + offset + 1
+    expect place.read(formula.written(), :input) fails SyntaxError { column: found, .. }
+      and found == column
+  } else {
+    expect place.read(formula.written(), :input) == meant
+  }
+}
+
 fn step_error_of(line: Str) -> Text {
   _ = parse_step(line) catch e { return "{e}" }
   "no error"
