@@ -81,6 +81,9 @@ None.
 - In steps and expressions, a carriage return has to come straight before a line feed, or last. Any
   other, even in a comment, exits with 2 and names its line, counted by line feeds. Each argument of
   `edit` starts a new line. In a step that's already saved, it's a blank or a part of the comment.
+- An unquoted date is a `-` straight between the digits of two numbers, or a `/` twice so. `10 -3`,
+  `10- 3`, `10--3` and `15/01` are arithmetic. A saved step or rule that has such a date is printed
+  as it was written, so it's refused with 2 if it's given back.
 - Only a line feed ends a line. Whatever follows a form feed, a vertical tab, U+0085, U+2028 or
   U+2029 in a comment is a part of that comment.
 - A step's comment is printed with the same escapes as a text. Outside its texts, a step's tabs are

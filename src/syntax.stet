@@ -288,12 +288,32 @@ fn Parser.signed(edit self) -> Expression {
 
   // The sign is read with the digits, since the lowest number has no positive twin.
   if not @input.eat_while(digits).is_empty() {
+    if @origin == :input and continues_date(@input.rest) {
+      fail @input.error_at(
+        start,
+        `this looks like a date or a code. Use "quotes" for a text, or blanks for arithmetic`,
+      )
+    }
+
     number = @input.text_since(start).to_int()
       else fail @input.error_at(start, "this number is out of range")
     return :literal(:number(number))
   }
 
   if is_negative { :arithmetic(:literal(:number(0)), [(:subtract, @atom())]) } else { @atom() }
+}
+
+// Says whether what follows a number joins it to others, as in 2027-03-31, 2027-001 or 15/01/2027.
+fn continues_date(rest: Str) -> Bool {
+  after_number(rest, "-") is not none
+    or (after_number(rest, "/") is some(later) and after_number(later, "/") is not none)
+}
+
+// Returns the rest of a text that starts with this symbol and then digits.
+fn after_number(text: Str, symbol: Str) -> Str? {
+  number = try text.strip_prefix(symbol)
+  end = number.bytes.skip(0, digits)
+  if end == 0 { none } else { number[end..] }
 }
 
 fn Parser.atom(edit self) -> Expression {
