@@ -1105,6 +1105,38 @@ test "a plan may ease an overloaded loom or leave it alone, but not add to it" w
   })
 }
 
+fn no_miss(rule: Str, count: Int, first: Str) -> Text {
+  (breaches, them) = if count == 1 { ("breach", "it") } else { ("breaches", "them") }
+  "trials: warning: the rule {rule} has {count} {breaches} with no miss, "
+    + "and the plan may have made {them} worse. The first is {first}\n"
+}
+
+test "a promotion warns that one order with no loom has turned off the capacity rule"
+    with scenarios {
+  with_mill(() => {
+    _ = trials(`edit live 'put loom["A"] { capacity: 10 }' 'put order[9] { meters: 5 }'`)
+    _ = trials("rule capacity {capacity}") + trials("open p")
+    _ = trials(`edit p 'insert order[3] { loom: "A", meters: 9000 }'`)
+    added = "order[3] \{ loom: \"A\", meters: 9000 }\n"
+    stderr = no_miss("capacity", 1, `loom["A"]: order[9] has no field loom`)
+    expect run_command("mill promote p --dry-run") == CommandResult { stdout: "+ {added}", stderr }
+    expect run_command("mill promote p") == CommandResult { stdout: "promoted p\n", stderr }
+    expect trials("show live").contains("put {added}")
+  })
+}
+
+test "a promotion warns that a late order may have been put off further" with scenarios {
+  with_mill(() => {
+    _ = trials(`edit live 'update order[2] { due: "2027-02-01" }' 'put order[3] { due: 1 }'`)
+    _ = trials(`rule due 'o in order where o.id > 1: o.due <= "2027-01-31"'`) + trials("open p")
+    _ = trials(`edit p 'update order[2] { due: "2029-01-01" }'`)
+    expect run_command("mill promote p") == CommandResult {
+      stdout: "promoted p\n",
+      stderr: no_miss("due", 2, `order[2]: "2029-01-01" <= "2027-01-31" is false`),
+    }
+  })
+}
+
 test "a promotion goes by today's rules and records, and by its flags first" with scenarios {
   with_mill(() => {
     _ = trials(`edit live 'put loom["A"] { capacity: 1000 }'`) + trials("open rush")
