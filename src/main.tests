@@ -5,6 +5,7 @@ import server/scenarios {
   CommandResult, check_all_or_nothing, check_concurrent, run_command, read_file, read_file_bytes,
   start_command, write_file,
 }
+import ./model { Law, Line, Mill }
 import ./values { Value }
 
 // Runs a command on the store `mill`, expects it to succeed, and returns what it printed.
@@ -432,6 +433,8 @@ fn expect_printed_exactly(text: Str) {
     rule = system.decode_file_name("x in a: x.n != {given}")
     expect trials(shlex.join(["rule", "r", rule])) == breach
     expect trials("check live") == breach and trials("rules") == "r\tx in a: x.n != {printed}\n"
+    expect run_command("mill promote twin").stderr
+      == no_miss("r", 1, "a[{printed}]: {printed} != {printed} is false")
   })
 }
 
@@ -1133,6 +1136,59 @@ test "a promotion warns that a late order may have been put off further" with sc
     expect run_command("mill promote p") == CommandResult {
       stdout: "promoted p\n",
       stderr: no_miss("due", 2, `order[2]: "2029-01-01" <= "2027-01-31" is false`),
+    }
+  })
+}
+
+// Runs a scene on a store that has the records of a new `Mill`.
+fn with_model_mill(scene: fn()) {
+  scenarios.run(main, autostart: false, () => {
+    _ = trials("init") + trials(`edit live 'put t[0] { n: 1 }' 'put t[1] { n: 2 }'`)
+    scene()
+  })
+}
+
+// Builds the warnings from the model's breaches. Only their reasons come from `check`.
+fn warnings_of(mill: Mill) -> Text {
+  var warnings = ""
+  for rule in mill.laws.keys().sorted() {
+    found =
+      mill.unmeasured().filter_map(breach => breach.strip_prefix("{rule} ").map(key => copy key))
+    key = found.first() else continue
+    reason = trials("check live").cut_text("\t{rule}\t{key}\tBROKEN: ").1 else panic("it's listed")
+    warnings.add(no_miss(rule, found.size, "{key}: {reason.cut('\n').0}"))
+  }
+
+  warnings
+}
+
+test "each breach that a promotion lets through has a miss, or is warned of" (
+  laws: [Law; 3],
+  plan: [Line; 2],
+) with scenarios {
+  count = each(1, 3)
+  with_model_mill(() => {
+    var mill = Mill {}
+    for at, law in laws[..count] {  // They're saved in the reverse order of their names.
+      mill.laws["r{9 - at}"] = law
+      _ = trials("rule r{9 - at} '{law.source()}'")
+    }
+
+    _ = mill.open("p", none)
+    _ = trials("open p")
+    for line in plan {
+      if mill.splice("p", mill.plans["p"].lines.size, 0, [line]) {
+        expect run_command("mill edit p '{line.source()}'").exit_code == 0
+      }
+    }
+
+    tried = run_command("mill promote p --dry-run")
+    done = run_command("mill promote p")
+    expect (tried.exit_code, tried.stderr) == (done.exit_code, done.stderr)
+    if mill.promote("p") {
+      expect done == CommandResult { stdout: "promoted p\n", stderr: warnings_of(mill) }
+    } else {
+      expect done.exit_code == 1 and not done.stderr.contains("warning")
     }
   })
 }

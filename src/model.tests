@@ -120,6 +120,11 @@ pub fn Mill.breaches(self, world: World) -> List<Text> {
   @cases((law, slot) => law.verdict(world, slot) != :kept)
 }
 
+// The breaches that can grow unseen, as they have no miss.
+pub fn Mill.unmeasured(self) -> List<Text> {
+  @cases((law, slot) => law.verdict(@live, slot) is :unknown | :wrong)
+}
+
 // The breaches that stand in a promotion's way. There are none if a step fails.
 pub fn Mill.objections(self, name: Str) -> List<Text> {
   run = run_lines(@stack(name).flat_map(member => @plans[member].lines), @live)
