@@ -29,6 +29,8 @@ None.
 12. **A restack moves a plan, and nothing else.** It changes no step, no live record, and no
     scenario but that one and those on top of it.
 13. **A restacked scenario is exactly its steps, run in order on what its new parent shows.**
+14. **A warning only tells.** It changes no standard output, no exit code and nothing that's stored,
+    even if it can't be written.
 
 ## Other rules
 - A stack is promoted whole. Promoting a scenario promotes those beneath it, so all of their
@@ -53,6 +55,8 @@ None.
   no worse. A record that's deleted and put back under its id is the same record.
 - A breach is no worse if neither it nor the live one can be worked out, or if both are false and
   the miss hasn't grown. So going from one kind to the other is worse, in either direction.
+- A promotion warns of breaches with no miss even if it changed nothing that they read. A tie, as in
+  `5 < 5`, has a miss of 0, and isn't warned of. One that's refused, or isn't saved, warns of nothing.
 - A mill rule refuses nothing but a promotion. Edits, `restack`, `refresh` and `list` don't test the
   rules.
 - A mill rule is read as a step is, and keeps its comment. It may end with a line ending, but any

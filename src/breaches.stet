@@ -114,21 +114,36 @@ pub fn of_rule(name: Name, rule: Rule, view: View) -> List<Breach> {
   found
 }
 
-// Returns the breaches in `after` that are new, or worse than they were in `before`.
-pub fn worsened(rules: Map<Name, Rule>, before: View, after: View) -> List<Breach> {
-  claim every breach in result {
+// What a change to the records does to the mill rules. Each list is by rule and then by id.
+pub data Verdict {
+  worse: List<Breach>,       // These are new, or worse than they were.
+  unmeasured: List<Breach>,  // These have no miss, so they could have grown unseen.
+}
+
+// Says that a list has just those breaches of these rules by these records that have no miss.
+pub spec fn are_unmeasured(found: [Breach], rules: Map<Name, Rule>, records: [Record]) -> Bool {
+  (every breach in found { rules.has(breach.rule) }) and every name, rule in rules {
+    every key: Key {
+      lists(found, name, key) == (standing(rule, records, key) is :unworkable | :untrue(none))
+    }
+  }
+}
+
+pub fn judge(rules: Map<Name, Rule>, before: View, after: View) -> Verdict {
+  claim every breach in result.worse {
     rules.get(breach.rule) is some(rule)
       and worsens(rule, before.records(), after.records(), breach.key)
   }
 
   claim every name, rule in rules {
     every key: Key {
-      if worsens(rule, before.records(), after.records(), key) { lists(result, name, key) }
+      if worsens(rule, before.records(), after.records(), key) { lists(result.worse, name, key) }
     }
   }
 
-  found = of_all(rules, after)
-  var worse = List<Breach>()
+  claim are_unmeasured(result.unmeasured, rules, after.records())
+
+  var found = of_all(rules, after), worse = List<Breach>()
   for at, breach in found {
     invariant every done in found[..at] {
       if rules.get(done.rule) is some(rule)
@@ -146,7 +161,8 @@ pub fn worsened(rules: Map<Name, Rule>, before: View, after: View) -> List<Breac
     if not breach.fault.is_no_worse_than(was) { worse.push(breach) }
   }
 
-  worse
+  found.retain(breach => breach.fault.miss() is none)
+  Verdict { worse, unmeasured: found }
 }
 
 fn fault_of(record: Record, rule: Rule, view: View) -> Fault? {

@@ -58,7 +58,7 @@ fn refuses(rule: Str, before: Text, after: Text) -> Bool {
   was = records_after([before])
   now = records_after([before, after])
   patch = Patch.new()
-  not worsened(rules_of(rule), View { live: was, patch }, View { live: now, patch }).is_empty()
+  not judge(rules_of(rule), View { live: was, patch }, View { live: now, patch }).worse.is_empty()
 }
 
 fn refuses_change(test: Str, before: Str, after: Str) -> Bool {

@@ -168,17 +168,20 @@ fn perform(store: Store, action: Action) -> Text {
     :restack(name, parent) => replan(store, database => planning.restack(database, name, parent))
     :promote(name, promoting) if promoting.dry_run => {
       database = store.read()
-      commit = planning.promote(database, name)
-      report.differences(database.view(Patch.new()), database.view(commit.records))
+      promotion = planning.promote(database, name)
+      warn(report.unmeasured(promotion.unmeasured))
+      report.differences(database.view(Patch.new()), database.view(promotion.commit.records))
     }
     :promote(name, _) => {
-      var promoted = ""
+      var promoted = "", warnings = List<Text>()
       _ = store.change(database => {
-        commit = planning.promote(database, name)
+        promotion = planning.promote(database, name)
         promoted = report.promoted(database.lineage(name))
-        commit
+        warnings = report.unmeasured(promotion.unmeasured)
+        promotion.commit
       })
 
+      warn(warnings)
       promoted
     }
     :discard(name, discarding) => {
@@ -237,11 +240,8 @@ fn add_steps(database: Database, name: Str, added: [Step], placing: Placing) -> 
 
 // Tables aren't declared, so a rule that misspells one could pass for ever.
 fn warn_of_empty_tables(rule: Rule, live: View) {
-  for table_name in rule.tables() {
-    if live.scan(table_name).first() is none {
-      io.print_error("trials: warning: the table {table_name} has no live record")
-    }
-  }
+  empty = rule.tables().filter(table_name => live.scan(table_name).first() is none)
+  warn(empty.map(table_name => "the table {table_name} has no live record"))
 }
 
 // Saves a commit, and returns the flags of the scenarios that it changed.
@@ -306,6 +306,15 @@ fn read_rule(argument: Str) -> Rule {
 }
 
 fn print(take output: Text) { io.write_stdout(report.escaped(output)) }
+
+// Call this once the command is done, and the store is unlocked. A warning that's lost changes no
+// exit code. `io.print_error` would write some of a text's characters in a way that `edit` can't
+// read.
+fn warn(warnings: [Text]) {
+  for warning in warnings {
+    _ = Stderr.write("trials: warning: {report.escaped(warning)}\n")
+  }
+}
 
 fn stop(exit: Exit, message: Str) -> u8 {
   io.report(exit.code, "trials: {system.unquoted_line(message)}")

@@ -1102,7 +1102,11 @@ test "a plan may ease an overloaded loom or leave it alone, but not add to it" w
     _ = trials("open mend --on rush") + trials("edit mend 'delete order[5]'")
     expect run_command("mill promote mend").stdout == over_capacity("mend", [c])
     _ = trials("edit mend 'update order[3] \{ meters: 700 }'")
-    expect trials("promote mend") == "promoted rush\npromoted mend\n"
+    expect run_command("mill promote mend") == CommandResult {
+      stdout: "promoted rush\npromoted mend\n",
+      stderr: no_miss("capacity", 1, "loom[\"E\"]: {e.1}"),
+    }
+
     expect trials("check live")
       == over_capacity("live", [("B", "600 <= 500 is false"), ("C", over), e])
   })

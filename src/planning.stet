@@ -518,9 +518,12 @@ fn rerun_children(database: Database, parent: Name, edit shown: Patch, edit comm
   proof if database.is_stacked() { guarantees.within_a_child(database, parent, children) }
 }
 
+// `unmeasured` has the breaches with no miss that the live records will have.
+pub data Promotion { commit: Commit, unmeasured: List<Breach> }
+
 // Runs the steps of a scenario and those beneath it on the current records, whatever their snapshot
 // and flags were, and closes them all. The mill rules are tested on the finished result alone.
-pub fn promote(database: Database, name: Str) -> Commit {
+pub fn promote(database: Database, name: Str) -> Promotion {
   // It succeeds just when no step fails on the current records and the rules allow the result, and
   // writes just what the steps do.
   spec planned = played(database.plan(name), database.live.listed())
@@ -529,7 +532,9 @@ pub fn promote(database: Database, name: Str) -> Commit {
         == (database.scenarios.has(name)
           and planned.flags.all(flag => flag is none)
           and rules_allow(database, planned.records))
-      and if succeeds { database.view(result.records).records() == planned.records }
+      and if succeeds {
+        database.view(result.commit.records).records() == planned.records
+      }
   }
 
   // Nothing goes live on a false assumption.
@@ -541,30 +546,39 @@ pub fn promote(database: Database, name: Str) -> Commit {
 
   // Nothing that goes live breaks a rule that was kept, or makes a breach worse.
   claim if succeeds {
-    harms_no_record(database, result) and result.rules.is_empty()
+    harms_no_record(database, result.commit) and result.commit.rules.is_empty()
+  }
+
+  // A breach that could have grown without being refused is reported.
+  claim if succeeds {
+    breaches.are_unmeasured(
+      result.unmeasured,
+      database.rules,
+      database.view(result.commit.records).records(),
+    )
   }
 
   // If the scenario isn't behind, what goes live is what the planner last saw.
   claim if succeeds
       and database.is_sound()
       and database.snapshot_under(name) == database.live.listed() {
-    database.view(result.records).records() == database.records_of(name)
+    database.view(result.commit.records).records() == database.records_of(name)
   } by {
     guarantees.is_fresh_already(database, name)
   }
 
   // Those that stay open keep their steps, flags and records, but not the steps that they sat on.
   claim if succeeds and database.is_sound() {
-    spares_all_but(database, result, other => database.is_within(name, other))
-      and every other: Name { will_skip_promoted(database, result, name, other) }
+    spares_all_but(database, result.commit, other => database.is_within(name, other))
+      and every other: Name { will_skip_promoted(database, result.commit, name, other) }
   } by {
-    guarantees.only_promotes(database, result, name)
+    guarantees.only_promotes(database, result.commit, name)
   }
 
   // It closes those scenarios and no other, so their steps can't run again.
   claim if succeeds {
     every other: Name {
-      (result.scenarios.get(other) is some(none)) == database.lineage(name).has(other)
+      (result.commit.scenarios.get(other) is some(none)) == database.lineage(name).has(other)
     }
   }
 
@@ -576,8 +590,8 @@ pub fn promote(database: Database, name: Str) -> Commit {
     fail Refusal.plan_fails(name, flagged_steps(database, lineage, outcome.flags))
   }
 
-  worse = breaches.worsened(database.rules, live, database.view(outcome.changes))
-  if not worse.is_empty() { fail Refusal.plan_breaches(name, worse) }
+  verdict = breaches.judge(database.rules, live, database.view(outcome.changes))
+  if not verdict.worse.is_empty() { fail Refusal.plan_breaches(name, verdict.worse) }
 
   var scenarios = Map<Name, Scenario?>()
   for other, scenario in database.scenarios {
@@ -607,7 +621,10 @@ pub fn promote(database: Database, name: Str) -> Commit {
     }
   }
 
-  Commit { scenarios, records: outcome.changes }
+  Promotion {
+    commit: Commit { scenarios, records: outcome.changes },
+    unmeasured: verdict.unmeasured,
+  }
 }
 
 // A scenario that loses its parent keeps what it sat on as its snapshot. The parent's steps are in

@@ -102,7 +102,7 @@ fn play(edit database: Database, edit mill: Mill, move: Move) {
     }
     :promote(pick) => {
       name = names[pick % names.size]
-      follow(edit database, mill.promote(name), db => promote(db, name))
+      follow(edit database, mill.promote(name), db => promote(db, name).commit)
     }
     :discard(pick, recursive) => {
       name = names[pick % names.size]

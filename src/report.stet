@@ -106,6 +106,16 @@ pub fn broken(view_name: Str, found: [Breach]) -> Text {
   lines
 }
 
+// Gives a warning for each rule that has breaches with no miss. They come in order of rule.
+pub fn unmeasured(found: [Breach]) -> List<Text> {
+  found.chunks_by(breach => breach.rule[..]).map(alike => {
+    first = alike[0]
+    "the rule {first.rule} has {alike.size.with_noun("breach", "breaches")} with no miss, "
+      + "and the plan may have made {if alike.size == 1 { "it" } else { "them" }} worse. "
+      + "The first is {first.key}: {first.fault.problem()}"
+  })
+}
+
 pub fn promoted(names: [Name]) -> Text { names.map(name => "promoted {name}\n").join("") }
 
 fn step_row(name: Str, at: Size, step: Step, flag: Text?) -> Text {

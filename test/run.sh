@@ -34,6 +34,18 @@ exits_with 4 mill edit late 'assume false' >&4
 exits_with 1 mill promote late >&4
 exits_with 1 mill promote late > /dev/full
 
+# A warning that can't be written changes nothing else.
+"$PROGRAM" copy rule dated 'o in order: exists(o.due)' > /dev/null
+for name in a b c; do "$PROGRAM" copy open "$name"; done
+"$PROGRAM" copy promote a --dry-run 2>&1 | grep -q 'warning: the rule dated'
+{
+  "$PROGRAM" copy promote a 2>&4
+  "$PROGRAM" copy promote b 2> /dev/full
+  "$PROGRAM" copy promote c 2>&-
+  "$PROGRAM" copy list
+} > promoted
+printf 'promoted %s\n' a b c | diff - promoted
+
 exits_with 2 mill edit live < .
 exits_with 3 dump/inner init
 
