@@ -1031,6 +1031,27 @@ test "rule warns of each table with no live record, and is saved all the same" w
   })
 }
 
+fn no_record(view: Str, tables: [Text]) -> Text {
+  tables.map(name => "trials: warning: the table {name} has no record in {view}\n").join("")
+}
+
+test "an edit warns of a misspelled table, and takes its steps all the same" with scenarios {
+  with_mill(() => {
+    _ = trials("open p")
+    step = "assume all(o in orders: o.meters < 5)"
+    for view in ["p", "live"] {
+      expect run_command("mill edit {view} 'put order[3] \{}' '{step}'")
+        == CommandResult { stderr: no_record(view, ["orders"]) }
+      expect trials("get {view} 'count(o in order)'") == "3\n"
+    }
+
+    // Only the steps that an edit is given count, and only if it succeeds.
+    expect trials("edit p --before 1 'assume true'") + trials("drop p 1") + trials("refresh") == ""
+    expect trials("steps p").lines()[1] == "p\t2\t{step}\tok"
+    expect_error("edit p 'delete orders[1]'", 1, "delete orders[1]: there's no orders[1]")
+  })
+}
+
 test "a rule refuses no edit, and check goes by what a scenario shows" with scenarios {
   with_mill(() => {
     _ = trials("rule small 'o in order: o.meters <= 500'")
