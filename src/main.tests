@@ -1052,6 +1052,73 @@ test "an edit warns of a misspelled table, and takes its steps all the same" wit
   })
 }
 
+type Table = a | b | c
+
+// Each of these can run whatever the tables hold, and between them they name one in each place.
+type Mention =
+  | fill(Table, counted: Table)
+  | fill_at(Table, counted: Table)
+  | empty(Table, unless: Table)
+  | touch(Table, counted: Table)
+  | pass_through(Table, counted: Table)
+  | assume(Table, nested: Table)
+
+fn Mention.written(self) -> Text {
+  match self {
+    :fill(x, y) => "put {x}[0] \{ n: count(r in {y}), note: \"z[1]\" } # z[2]"
+    :fill_at(x, y) => "put {x}[count(r in {y})] \{}"
+    :empty(x, y) => "delete r in {x} where true or exists({y}[0])"
+    :touch(x, y) => "update r in {x} \{ n: count(s in {y}) }"
+    :pass_through(x, y) => "insert {x}[-1] \{}\ndelete {x}[-1 + 0 * count(r in {y})]"
+    :assume(x, y) => "assume all(r in {x}: true or {y}[r.id].n > 0)"
+  }
+}
+
+fn Mention.tables(self) -> List<Text> {
+  match self {
+    :fill(x, y) | :fill_at(x, y) | :empty(x, y) => ["{x}", "{y}"]
+    :touch(x, y) | :pass_through(x, y) | :assume(x, y) => ["{x}", "{y}"]
+  }
+}
+
+fn script_of(mentions: [Mention]) -> Text { mentions.map(each => each.written()).join("\n") }
+
+table Edit   | view: Text | options: Text {
+  live       | "live"     | ""
+  bottom     | "rush"     | ""
+  top        | "night"    | ""
+  before     | "night"    | "--before 1"
+  instead_of | "night"    | "--instead-of 1"
+}
+
+test "an edit warns of just the tables that it names, and that show has nothing of before or after" (
+  history: [Mention; 4],
+  given: [Mention; 2],
+  kind: Edit,
+) with scenarios {
+  with_mill(() => {
+    // The snapshot is behind, and each level of the stack has changes of its own.
+    for (command, mentions) in [
+      ("edit live", history[..1]),
+      ("open rush", []),
+      ("open night --on rush", []),
+      ("edit live", history[1..2]),
+      ("edit rush", history[2..3]),
+      ("edit night", history[3..]),
+    ] {
+      expect run_command("mill {command}", input: script_of(mentions)).exit_code == 0
+    }
+
+    _ = trials("edit night --before 1 'assume true'")
+    before = trials("show {kind.view}")
+    ran = run_command("mill edit {kind.view} {kind.options}", input: script_of(given))
+    shown = before + trials("show {kind.view}")
+    named = Set.of(given.flat_map(mention => mention.tables())).keys()
+    empty = named.filter(name => not shown.contains("put {name}["))
+    expect ran == CommandResult { stderr: no_record(kind.view, empty) }
+  })
+}
+
 test "a rule refuses no edit, and check goes by what a scenario shows" with scenarios {
   with_mill(() => {
     _ = trials("rule small 'o in order: o.meters <= 500'")
