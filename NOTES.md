@@ -62,6 +62,8 @@ None.
 - A mill rule is read as a step is, and keeps its comment. It may end with a line ending, but any
   second line, even a blank one, exits with 2. That's checked before its name.
 - `rule` warns once of each table with no live record, in the order in which the rule names them.
+- `edit` judges an empty table by all that the view shows, even if the steps go before others. So it
+  warns of one that it both fills and empties. Steps that were there already aren't looked at.
 - `edit` needs no end marker. If the program that feeds it dies, the steps so far are saved.
 - With `--instead-of`, input that's empty or has only blanks and comments exits with 2, whatever the
   store holds, and the message points to `drop`. Any other edit may have no steps.

@@ -226,6 +226,24 @@ pub fn Database.patch_of(self, name: Str) -> Patch {
   patch
 }
 
+// Says whether a scenario shows any record of a table. Merging its stack's changes would cost as
+// much as they hold, so this looks down through them for one that nothing above has changed.
+pub fn Database.shows_table(self, name: Str, table_name: Str) -> Bool {
+  nothing = Records.new()
+  var above = List<read Patch>()
+  for member in reverse @lineage(name) {
+    changes = @scenarios[member].outcome.changes
+    if shows_through(View { live: nothing, patch: changes }, table_name, above) { return true }
+    above.push(changes)
+  }
+
+  shows_through(@view(@snapshot_of(name)), table_name, above)
+}
+
+fn shows_through(view: View, table_name: Str, above: [read Patch]) -> Bool {
+  view.scan(table_name).any(record => not above.any(patch => patch.has(record.key)))
+}
+
 // Returns how many live records differ from the snapshot at the bottom of a scenario's stack.
 pub fn Database.behind(self, name: Str) -> Size {
   claim if @is_sound() {

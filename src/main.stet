@@ -11,7 +11,7 @@ import ./guarantees {
 }
 import ./meaning { played }
 import ./planning { Refusal }
-import ./records { Patch, View }
+import ./records { Patch }
 import ./report
 import ./store { NoStore, Store }
 import ./syntax { Expression, Rule, Step }
@@ -158,7 +158,17 @@ fn perform(store: Store, action: Action) -> Text {
         fail BadInput { message: "--instead-of was given no steps. To remove a step, use drop" }
       }
 
-      replan(store, database => add_steps(database, name, added, placing))
+      var flags = "", empty = syntax.tables_of(added)
+      edited = store.change(database => {
+        commit = add_steps(database, name, added, placing)
+        flags = report.flags(commit)
+        empty = planning.empty_tables(database, name, empty)
+        commit
+      })
+
+      empty = planning.empty_tables(edited, name, empty)
+      warn(empty.map(table_name => "the table {table_name} has no record in {name}"))
+      flags
     }
     :drop(name, number) => {
       replan(store, database => planning.revise(database, name, number, [], replaces: true))
@@ -218,9 +228,9 @@ fn perform(store: Store, action: Action) -> Text {
     :rule(name, text) => {
       rule = read_rule(text)
       database = store.change(_ => planning.save_rule(name, rule))
-      live = database.view(Patch.new())
-      warn_of_empty_tables(rule, live)
-      report.broken(planning.live_name, breaches.of_rule(name, rule, live))
+      empty = planning.empty_tables(database, planning.live_name, rule.tables())
+      warn(empty.map(table_name => "the table {table_name} has no live record"))
+      report.broken(planning.live_name, breaches.of_rule(name, rule, database.view(Patch.new())))
     }
     :unrule(name) => replan(store, database => planning.remove_rule(database, name))
     :rules => report.mill_rules(store.read())
@@ -236,12 +246,6 @@ fn add_steps(database: Database, name: Str, added: [Step], placing: Placing) -> 
   } else {
     planning.append(database, name, added)
   }
-}
-
-// Tables aren't declared, so a rule that misspells one could pass for ever.
-fn warn_of_empty_tables(rule: Rule, live: View) {
-  empty = rule.tables().filter(table_name => live.scan(table_name).first() is none)
-  warn(empty.map(table_name => "the table {table_name} has no live record"))
 }
 
 // Saves a commit, and returns the flags of the scenarios that it changed.

@@ -572,7 +572,7 @@ test "a text is taken just as it's spelled or else refused, whichever way it com
         == if meant is none { 2 } else { 0 }
       expect trials("show live a")
         == if meant is some(text) { "put a[1] \{ n: {text} }\n" } else { "" }
-      _ = trials("edit live 'delete x in a'")
+      if meant is not none { _ = trials("edit live 'delete x in a'") }
     }
 
     got = run_command(shlex.join(["mill", "get", "live", system.decode_file_name(quoted)]))
@@ -1017,7 +1017,7 @@ test "rule prints its own breaches in live, and check prints those of every rule
 
 test "rule warns of each table with no live record, and is saved all the same" with scenarios {
   with_mill(() => {
-    _ = trials("edit live 'put gone[1] \{}' 'delete gone[1]'")
+    _ = trials("edit live 'put gone[1] \{}'") + trials("edit live 'delete gone[1]'")
     _ = trials("open rush") + trials("edit rush 'put loom[1] \{}'")
     rule = "l in loom: count(o in orde) + count(o in order) + gone[1].n + loom[1].n > 0"
     expect run_command("mill rule load '{rule}'") == CommandResult {

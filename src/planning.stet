@@ -96,6 +96,18 @@ pub fn value_in(database: Database, name: Str, expression: Expression) -> Value 
   }
 }
 
+// Returns those of these tables that have no record in a view. They aren't declared, so a step or a
+// rule that misspells one could pass for ever.
+pub fn empty_tables(database: Database, name: Str, tables: [Text]) -> List<Text> {
+  require name == live_name or database.scenarios.has(name)
+
+  tables.filter(table_name => if name == live_name {
+    database.view(Patch.new()).scan(table_name).first() is none
+  } else {
+    not database.shows_table(name, table_name)
+  })
+}
+
 // A scenario is tested as it stands, however far behind it is.
 pub fn breaches_in(database: Database, name: Str) -> List<Breach> {
   claim succeeds == is_view(database, name)

@@ -86,6 +86,8 @@ pub fn Patch.is_empty(self) -> Bool { @changes.is_empty() }
 
 pub fn Patch.size(self) -> Size { @changes.size }
 
+pub fn Patch.has(self, key: Key) -> Bool { @changes.has(key) }
+
 pub fn Patch.put(edit self, take key: Key, take change: Change) { _ = @changes.put(key, change) }
 
 // Adds a later patch, which wins wherever both have a key.
