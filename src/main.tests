@@ -1515,6 +1515,39 @@ test "a checkpoint drops what's closed, and keeps what's open" with scenarios {
   })
 }
 
+fn many_orders(count: Int) -> Text {
+  List.filled_by(count, n => "put order[{n}] \{ loom: {n % 200}, meters: 10, due: 1 }\n").join("")
+}
+
+// Each command reads the whole log, so its size stands for their cost too.
+fn stored_bytes(store: Str = "mill") -> Int {
+  _ = run_command("{store} list")  // The first run after a write trims the log's spare room.
+  [0, 1].sum(n => read_file_bytes("{store}/trials.{n}")?.size else panic("the log has two files"))
+}
+
+// Returns the size of a new store with the same live records. The log is kept in 4 KB pages.
+fn bytes_if_new() -> Int {
+  expect run_command("new init").exit_code == 0
+  expect run_command("new edit live", input: trials("show live")).exit_code == 0
+  stored_bytes("new") + 4096
+}
+
+const put_off = "'update o in order \{ due: o.due + 1 }'"
+
+test "the space comes back once the alternatives are discarded, or one is promoted" with scenarios {
+  closing: List<Text> =
+    each(["discard week --recursive"], ["promote v0", "discard v1", "discard v2"])
+  with_mill(() => {
+    _ = trials("edit live", many_orders(6000)) + trials("open week")
+    for n in 0..3 {
+      _ = trials("open v{n} --on week") + trials("edit v{n} {put_off}")
+    }
+
+    for command in closing { _ = trials(command) }
+    expect trials("list") == "" and stored_bytes() <= bytes_if_new()
+  })
+}
+
 test "a checkpoint has the rules as they are, and none that was removed" with scenarios {
   with_busy_mill(() => {
     _ = trials("rule doomed 'o in order: true'") + trials("unrule doomed")
