@@ -1548,6 +1548,68 @@ test "the space comes back once the alternatives are discarded, or one is promot
   })
 }
 
+// Ways in which a scenario, or the snapshot that it keeps, can come to take room.
+table Bulk    | arguments: Text {
+  open        | "open v2"
+  stack       | "open v1 --on v0"
+  update      | "edit v0 {put_off}"
+  update_top  | "edit v1 {put_off}"
+  update_live | "edit live {put_off}"
+  delete      | "edit v0 'delete o in order where o.id > 9'"
+  long_text   | "edit v2 'put note[1] \{ text: \"{"x".repeat(30000)}\" }'"
+  long_live   | "edit live 'put note[2] \{ text: \"{"x".repeat(30000)}\" }'"
+  delete_text | "edit v0 'delete n in note'"
+  long_steps  | "edit v0 {"'assume true' ".repeat(1000)}"
+  refresh     | "refresh"
+}
+
+table Closing | arguments: Text {
+  promote     | "promote"
+  discard     | "discard --recursive"
+}
+
+test "however scenarios grew and were closed, a store is about the size of a new one" (
+  history: [Bulk; 6],
+  closings: [Closing; 3],
+) with scenarios {
+  scenarios.run(main_with_checkpoints, autostart: false, () => {
+    _ = trials("init") + trials("edit live", many_orders(300)) + trials("open v0")
+    for command in history {
+      expect run_command("mill {command.arguments}").exit_code <= 1
+    }
+
+    for n, closing in closings {
+      expect run_command("mill {closing.arguments} v{n}").exit_code <= 1
+    }
+
+    expect trials("list") == "" and stored_bytes() <= bytes_if_new() * 5 / 4
+  })
+}
+
+test "the space also comes back when open scenarios shrink" with scenarios {
+  shrinking = each(
+    "edit rush 'delete o in order where o.id > 0'",
+    "edit rush --instead-of 1 'assume true'",
+    "drop rush 1",
+    "restack rush live",
+  )
+  scenarios.run(main_with_checkpoints, autostart: false, () => {
+    _ = trials("init") + trials("edit live", many_orders(300))
+    _ = trials("open beneath") + trials("edit beneath {put_off}") + trials("open rush --on beneath")
+    _ = trials("edit rush {put_off}")
+
+    // These change every order, but only while it has been put off twice.
+    for n in 0..20 {
+      _ = trials("open v{n} --on rush")
+      _ = trials("edit v{n} 'update o in order where o.due == 3 \{ loom: {n} }'")
+    }
+
+    before = stored_bytes()
+    _ = trials(shrinking)
+    expect stored_bytes() < before / 4
+  })
+}
+
 test "a checkpoint has the rules as they are, and none that was removed" with scenarios {
   with_busy_mill(() => {
     _ = trials("rule doomed 'o in order: true'") + trials("unrule doomed")
