@@ -31,6 +31,8 @@ None.
 13. **A restacked scenario is exactly its steps, run in order on what its new parent shows.**
 14. **A warning only tells.** It changes no standard output, no exit code and nothing that's stored,
     even if it can't be written.
+15. **A closed scenario costs nothing.** Once it's discarded or promoted, commands cost about what
+    they would in a new store with the same contents, and the disk space comes back.
 
 ## Other rules
 - A stack is promoted whole. Promoting a scenario promotes those beneath it, so all of their
@@ -101,5 +103,8 @@ None.
 - A damaged store is refused and left as it is. But a log that has lost its end looks like one whose
   last write was interrupted, so it opens without its last commands. A part of one is saved in
   trials.torn, with a warning.
+- Any command may rewrite the log, if that holds over twice the records, steps and scenarios that the
+  store needs, plus 16,384. Once a scenario in it has closed, a quarter more is enough. A snapshot's
+  records count double. Only a discard or a promotion goes by bytes as well.
 - If neither trials.0 nor trials.1 holds a byte, there's no store. Every command but `init` exits
   with 3 and writes nothing, and `init` makes a new store there.

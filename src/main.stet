@@ -22,6 +22,7 @@ claim before Store.save(_, _, database, commit) {
 }
 
 claim never uses wal.BlockingLog.append except [Store.save]
+claim never uses wal.write
 claim never uses files except [Store.create, Store.read, Store.change]
 
 // Any other way to print ends the program if the reader has gone, and hides how the command ended.

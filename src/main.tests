@@ -1610,6 +1610,57 @@ test "the space also comes back when open scenarios shrink" with scenarios {
   })
 }
 
+// Closing `bulky` leaves most of the log unused, so it's rewritten.
+fn with_bulky_scenario(scene: fn()) {
+  with_busy_mill(() => {
+    _ = trials("open bulky") + trials("open left --on bulky")
+    _ = trials("edit bulky", many_orders(40) + "delete o in order where o.id > 2")
+    scene()
+  })
+}
+
+test "whatever fails as the log is rewritten, a scenario closes completely or not at all"
+    with scenarios {
+  command = each("discard bulky --recursive", "promote bulky")
+  with_bulky_scenario(() => check_all_or_nothing("mill {command}", reads: state_reads))
+}
+
+test "a command that meets a rewrite of the log acts as if it came before or after" with scenarios {
+  other = each("mill compare order[1].meters", "mill {Writer.edit_live.arguments}", "mill init")
+  closing = "mill discard bulky --recursive"
+  (first, second) = each((other, closing), (closing, other))
+  with_bulky_scenario(() => check_concurrent(first, second, reads: state_reads))
+}
+
+test "if a fault stops the space from coming back, the next command mends that" with scenarios {
+  // Emptying the old file isn't synced, so a power cut may undo that until another command.
+  has_power_cuts = each(false, true)
+  next = each("mill list", "mill refresh")
+  with_bulky_scenario(() => {
+    _ = simulate(
+      except: if has_power_cuts { [] } else { [:power_loss] },
+      () => run_command("mill discard bulky --recursive"),
+    )
+
+    var is_stored = true
+    for _ in 0..if has_power_cuts { 2 } else { 1 } {
+      expect run_command(next).exit_code == 0
+      if not log_files().any(file => file.contains("bulky")) { is_stored = false }
+    }
+
+    expect is_stored == run_command("mill list").stdout.contains("bulky")
+  })
+}
+
+test "closing a small scenario doesn't rewrite a large store" with scenarios {
+  command = each("discard rush", "promote rush")
+  with_mill(() => {
+    _ = trials("edit live", many_orders(6000)) + trials("open rush")
+    _ = trials("edit rush 'delete order[1]'") + trials(command)
+    expect log_files().any(file => file.contains("delete order[1]"))
+  })
+}
+
 test "a checkpoint has the rules as they are, and none that was removed" with scenarios {
   with_busy_mill(() => {
     _ = trials("rule doomed 'o in order: true'") + trials("unrule doomed")

@@ -12,6 +12,8 @@ pub fn Records.new() -> Records { Records { rows: SortedMap.new() } }
 
 pub fn Records.get(self, key: Key) -> read Row? { @rows.get(key) }
 
+pub fn Records.size(self) -> Size { @rows.size }
+
 pub fn Records.apply(edit self, patch: Patch) {
   claim every key: Key { @get(key) == patch.over(key, (old self).get(key)) }
 

@@ -26,6 +26,14 @@ test "a store is refused if it has a commit that can't be read" {
   expect store.read() fails
 }
 
+test "a log that has changed since it was loaded isn't rewritten" {
+  store = Store { folder: "mill", checkpoint_bytes: 1 << 20 }
+  store.create()
+  _ = store.change(_ => fresh_scenarios(0, 1))
+  store.rewrite_log(Logged {}, Database.new())
+  expect store.read().scenarios.has("s0")
+}
+
 fn add_to_log(record: [u8]) {
   var log = wal.open_blocking("mill", log_name, _ => true)
   log.append(record)
@@ -120,6 +128,12 @@ test "a store loads as its commits left it, before and after a checkpoint" (
     expected.apply(commit)
     loaded = store.read()
     expect loaded.scenarios == expected.scenarios
+
+    // Otherwise every query would rewrite the log again.
+    var dumped = Logged {}
+    loaded.dump(part => dumped.add(part, 0))
+    expect not store.has_wasted_items(dumped, loaded)
+
     for number in 0..=2 {
       expect loaded.live.get(order(number)) == expected.live.get(order(number))
     }
