@@ -1,5 +1,6 @@
 import bytes
 import tasks
+import ./database { Replay }
 import ./model { Law, Line, Mill, World }
 import ./syntax
 
@@ -239,4 +240,34 @@ test "an edit needs no more room for the scenarios on top, whatever tree they ma
 ) {
   parents = List.filled_by(200, at => max(at + 1 - if at % 2 == 0 { odd } else { even }, 0))
   expect_edit_fits(tree_over_orders(parents))
+}
+
+// Promotes a scenario, and then loads the store again, in the room that a few copies of the changes
+// take. Returns the size of the log's new entry.
+fn promotion_bytes(database: Database, name: Str) -> Size {
+  tasks.isolated(limits: tasks.Limits { memory: 16 << 20 }, () => {
+    commit = promote(database, name).commit catch e { panic("{e}") }
+    var applied = copy database, loading = Replay.new()
+    applied.apply(commit)
+    database.dump(part => loading.add(part))
+    saved = bytes.encode(commit)
+    loading.add(bytes.try_decode<Commit>(saved) else panic("it doesn't read back"))
+    if loading.finish().scenarios != applied.scenarios { panic("it doesn't load as it was left") }
+    saved.size
+  })
+}
+
+fn add_step(edit database: Database, name: Str, line: Str) {
+  step = syntax.parse_step(line) catch e { panic("{e}") }
+  follow(edit database, true, db => append(db, name, [step]))
+}
+
+test "a promotion doesn't copy a parent's changes for each alternative that stays open" {
+  sizes = [1, 200].map(count => {
+    var database = tree_over_orders(List.filled(count, 0))
+    add_step(edit database, "s0", "update o in order \{ loom: 1 }")
+    promotion_bytes(database, "s1")
+  })
+
+  expect sizes[1] < sizes[0] + 200 * 100
 }
