@@ -1776,3 +1776,22 @@ test "a date that was saved in a step or a rule is still arithmetic, and prints 
     }
   })
 }
+
+// A release that gave each scenario left by a promotion a whole snapshot wrote these. `rush` was
+// behind when `night` was promoted, and `day` and `late` sat on them.
+const log_with_promotion = embed "golden_promotion/"
+
+test "those that an earlier release's promotion left open still show what they did" with scenarios {
+  scenarios.run(main_with_checkpoints, autostart: false, () => {
+    for (name, contents) in log_with_promotion { write_file("mill/{name}", contents) }
+    for command in ["list", "edit live 'put a[1] \{}'", "edit live 'delete a[1]'"] {
+      _ = trials(command)
+      expect meters("live late day") == "912 500123 50014"
+    }
+
+    expect trials("list").lines() == [
+      "day\ton=live\tsteps=1\tflagged=0\tbehind=1", "late\ton=live\tsteps=1\tflagged=0\tbehind=1",
+    ]
+    expect trials("refresh") == "" and meters("live late day") == "912 9123 9124"
+  })
+}

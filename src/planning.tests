@@ -271,3 +271,27 @@ test "a promotion doesn't copy a parent's changes for each alternative that stay
 
   expect sizes[1] < sizes[0] + 200 * 100
 }
+
+type Branch = Int where 1 <= it <= 60
+
+test "whatever tree is left open adds only how far it's behind to a promotion" (
+  odd: Branch,
+  even: Branch,
+  promoted: Branch,
+  is_stale: Bool,
+) {
+  parents = List.filled_by(60, at => max(at + 1 - if at % 2 == 0 { odd } else { even }, 0))
+  var database = tree_over_orders(parents)
+  for n in 1..=60 { add_step(edit database, "s{n}", "put shift[{n}] \{}") }
+  add_step(edit database, "s0", "update o in order \{ loom: 1 }")
+  if is_stale {
+    follow(edit database, true, db => edit_live(db, parsed([:put(0, 1)])))
+  }
+
+  name = "s{promoted}"
+  written = promotion_bytes(database, name)
+  commit = promote(database, name).commit
+  database.apply(commit)
+  left_behind = database.scenarios.keys().sum(other => 1 + database.behind(other))
+  expect written < bytes.encode(Commit { records: commit.records }).size + 100 * (left_behind + 60)
+}
