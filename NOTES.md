@@ -33,6 +33,8 @@ None.
     even if it can't be written.
 15. **A closed scenario costs nothing.** Once it's discarded or promoted, commands cost about what
     they would in a new store with the same contents, and the disk space comes back.
+16. **An alternative costs only what's its own.** One that stays open adds to a promotion only the
+    cost of its own changes and of how far it's left behind, however much its parent changed.
 
 ## Other rules
 - A stack is promoted whole. Promoting a scenario promotes those beneath it, so all of their

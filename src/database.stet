@@ -12,7 +12,10 @@ pub type Name = Text
 
 // A snapshot holds just the records in which it differs from the live ones. A stacked scenario has
 // none of its own: its base is whatever its parent shows.
-pub type Base = snapshot(Patch) | parent(Name)
+pub type Base = snapshot(Frozen<Patch>) | parent(Name)
+
+// A snapshot of the live records as they are.
+pub fn Base.current() -> Base { :snapshot(Frozen.of(Patch.new())) }
 
 // `Database.is_sound` says how these fit together.
 pub data Scenario { base: Base, steps: List<Step>, outcome: Outcome }
@@ -33,27 +36,39 @@ pub type Database {
 }
 
 // One atomic change. It holds results and not requests, so reading the log reruns nothing.
-// A scenario that's none is closed, and a rule that's none is removed. A snapshot here is over the
-// live records before the commit.
+// A scenario that's none is closed, and a rule that's none is removed. A scenario's snapshot here
+// is over the live records before the commit.
 pub data Commit {
   scenarios: Map<Name, Scenario?> = Map(),
   records: Patch = Patch.new(),
   rules: Map<Name, Rule?> = Map(),
+  // What each parent that's promoted showed, over the live records after the commit. Its children
+  // that stay open share that as their snapshot, so it's saved once, and they needn't be.
+  handed_down: Map<Name, Frozen<Patch>> = Map(),
 }
 
 pub Commit is Bytes { is_saved = true }
 
 pub fn Commit.is_empty(self) -> Bool {
-  @scenarios.is_empty() and @records.is_empty() and @rules.is_empty()
+  @scenarios.is_empty() and @records.is_empty() and @rules.is_empty() and @handed_down.is_empty()
 }
 
 pub fn Commit.closes_a_scenario(self) -> Bool { @scenarios.any((_, changed) => changed is none) }
 
 pub fn Commit.items(self) -> Int {
-  @records.size() + @rules.size + @scenarios.map((_, changed) => changed?.items() else 1).sum()
+  @records.size()
+    + @rules.size
+    + @scenarios.map((_, changed) => changed?.items() else 1).sum()
+    + @handed_down.map((_, snapshot) => snapshot.size()).sum()
 }
 
-// What a commit makes of a scenario, if it's `before` without it.
+// Returns the snapshot that a scenario gets in place of its parent, if it does.
+pub fn Commit.handed_to(self, scenario: Scenario) -> read Frozen<Patch>? {
+  :parent(parent) = scenario.base else return none
+  @handed_down.get(parent)
+}
+
+// What a commit makes of a scenario, if it's `before` without it, until anything is handed down.
 pub spec fn Commit.over(self, name: Name, before: Scenario?) -> Scenario? {
   if @scenarios.get(name) is some(changed) { changed } else { before }
 }
@@ -87,6 +102,12 @@ spec fn is_carried(before: Scenario, after: Scenario, live: Records, coming: Pat
     }
 }
 
+// Says the same, unless the commit hands the scenario a snapshot.
+spec fn is_moved_on(before: Scenario, after: Scenario, live: Records, commit: Commit) -> Bool {
+  snapshot = commit.handed_to(before) else return is_carried(before, after, live, commit.records)
+  identical(after, Scenario { ..before, base: :snapshot(snapshot) })
+}
+
 // Says that `after` is what a commit makes of this database.
 pub spec fn Database.becomes(self, commit: Commit, after: Database) -> Bool {
   // The live records change only as the commit says.
@@ -101,7 +122,7 @@ pub spec fn Database.becomes(self, commit: Commit, after: Database) -> Bool {
     and every name: Name {
       match commit.over(name, @scenarios.get(name)) {
         some(saved) =>
-          after.scenarios.get(name) is some(now) and is_carried(saved, now, @live, commit.records)
+          after.scenarios.get(name) is some(now) and is_moved_on(saved, now, @live, commit)
         none => not after.scenarios.has(name)
       }
     }
@@ -126,7 +147,7 @@ pub fn Database.apply(edit self, commit: Commit) {
     }
   }
 
-  for _, edit scenario in @scenarios { scenario.preserve(@live, commit.records) }
+  for _, edit scenario in @scenarios { scenario.move_on(@live, commit) }
   @live.apply(commit.records)
   amend(edit @rules, commit)
 }
@@ -141,10 +162,14 @@ fn amend(edit rules: Map<Name, Rule>, commit: Commit) {
   }
 }
 
-fn Scenario.preserve(edit self, live: Records, coming: Patch) {
-  claim is_carried(old self, self, live, coming)
+fn Scenario.move_on(edit self, live: Records, commit: Commit) {
+  claim is_moved_on(old self, self, live, commit)
 
-  if edit @base is :snapshot(snapshot) { snapshot.preserve(live, coming) }
+  if commit.handed_to(self) is some(snapshot) {
+    @base = :snapshot(snapshot)
+  } else if edit @base is :snapshot(snapshot) and not commit.records.is_empty() {
+    snapshot.edit_value((edit patch) => patch.preserve(live, commit.records))
+  }
 }
 
 pub fn Database.view(self, patch: Patch) -> View { View { live: @live, patch } }
@@ -297,7 +322,7 @@ pub fn Database.dump(self, emit: fn(Commit)) {
       shown = snapshot.patch
     }
 
-    emit(saving(snapshot.name, @scenarios[snapshot.name], :snapshot(Patch.new())))
+    emit(saving(snapshot.name, @scenarios[snapshot.name], Base.current()))
   }
 
   emit(Commit { records: @view(shown).changes_to(@view(Patch.new())) })

@@ -31,15 +31,21 @@ test "a commit reads back as it was saved" (
   steps: List<Step> = [syntax.parse_step("put t[1] \{ n: {value} }")]
   outcome = Outcome { changes: patch_of(own), flags: [flag] }
   var commit = Commit { records: patch_of(live) }
-  commit.scenarios["bottom"] = Scenario { base: :snapshot(patch_of(snapshot)), steps, outcome }
+  commit.scenarios["bottom"] = Scenario {
+    base: :snapshot(Frozen.of(patch_of(snapshot))),
+    steps,
+    outcome,
+  }
+
   commit.scenarios["top"] = Scenario { base: :parent("bottom"), steps, outcome }
   commit.scenarios["closed"] = none
   commit.rules["kept"] = syntax.parse_rule("r in t where r.id != {value}: r.n == {value}")
   commit.rules["removed"] = none
+  commit.handed_down["closed"] = Frozen.of(patch_of(snapshot))
 
   saved = read_back(commit)
   expect saved.scenarios == commit.scenarios and saved.records == commit.records
-  expect saved.rules == commit.rules
+  expect saved.rules == commit.rules and saved.handed_down == commit.handed_down
 }
 
 fn listed(database: Database, patch: Patch) -> List<Text> {
@@ -59,7 +65,7 @@ test "a checkpoint has every record, and children that come before their parents
   var commit = Commit {}
   commit.scenarios["top"] = Scenario { base: :parent("bottom"), steps: [], outcome }
   commit.scenarios["bottom"] = Scenario {
-    base: :snapshot(snapshot),
+    base: :snapshot(Frozen.of(snapshot)),
     steps: [],
     outcome: Outcome.empty(),
   }
@@ -81,7 +87,7 @@ fn orders_of_night(night: Int) -> Commit {
 }
 
 fn opening(name: Str) -> Commit {
-  scenario = Scenario { base: :snapshot(Patch.new()), steps: [], outcome: Outcome.empty() }
+  scenario = Scenario { base: Base.current(), steps: [], outcome: Outcome.empty() }
   Commit { scenarios: Map.of_pairs([(name, scenario)]) }
 }
 

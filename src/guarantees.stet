@@ -1,7 +1,7 @@
 // The terms in which the planning module's claims are stated. None of this runs.
 import ./database { Base, Commit, Database, Name, Scenario, carries_snapshots, older_parents_stack }
 import ./meaning { Context, played, standing, worsens }
-import ./records { Record }
+import ./records { Patch, Record }
 import ./steps
 import ./syntax { Rule, Step }
 import ./values { Key }
@@ -50,6 +50,7 @@ pub spec fn spares_all_but(
 pub spec fn stays_within(database: Database, name: Name, commit: Commit) -> Bool {
   commit.records.is_empty()
     and commit.rules.is_empty()
+    and commit.handed_down.is_empty()
     and every changed, _ in commit.scenarios { database.rests_on(changed, name) }
 }
 
@@ -57,6 +58,7 @@ pub spec fn stays_within(database: Database, name: Name, commit: Commit) -> Bool
 pub spec fn only_sets_rule(commit: Commit, name: Name, rule: Rule?) -> Bool {
   commit.records.is_empty()
     and commit.scenarios.is_empty()
+    and commit.handed_down.is_empty()
     and commit.rules.get(name) == some(rule)
     and every changed, _ in commit.rules { changed == name }
 }
@@ -79,6 +81,7 @@ pub spec fn changes_no_step(database: Database, commit: Commit) -> Bool {
 pub spec fn only_adds(before: Commit, after: Commit) -> Bool {
   identical(after.records, before.records)
     and identical(after.rules, before.rules)
+    and identical(after.handed_down, before.handed_down)
     and every name: Name {
       if before.scenarios.has(name) {
         identical(after.scenarios.get(name), before.scenarios.get(name))

@@ -101,6 +101,11 @@ fn perform(store: Store, action: Action) -> Text {
   // Only a promotion, or an edit of the live records, changes them.
   claim before Store.save(_, _, _, commit) { commit.records.is_empty() or may_change_live(action) }
 
+  // Only a promotion takes a scenario off its parent without saving it.
+  claim before Store.save(_, _, _, commit) {
+    commit.handed_down.is_empty() or action is :promote(_, _)
+  }
+
   // Whatever a promotion saves has kept the mill rules.
   claim before Store.save(_, _, database, commit) {
     if action is :promote(_, _) { harms_no_record(database, commit) }

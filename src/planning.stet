@@ -4,10 +4,10 @@ import ./breaches { Breach }
 import ./database { Base, Commit, Database, Name, Scenario, child_rests_on, stack_has_plan }
 import ./evaluate { Problem, Scope }
 import ./guarantees {
-  assumptions_hold, can_replace, commands_ran, fresh, is_detached, is_passed_down,
-  is_promoted_or_kept, is_refreshed, is_replanned, is_rerun, keeps_base, keeps_sound, only_adds,
-  only_sets_rule, rules_allow, harms_no_record, is_within_any, spares_all_but, stays_within,
-  will_follow_restack, will_show, will_skip_promoted,
+  assumptions_hold, can_replace, commands_ran, fresh, is_last_shown, is_passed_down, is_refreshed,
+  is_replanned, is_rerun, keeps_base, keeps_sound, only_adds, only_sets_rule, rules_allow,
+  harms_no_record, is_within_any, spares_all_but, stays_within, will_follow_restack, will_show,
+  will_skip_promoted,
 }
 import ./meaning { Context, played }
 import ./records { Patch, Record }
@@ -126,6 +126,7 @@ pub fn edit_live(database: Database, added: [Step]) -> Commit {
   claim if succeeds {
     result.scenarios.is_empty()
       and result.rules.is_empty()
+      and result.handed_down.is_empty()
       and database.view(result.records).records() == edited.records
   }
 
@@ -150,7 +151,7 @@ fn is_name(name: Str) -> Bool {
 
 // Returns the base of a scenario that's put on this parent now, or on the live records.
 fn base_named(database: Database, name: Str) -> Base {
-  if name == live_name { return :snapshot(Patch.new()) }
+  if name == live_name { return Base.current() }
   _ = find(database, name)
   :parent(name)
 }
@@ -159,7 +160,7 @@ fn base_named(database: Database, name: Str) -> Base {
 pub fn open(database: Database, name: Str, on: Str) -> Commit {
   claim succeeds == (is_name(name) and not is_view(database, name) and is_view(database, on))
   claim if succeeds {
-    result.records.is_empty() and not database.scenarios.has(name)
+    result.records.is_empty() and result.handed_down.is_empty() and not database.scenarios.has(name)
   }
 
   claim if succeeds {
@@ -180,7 +181,7 @@ pub fn open(database: Database, name: Str, on: Str) -> Commit {
       database,
       result,
       name,
-      if on == live_name { :snapshot(Patch.new()) } else { :parent(on) },
+      if on == live_name { Base.current() } else { :parent(on) },
     )
   }
 
@@ -306,11 +307,7 @@ pub fn refresh(database: Database, name: Str) -> Commit {
     fail Refusal.parent_is_behind(name, database.lineage(name)[0])
   }
 
-  base: Base = if scenario.base is :parent(parent) {
-    :parent(parent)
-  } else {
-    :snapshot(Patch.new())
-  }
+  base: Base = if scenario.base is :parent(parent) { :parent(parent) } else { Base.current() }
 
   proof if database.is_sound() and scenario.base is :parent(parent) {
     guarantees.is_fresh_already(database, parent)
@@ -333,7 +330,10 @@ pub fn refresh(database: Database, name: Str) -> Commit {
 }
 
 pub fn refresh_all(database: Database) -> Commit {
-  claim if succeeds { result.records.is_empty() and result.rules.is_empty() }
+  claim if succeeds {
+    result.records.is_empty() and result.rules.is_empty() and result.handed_down.is_empty()
+  }
+
   claim if database.is_sound() {
     succeeds
       and keeps_sound(database, result)
@@ -347,7 +347,9 @@ pub fn refresh_all(database: Database) -> Commit {
   var commit = Commit {}
   names = database.scenarios.keys().sorted()
   for at, name in names {
-    invariant commit.records.is_empty() and commit.rules.is_empty()
+    invariant commit.records.is_empty()
+      and commit.rules.is_empty()
+      and commit.handed_down.is_empty()
     invariant every other, _ in commit.scenarios {
       not database.is_sound() or is_refreshed(database, commit, other)
     }
@@ -364,7 +366,9 @@ pub fn refresh_all(database: Database) -> Commit {
     refreshed = refresh(database, name)
     spec earlier = commit
     for member, scenario in refreshed.scenarios {
-      invariant commit.records.is_empty() and commit.rules.is_empty()
+      invariant commit.records.is_empty()
+        and commit.rules.is_empty()
+        and commit.handed_down.is_empty()
       invariant every other: Name {
         identical(
           commit.scenarios.get(other),
@@ -606,48 +610,61 @@ pub fn promote(database: Database, name: Str) -> Promotion {
   if not verdict.worse.is_empty() { fail Refusal.plan_breaches(name, verdict.worse) }
 
   var scenarios = Map<Name, Scenario?>()
-  for other, scenario in database.scenarios {
-    invariant every each: Name {
-      (scenarios.get(each) is some(none)) == (lineage.has(each) and not _rest.has(each))
-    }
-
-    // Each scenario that's done has been closed, detached or left alone, as it should be.
-    invariant every each: Name {
-      if _rest.has(each) {
-        not scenarios.has(each)
-      } else {
-        not database.is_stacked()
-          or is_promoted_or_kept(
-            database,
-            Commit { scenarios, records: outcome.changes },
-            name,
-            each,
-          )
-      }
-    }
-
-    if lineage.has(other) {
-      scenarios[other] = none
-    } else if scenario.base is :parent(parent) and lineage.has(parent) {
-      scenarios[other] = detached(database, scenario)
-    }
-  }
-
+  for member in lineage { scenarios[member] = none }
+  handed_down = last_shown(database, lineage, outcome.changes)
   Promotion {
-    commit: Commit { scenarios, records: outcome.changes },
+    commit: Commit { scenarios, records: outcome.changes, handed_down },
     unmeasured: verdict.unmeasured,
   }
 }
 
 // A scenario that loses its parent keeps what it sat on as its snapshot. The parent's steps are in
-// the live records from then on, so a refresh won't run them again.
-fn detached(database: Database, scenario: Scenario) -> Scenario {
-  claim if database.is_stacked() { is_detached(database, scenario, result) }
+// the live records from then on, so a refresh won't run them again. This returns those snapshots by
+// parent, over the live records once `coming` is applied. It works up the stack with one patch, so
+// each costs only what it holds, however much was changed beneath it.
+fn last_shown(database: Database, lineage: [Name], coming: Patch) -> Map<Name, Frozen<Patch>> {
+  proved require lineage.size > 0 and database.scenarios.get(lineage[0])?.base is some(:snapshot(_))
+  proved require every member in lineage { database.scenarios.has(member) }
+  proved require every at in 1..lineage.size { database.is_child(lineage[at], lineage[at - 1]) }
+  claim every parent, _ in result { lineage.has(parent) }
+  claim every parent in lineage {
+    every child: Name {
+      if database.is_child(child, parent) and not lineage.has(child) { result.has(parent) }
+    }
+  }
 
-  base = database.patch_of_base(scenario.base)
-  snapshot = base.trimmed(database.live)
-  proof records.same_rows(database.view(snapshot).records(), database.view(base).records())
-  Scenario { ..scenario, base: :snapshot(snapshot) }
+  claim if database.is_sound() {
+    every parent, snapshot in result { is_last_shown(database, coming, parent, snapshot) }
+  }
+
+  var snapshots = Map<Name, Frozen<Patch>>()
+  parents = lineage.filter(member => database.children(member).any(child => not lineage.has(child)))
+  if parents.is_empty() { return snapshots }
+
+  var shown = database.patch_of_base(database.scenarios[lineage[0]].base)
+  shown.preserve(database.live, coming)
+  for at, member in lineage {
+    invariant every parent: Name {
+      snapshots.has(parent) == (parents.has(parent) and lineage[..at].has(parent))
+    }
+
+    invariant if database.is_sound() {
+      every parent, snapshot in snapshots { is_last_shown(database, coming, parent, snapshot) }
+    }
+
+    invariant if database.is_sound() and at < lineage.size {
+      shown.shows_after(
+        database.live,
+        coming,
+        database.records_of_base(database.scenarios[lineage[at]].base),
+      )
+    }
+
+    shown.merge_over(database.scenarios[member].outcome.changes, database.view(coming))
+    if parents.has(member) { snapshots[member] = Frozen.of(shown) }
+  }
+
+  snapshots
 }
 
 // Returns the steps of the scenarios beneath this one, from the bottom up, and then its own.

@@ -162,6 +162,13 @@ pub spec fn Patch.is_trimmed_after(self, live: Records, coming: Patch) -> Bool {
   }
 }
 
+// Says that it will show these records then, too.
+pub spec fn Patch.shows_after(self, live: Records, coming: Patch, shown: [Record]) -> Bool {
+  @is_trimmed_after(live, coming) and every key: Key {
+    @over(key, coming.over(key, live.get(key))) == row_in(shown, key)
+  }
+}
+
 // Call this just before `coming` is applied to the live records, to keep showing what they were.
 pub fn Patch.preserve(edit self, live: Records, coming: Patch) {
   claim every key: Key {
@@ -189,6 +196,39 @@ pub fn Patch.preserve(edit self, live: Records, coming: Patch) {
 
     shown = Change.of_row(View { live, patch: self }.get(entry.key))
     if shown == entry.value { _ = @changes.remove(entry.key) } else { @put(entry.key, shown) }
+  }
+}
+
+// Adds a later patch to one that's read over `beneath`, and leaves out what that shows already.
+pub fn Patch.merge_over(edit self, later: Patch, beneath: View) {
+  claim every key: Key {
+    @over(key, beneath.get(key)) == later.over(key, (old self).over(key, beneath.get(key)))
+  }
+
+  claim if (old self).is_trimmed_after(beneath.live, beneath.patch) {
+    @is_trimmed_after(beneath.live, beneath.patch)
+  }
+
+  for entry in later.changes.iter() {
+    invariant @changes.is_valid()
+    invariant _rest.is_valid() and is_rest_of(_rest.entries(), later)
+    invariant if (old self).is_trimmed_after(beneath.live, beneath.patch) {
+      @is_trimmed_after(beneath.live, beneath.patch)
+    }
+
+    invariant every key: Key {
+      if is_done(key, _rest.entries()) {
+        @over(key, beneath.get(key)) == later.over(key, (old self).over(key, beneath.get(key)))
+      } else {
+        @changes.get(key) == (old @changes).get(key)
+      }
+    }
+
+    if entry.value.to_row() == beneath.get(entry.key) {
+      _ = @changes.remove(entry.key)
+    } else {
+      @put(entry.key, entry.value)
+    }
   }
 }
 

@@ -102,6 +102,44 @@ pub fn Replay.add(edit self, commit: Commit) {
   if @scenarios.is_empty() { @eras.clear() }
   advance(edit @live, edit @eras, commit.records)
   amend(edit @rules, commit)
+  if not commit.handed_down.is_empty() { @hand_down(commit) }
+}
+
+// These snapshots are over the records that the commit left, so they begin an era of their own.
+fn Replay.hand_down(edit self, commit: Commit) {
+  claim identical(@live, old @live) and identical(@rules, old @rules)
+  claim @eras.size == (old @eras).size + 1
+  claim every era in 0..@eras.size {
+    every key: Key {
+      rewound(@eras, era, key, @live.get(key)) == rewound(old @eras, era, key, @live.get(key))
+    }
+  }
+
+  claim every name: Name {
+    if (old @scenarios).get(name) is some(saved) and commit.handed_to(saved) is some(snapshot) {
+      identical(@scenarios.get(name), some(Scenario { ..saved, base: :snapshot(snapshot) }))
+        and @era_of.get(name) == (old @eras).size
+    } else {
+      identical(@scenarios.get(name), (old @scenarios).get(name))
+        and @era_of.get(name) == (old @era_of).get(name)
+    }
+  }
+
+  @eras.push(Patch.new())
+  for name, scenario in @scenarios {
+    invariant every other: Name {
+      is_handed = not _rest.has(other)
+        and @scenarios.get(other) is some(saved)
+        and commit.handed_to(saved) is not none
+      @era_of.get(other) == if is_handed { some(@eras.size - 1) } else { (old @era_of).get(other) }
+    }
+
+    if commit.handed_to(scenario) is not none { @era_of[name] = @eras.size - 1 }
+  }
+
+  for _, edit scenario in @scenarios {
+    if commit.handed_to(scenario) is some(snapshot) { scenario.base = :snapshot(snapshot) }
+  }
 }
 
 fn advance(edit live: Records, edit eras: List<Patch>, coming: Patch) {
@@ -172,7 +210,9 @@ spec fn Replay.is_mended(self, name: Name, now: Scenario?, reached: Int) -> Bool
 fn Scenario.catch_up(edit self, since: Patch, live: Records) {
   claim is_caught_up(old self, self, since, live)
 
-  if edit @base is :snapshot(snapshot) { snapshot = since.merged(snapshot).trimmed(live) }
+  if edit @base is :snapshot(snapshot) {
+    snapshot = Frozen.of(since.merged(snapshot).trimmed(live))
+  }
 }
 
 spec fn is_caught_up(before: Scenario, after: Scenario, since: Patch, live: Records) -> Bool {

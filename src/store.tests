@@ -13,7 +13,7 @@ test "a store is refused if it has a commit that can't be read" {
   store.create()
   var commit = Commit {}
   commit.scenarios["rush"] = Scenario {
-    base: :snapshot(Patch.new()),
+    base: Base.current(),
     steps: [syntax.parse_step("assume true")],
     outcome: Outcome { changes: Patch.new(), flags: [none] },
   }
@@ -62,9 +62,7 @@ fn update_of_every_order(night: Int) -> Commit {
 // Opening or refreshing scenarios that have no steps saves this.
 fn fresh_scenarios(first: Int, end: Int) -> Commit {
   var commit = Commit {}
-  for number in first..end {
-    commit.scenarios["s{number}"] = scenario_on(:snapshot(Patch.new()))
-  }
+  for number in first..end { commit.scenarios["s{number}"] = scenario_on(Base.current()) }
 
   commit
 }
@@ -109,19 +107,26 @@ fn patch_of(writes: [Write]) -> Patch {
 }
 
 test "a store loads as its commits left it, before and after a checkpoint" (
-  history: List<(List<(Few, Saving)>, List<Write>)>,
+  history: List<(List<(Few, Saving)>, List<Write>, List<(Few, List<Write>)>)>,
 ) {
   store = Store { folder: "mill", checkpoint_bytes: each(1, 1 << 20) }
   store.create()
   var expected = Database.new()
-  for (savings, writes) in history {
+  for (savings, writes, handed_down) in history {
     var commit = Commit { records: patch_of(writes) }
     for (number, saving) in savings {
       commit.scenarios["s{number}"] = match saving {
         :closed => none
-        :on_snapshot(held) => scenario_on(:snapshot(patch_of(held).trimmed(expected.live)))
+        :on_snapshot(held) =>
+          scenario_on(:snapshot(Frozen.of(patch_of(held).trimmed(expected.live))))
         :on_parent(parent) => scenario_on(:parent("s{parent}"))
       }
+    }
+
+    for (parent, held) in handed_down {
+      var snapshot = Patch.new()
+      snapshot.merge_over(patch_of(held), expected.view(commit.records))
+      commit.handed_down["s{parent}"] = Frozen.of(snapshot)
     }
 
     _ = store.change(_ => commit)

@@ -35,3 +35,12 @@ trials promote v1 > /dev/null
 for n in 2 3 4 5; do trials discard "v$n"; done
 [ "$(stored)" -le "$limit" ]
 [ "$(trials get live 'sum(o in order: o.due)')" = 200000 ]
+
+# Those that stay open don't each save their parent's changes. The limit is 50 MB, in blocks.
+trials open base
+for n in $(seq 200); do trials open "v$n" --on base; done
+trials edit base "$put_off"
+(ulimit -f 100000 && trials promote v1 > /dev/null)
+[ "$(trials list | grep -c 'on=live.*behind=0$')" -eq 199 ]
+[ "$(trials get v200 'sum(o in order: o.due)')" = 300000 ]
+[ "$(stored)" -le "$limit" ]

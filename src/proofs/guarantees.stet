@@ -12,6 +12,12 @@ pub spec fn fits(
   name: Name,
 ) -> Bool {
   scenario = commit.over(name, database.scenarios.get(name)) else return true
+  if commit.handed_to(scenario) is some(snapshot) {
+    return scenario.base is :parent(parent)
+      and is_last_shown(database, commit.records, parent, snapshot)
+      and runs_to(scenario, database.records_of(parent), shown(name))
+  }
+
   match scenario.base {
     :snapshot(snapshot) => snapshot.is_trimmed(database.live)
       and runs_to(scenario, database.view(snapshot).records(), shown(name))
@@ -92,6 +98,10 @@ proof fn one_fits(
 
   carries_snapshots(database, commit, after, name)
   if commit.over(name, database.scenarios.get(name)) is some(saved) {
+    if saved.base is :parent(parent) and scenario.base is :snapshot(snapshot) {
+      records.same_rows(after.view(snapshot).records(), database.records_of(parent))
+    }
+
     if scenario.base is :parent(parent) { one_fits(database, commit, shown, rank, after, parent) }
 
     prove runs_to(scenario, after.records_of_base(scenario.base), shown(name))
@@ -116,18 +126,30 @@ pub proof fn only_closes(database: Database, commit: Commit) {
 }
 
 pub spec fn is_closed_or_kept(database: Database, commit: Commit, name: Name) -> Bool {
-  after = commit.over(name, database.scenarios.get(name)) else return true
+  if commit.over(name, database.scenarios.get(name)) is none { return true }
   before = database.scenarios.get(name) else return false
-  after.steps == before.steps and identical(after.outcome, before.outcome) and match after.base {
-    :snapshot(snapshot) => snapshot.is_trimmed(database.live)
-      and database.view(snapshot).records() == database.records_of_base(before.base)
-    :parent(parent) =>
-      database.is_child(name, parent) and commit.scenarios.get(parent) is not some(none)
-  }
+  not commit.scenarios.has(name)
+    and if before.base is :parent(parent) {
+      if commit.handed_down.get(parent) is some(snapshot) {
+        is_last_shown(database, commit.records, parent, snapshot)
+      } else {
+        not commit.scenarios.has(parent)
+      }
+    }
+}
+
+// Says that a snapshot will show what this parent does, once `coming` is live.
+pub spec fn is_last_shown(
+  database: Database,
+  coming: Patch,
+  parent: Name,
+  snapshot: Patch,
+) -> Bool {
+  snapshot.shows_after(database.live, coming, database.records_of(parent))
 }
 
 pub proof fn only_opens(database: Database, commit: Commit, name: Name, base: Base) {
-  require database.is_sound(), not database.scenarios.has(name)
+  require database.is_sound(), not database.scenarios.has(name), commit.handed_down.is_empty()
   require every changed, _ in commit.scenarios { changed == name }
   require commit.scenarios.get(name) is some(some(scenario))
     and identical(scenario.base, base)
@@ -152,6 +174,7 @@ pub proof fn only_opens(database: Database, commit: Commit, name: Name, base: Ba
 
 pub proof fn only_discards(database: Database, commit: Commit, name: Name) {
   require database.is_sound(), every _, changed in commit.scenarios { changed is none }
+  require commit.handed_down.is_empty()
   require every other: Name {
     commit.scenarios.has(other) == database.is_within(other, name)
   }
@@ -178,7 +201,7 @@ pub proof fn only_reruns(database: Database, commit: Commit, name: Name, scenari
 
   require database.is_sound(), can_replace(database, name, scenario)
   require identical(commit.scenarios.get(name), some(some(scenario)))
-  require is_passed_down(database, commit, name, shown)
+  require is_passed_down(database, commit, name, shown), commit.handed_down.is_empty()
 
   claim is_replanned(database, commit, name, scenario.steps, base)
 
@@ -289,7 +312,7 @@ pub proof fn refreshes_family(
 }
 
 pub proof fn refreshes_all(database: Database, commit: Commit) {
-  require database.is_stacked()
+  require database.is_stacked(), commit.handed_down.is_empty()
   require every name, _ in commit.scenarios { is_refreshed(database, commit, name) }
   require every name, _ in database.scenarios { commit.scenarios.has(name) }
   claim keeps_sound(database, commit)
@@ -322,29 +345,19 @@ pub proof fn unflagged_assumptions_hold(plan: [Step], base: [Record]) {
   if plan.size > 0 { unflagged_assumptions_hold(plan[..plan.size - 1], base) }
 }
 
-// Says that a commit closes a scenario if it's promoted along with `name`, gives it a snapshot if
-// its parent is, and otherwise doesn't mention it.
-pub spec fn is_promoted_or_kept(
-  database: Database,
-  commit: Commit,
-  name: Name,
-  other: Name,
-) -> Bool {
+// Says that a commit closes a scenario if it's promoted along with `name`, and otherwise hands it a
+// snapshot just if its parent is.
+spec fn is_promoted_or_kept(database: Database, commit: Commit, name: Name, other: Name) -> Bool {
   if database.is_within(name, other) { return commit.scenarios.get(other) is some(none) }
-  if database.parent_of(other) is some(parent) and database.is_within(name, parent) {
-    commit.scenarios.get(other) is some(some(scenario))
-      and is_detached(database, database.scenarios[other], scenario)
-  } else {
-    not commit.scenarios.has(other)
-  }
-}
-
-pub spec fn is_detached(database: Database, before: Scenario, after: Scenario) -> Bool {
-  after.steps == before.steps
-    and identical(after.outcome, before.outcome)
-    and after.base is :snapshot(snapshot)
-    and snapshot.is_trimmed(database.live)
-    and database.view(snapshot).records() == database.records_of_base(before.base)
+  not commit.scenarios.has(other)
+    and if database.parent_of(other) is some(parent) {
+      if commit.handed_down.get(parent) is some(snapshot) {
+        database.is_within(name, parent)
+          and is_last_shown(database, commit.records, parent, snapshot)
+      } else {
+        not database.is_within(name, parent)
+      }
+    }
 }
 
 pub proof fn only_promotes(database: Database, commit: Commit, name: Name) {
@@ -387,7 +400,7 @@ proof fn skips_promoted(
 
 // Says that a commit moves this scenario onto these steps, and changes no other's parent.
 pub spec fn moves_onto(database: Database, commit: Commit, name: Name, beneath: [Step]) -> Bool {
-  changes_no_step(database, commit) and every other: Name {
+  changes_no_step(database, commit) and commit.handed_down.is_empty() and every other: Name {
     if commit.over(other, database.scenarios.get(other)) is some(scenario) {
       database.scenarios.has(other) and match scenario.base {
         :snapshot(_) => if other == name {
