@@ -4,10 +4,13 @@ set -eu
 
 trials() { "$PROGRAM" mill "$@"; }
 stored() { cat mill/* | wc -c; }
+load_orders() {
+  seq 100000 | sed 's/.*/put order[&] { loom: & % 200, meters: 10, due: 1 }/' | trials edit live
+}
 put_off='update o in order { due: o.due + 1 }'
 
 trials init
-seq 100000 | sed 's/.*/put order[&] { loom: & % 200, meters: 10, due: 1 }/' | trials edit live
+load_orders
 limit=$(($(stored) * 5 / 4))
 
 trials open week
@@ -37,10 +40,14 @@ for n in 2 3 4 5; do trials discard "v$n"; done
 [ "$(trials get live 'sum(o in order: o.due)')" = 200000 ]
 
 # Those that stay open don't each save their parent's changes. The limit is 50 MB, in blocks.
+rm -r mill
+trials init
 trials open base
 for n in $(seq 200); do trials open "v$n" --on base; done
+load_orders
+trials refresh
 trials edit base "$put_off"
 (ulimit -f 100000 && trials promote v1 > /dev/null)
 [ "$(trials list | grep -c 'on=live.*behind=0$')" -eq 199 ]
-[ "$(trials get v200 'sum(o in order: o.due)')" = 300000 ]
+[ "$(trials get v200 'sum(o in order: o.due)')" = 200000 ]
 [ "$(stored)" -le "$limit" ]
