@@ -110,9 +110,9 @@ pub fn broken(view_name: Str, found: [Breach]) -> Text {
 pub fn unmeasured(found: [Breach]) -> List<Text> {
   found.chunks_by(breach => breach.rule[..]).map(alike => {
     first = alike[0]
-    "the rule {first.rule} has {alike.size.with_noun("breach", "breaches")} with no miss, "
-      + "and the plan may have made {if alike.size == 1 { "it" } else { "them" }} worse. "
-      + "The first is {first.key}: {first.fault.problem()}"
+    (noun, them) = if alike.size == 1 { ("breach", "it") } else { ("breaches", "them") }
+    "the rule {first.rule} has {alike.size} {noun} with no miss, and the plan may have made "
+      + "{them} worse. The first is {first.key}: {first.fault.problem()}"
   })
 }
 

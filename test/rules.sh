@@ -25,3 +25,10 @@ printf 'rush\tcapacity\tloom[8]\tBROKEN: 5010 <= 4000 is false\n' | diff - refus
 trials edit rush 'update o in order { meters: 9 }'
 [ "$(trials promote rush)" = 'promoted rush' ]
 [ "$(trials check live | wc -l)" -eq 200 ]
+
+# However many breaches have no miss, they take one line.
+trials rule exact 'o in order: o.meters == 10' > /dev/null
+trials open idle
+[ "$(trials promote idle 2> errors)" = 'promoted idle' ]
+[ "$(wc -l < errors)" -eq 1 ]
+grep -q 'exact has 100000 breaches with no miss.* order\[1\]: 9 == 10 is false$' errors
