@@ -60,7 +60,7 @@ None.
 - A breach is no worse if neither it nor the live one can be worked out, or if both are false and
   the miss hasn't grown. So going from one kind to the other is worse, in either direction.
 - A promotion warns of breaches with no miss even if it changed nothing that they read. A tie, as in
-  `5 < 5`, has a miss of 0, and isn't warned of. One that's refused, or isn't saved, warns of nothing.
+  `5 < 5`, has a miss of 0, and isn't warned of. A promotion that fails warns of nothing.
 - A mill rule refuses nothing but a promotion. Edits, `restack`, `refresh` and `list` don't test the
   rules.
 - A mill rule is read as a step is, and keeps its comment. It may end with a line ending, but any
@@ -105,8 +105,8 @@ None.
 - A damaged store is refused and left as it is. But a log that has lost its end looks like one whose
   last write was interrupted, so it opens without its last commands. A part of one is saved in
   trials.torn, with a warning.
-- Any command may rewrite the log, if that holds over twice the records, steps and scenarios that the
-  store needs, plus 16,384. Once a scenario in it has closed, a quarter more is enough. A snapshot's
-  records count double. Only a discard or a promotion goes by bytes as well.
+- Any command may rewrite the log, if that holds over twice the records, steps and scenarios that
+  the store needs, plus 16,384. Once a scenario in it has closed, a quarter more is enough. A
+  snapshot's records count double. Only a discard or a promotion goes by bytes as well.
 - If neither trials.0 nor trials.1 holds a byte, there's no store. Every command but `init` exits
   with 3 and writes nothing, and `init` makes a new store there.
