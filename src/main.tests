@@ -644,6 +644,21 @@ test "those left on a promoted scenario keep their records, and never rerun its 
   })
 }
 
+test "a dry run shows what then goes live, and a child outlives its promoted parent"
+    with scenarios {
+  scenarios.run(main, autostart: false, () => {
+    expect trials("init") + trials("open rush") == ""
+    expect trials(`edit rush 'put order[1] { meters: 10 + count(o in order) }'`) == ""
+    expect trials("open night --on rush") == ""
+    expect trials("edit live", "put order[1] \{ meters: 7 }\nput order[2] \{ meters: 5 }\n") == ""
+    expect trials("promote rush --dry-run")
+      == "- order[1] \{ meters: 7 }\n+ order[1] \{ meters: 12 }\n"
+    expect trials("promote rush") == "promoted rush\n"
+    expect trials("diff live night")
+      == "- order[1] \{ meters: 12 }\n+ order[1] \{ meters: 10 }\n- order[2] \{ meters: 5 }\n"
+  })
+}
+
 test "steps are inserted, replaced and dropped, without a refresh" with scenarios {
   with_mill(() => {
     open_stack()
