@@ -2,36 +2,128 @@
 import json
 import shlex
 import server/scenarios {
-  CommandResult, check_all_or_nothing, check_concurrent, run_command, read_file, read_file_bytes,
+  CommandResult, check_all_or_nothing, check_concurrent, read_file, read_file_bytes, run_command,
   start_command, write_file,
 }
 import ./model { Law, Line, Mill }
 import ./values { Value }
 
+// Runs a scene on a simulated machine that has the real main, and no store yet.
+pub fn with_empty_disk(scene: fn()) { scenarios.run(main, autostart: false, scene: scene) }
+
+// The same, but it makes a checkpoint whenever the log has doubled, so that small tests meet them.
+pub fn with_frequent_checkpoints(scene: fn()) {
+  scenarios.run(main_with_checkpoints, autostart: false, scene: scene)
+}
+
+fn main_with_checkpoints() -> u8 { run(checkpoint_bytes: 1) }
+
 // Runs a command on the store `mill`, expects it to succeed, and returns what it printed.
-fn trials(arguments: Str, input: Str = "") -> Text {
+pub fn trials(arguments: Str, input: Str = "") -> Text {
   ran = run_command("mill {arguments}", input: input)
   expect ran.exit_code == 0 and ran.stderr == ""
   ran.stdout
 }
 
-fn expect_error(arguments: Str, exit_code: Int, message: Str) {
+pub fn expect_error(arguments: Str, exit_code: Int, message: Str) {
   expect run_command("mill {arguments}")
     == CommandResult { exit_code, stderr: "trials: {message}\n" }
 }
 
-const orders = """
+pub fn log_files() -> List<List<u8>> {
+  [0, 1].map(n => read_file_bytes("mill/trials.{n}") else panic("the log has two files"))
+}
+
+pub const orders = """
   put order[1] \{ loom: "A", meters: 500 }
   put order[2] \{ loom: "B", meters: 300 }
 
   """
 
-fn with_mill(scene: fn()) {
-  scenarios.run(main, autostart: false, () => {
+pub fn many_orders(count: Int) -> Text {
+  List.filled_by(count, n => "put order[{n}] \{ loom: {n % 200}, meters: 10, due: 1 }\n").join("")
+}
+
+// Runs a scene on a store that has just `orders`.
+pub fn with_mill(scene: fn()) {
+  with_empty_disk(() => {
     expect run_command("mill init").exit_code == 0
     _ = trials("edit live", orders)
     scene()
   })
+}
+
+// Each of these appends its own digit to order 1's meters, which so show what ran, and in which
+// order. `night` and `day` sit on `rush`, and `late` sits on `night`.
+pub fn open_stack() {
+  for (name, on, digit) in [
+    ("rush", "live", 1),
+    ("night", "rush", 2),
+    ("late", "night", 3),
+    ("day", "rush", 4),
+  ] {
+    _ = trials("open {name} --on {on}")
+    _ = trials("edit {name} 'update order[1] \{ meters: it.meters * 10 + {digit} }'")
+  }
+}
+
+// Returns order 1's meters in each of these views.
+pub fn meters(names: Str) -> Text {
+  names.words().map(name => trials("get {name} order[1].meters").replace("\n", "")).join(" ")
+}
+
+pub const capacity = "'l in loom: sum(o in order where o.loom == l.id: o.meters) <= l.capacity'"
+
+// The warning of a rule's breaches that have no miss.
+pub fn no_miss(rule: Str, count: Int, first: Str) -> Text {
+  (breaches, them) = if count == 1 { ("breach", "it") } else { ("breaches", "them") }
+  "trials: warning: the rule {rule} has {count} {breaches} with no miss, "
+    + "and the plan may have made {them} worse. The first is {first}\n"
+}
+
+// Runs a scene on a store that has a stack that's behind, a mill rule and frequent checkpoints.
+pub fn with_busy_mill(scene: fn()) {
+  with_frequent_checkpoints(() => {
+    expect run_command("mill init").exit_code == 0
+    _ = trials("edit live", orders) + trials("open rush") + trials("open night --on rush")
+    _ = trials("edit rush 'assume exists(order[2])' 'update order[1] \{ meters: it.meters + 1 }'")
+    _ = trials("edit night 'update order[1] \{ meters: it.meters * 2 }'")
+    _ = trials("edit live 'update order[1] \{ meters: 600 }'")
+    _ = trials("rule small 'o in order: o.meters < 2000'")
+    scene()
+  })
+}
+
+// Closing `bulky` leaves most of the log unused, so it's rewritten.
+pub fn with_bulky_scenario(scene: fn()) {
+  with_busy_mill(() => {
+    _ = trials("open bulky") + trials("open left --on bulky")
+    _ = trials("edit bulky", many_orders(40) + "delete o in order where o.id > 2")
+    scene()
+  })
+}
+
+// Between them, these show what a command has done to a busy mill.
+pub const state_reads: List<Text> = [
+  "mill show live",
+  "mill list",
+  "mill compare order[1].meters",
+  "mill rules",
+]
+
+// One of each kind of command that changes a busy mill.
+pub table Writer | arguments: Text {
+  edit_live      | "edit live 'delete order[2]' 'put order[1] \{ meters: 7 }'"
+  // This outgrows the last checkpoint, and so is followed by a new one.
+  long_edit      | "edit live 'put order[1] \{ meters: 8, note: \"{"x".repeat(5000)}\" }'"
+  open           | "open day --on rush"
+  edit_rush      | "edit rush 'update order[1] \{ meters: it.meters + 10 }'"
+  refresh        | "refresh"
+  restack        | "restack night live"
+  promote        | "promote rush"
+  discard        | "discard rush --recursive"
+  rule           | "rule small 'o in order: o.meters <= 600'"
+  unrule         | "unrule small"
 }
 
 test "live records are edited, shown and queried" with scenarios {
@@ -71,7 +163,7 @@ test "only init makes a store, and it keeps one that's there" with scenarios {
 const no_store = CommandResult { exit_code: 3, stderr: "trials: there's no store at mill\n" }
 
 test "a store whose files are empty isn't taken for a new one" with scenarios {
-  scenarios.run(main, autostart: false, () => {
+  with_empty_disk(() => {
     for n in [0, 1] { write_file("mill/trials.{n}", "") }
     expect run_command("mill show live") == no_store
     expect run_command("mill edit live", input: orders) == no_store
@@ -112,7 +204,7 @@ test "only init turns a folder with no log in it into a store" with scenarios {
   second: Text? = each(none, some(""))
   torn: Text? = each(none, some("a part of a command"))
   files = [("mill/trials.0", first), ("mill/trials.1", second), ("mill/trials.torn", torn)]
-  scenarios.run(main, autostart: false, () => {
+  with_empty_disk(() => {
     for (path, contents) in files {
       if contents is some(text) { write_file(path, text) }
     }
@@ -129,7 +221,7 @@ test "only init turns a folder with no log in it into a store" with scenarios {
 
 test "a store with a byte left in either file is damaged, and isn't made anew" with scenarios {
   (first, second) = each(("x", ""), ("", "x"))
-  scenarios.run(main, autostart: false, () => {
+  with_empty_disk(() => {
     write_file("mill/trials.0", first)
     write_file("mill/trials.1", second)
     for command in ["show live", "init"] {
@@ -143,7 +235,7 @@ test "a store with a byte left in either file is damaged, and isn't made anew" w
 test "a command that meets the init of an emptied store comes before it or after" with scenarios {
   other = each("mill edit live 'put a[1] \{}'", "mill init")
   (first, second) = each((other, "mill init"), ("mill init", other))
-  scenarios.run(main, autostart: false, () => {
+  with_empty_disk(() => {
     for n in [0, 1] { write_file("mill/trials.{n}", "") }
     check_concurrent(first, second, reads: ["mill show live"])
   })
@@ -196,24 +288,6 @@ test "a name is plain, and is used once" with scenarios {
     expect_error("open live", 1, "the name live is taken")
     for name in ["'a b'", "''", "-- -a"] { expect run_command("mill open {name}").exit_code == 1 }
   })
-}
-
-// Each of these appends its own digit to order 1's meters, which so show what ran, and in which
-// order. `night` and `day` sit on `rush`, and `late` sits on `night`.
-fn open_stack() {
-  for (name, on, digit) in [
-    ("rush", "live", 1),
-    ("night", "rush", 2),
-    ("late", "night", 3),
-    ("day", "rush", 4),
-  ] {
-    _ = trials("open {name} --on {on}")
-    _ = trials("edit {name} 'update order[1] \{ meters: it.meters * 10 + {digit} }'")
-  }
-}
-
-fn meters(names: Str) -> Text {
-  names.words().map(name => trials("get {name} order[1].meters").replace("\n", "")).join(" ")
 }
 
 test "an edit passes down to the scenarios on top, and to no other" with scenarios {
@@ -646,7 +720,7 @@ test "those left on a promoted scenario keep their records, and never rerun its 
 
 test "a dry run shows what then goes live, and a child outlives its promoted parent"
     with scenarios {
-  scenarios.run(main, autostart: false, () => {
+  with_empty_disk(() => {
     expect trials("init") + trials("open rush") == ""
     expect trials(`edit rush 'put order[1] { meters: 10 + count(o in order) }'`) == ""
     expect trials("open night --on rush") == ""
@@ -682,7 +756,7 @@ test "steps are inserted, replaced and dropped, without a refresh" with scenario
 }
 
 test "a plan outlives the one that it sat on, which may then sit on it" with scenarios {
-  scenarios.run(main, autostart: false, () => {
+  with_empty_disk(() => {
     expect trials("init") + trials("open rush") == ""
     expect trials("edit rush", `insert order[3] { loom: "A", meters: 400 }`) == ""
     expect trials("open shift --on rush") == ""
@@ -1170,8 +1244,6 @@ const rush_steps = """
   update loom["D"] \{ capacity: 700 }
   """
 
-const capacity = "'l in loom: sum(o in order where o.loom == l.id: o.meters) <= l.capacity'"
-
 fn over_capacity(view: Str, looms: [(Str, Str)]) -> Text {
   looms.map(((id, reason)) => "{view}\tcapacity\tloom[\"{id}\"]\tBROKEN: {reason}\n").join("")
 }
@@ -1215,12 +1287,6 @@ test "a plan may ease an overloaded loom or leave it alone, but not add to it" w
   })
 }
 
-fn no_miss(rule: Str, count: Int, first: Str) -> Text {
-  (breaches, them) = if count == 1 { ("breach", "it") } else { ("breaches", "them") }
-  "trials: warning: the rule {rule} has {count} {breaches} with no miss, "
-    + "and the plan may have made {them} worse. The first is {first}\n"
-}
-
 test "a promotion warns that one order with no loom has turned off the capacity rule"
     with scenarios {
   with_mill(() => {
@@ -1249,7 +1315,7 @@ test "a promotion warns that a late order may have been put off further" with sc
 
 // Runs a scene on a store that has the records of a new `Mill`.
 fn with_model_mill(scene: fn()) {
-  scenarios.run(main, autostart: false, () => {
+  with_empty_disk(() => {
     _ = trials("init") + trials(`edit live 'put t[0] { n: 1 }' 'put t[1] { n: 2 }'`)
     scene()
   })
@@ -1367,42 +1433,6 @@ test "saving or removing a rule changes no record, step or flag" with scenarios 
   })
 }
 
-// This makes a checkpoint whenever the log has doubled, so that small tests meet them.
-fn main_with_checkpoints() -> u8 { run(checkpoint_bytes: 1) }
-
-fn with_busy_mill(scene: fn()) {
-  scenarios.run(main_with_checkpoints, autostart: false, () => {
-    expect run_command("mill init").exit_code == 0
-    _ = trials("edit live", orders) + trials("open rush") + trials("open night --on rush")
-    _ = trials("edit rush 'assume exists(order[2])' 'update order[1] \{ meters: it.meters + 1 }'")
-    _ = trials("edit night 'update order[1] \{ meters: it.meters * 2 }'")
-    _ = trials("edit live 'update order[1] \{ meters: 600 }'")
-    _ = trials("rule small 'o in order: o.meters < 2000'")
-    scene()
-  })
-}
-
-const state_reads: List<Text> = [
-  "mill show live",
-  "mill list",
-  "mill compare order[1].meters",
-  "mill rules",
-]
-
-table Writer | arguments: Text {
-  edit_live  | "edit live 'delete order[2]' 'put order[1] \{ meters: 7 }'"
-  // This outgrows the last checkpoint, and so is followed by a new one.
-  long_edit  | "edit live 'put order[1] \{ meters: 8, note: \"{"x".repeat(5000)}\" }'"
-  open       | "open day --on rush"
-  edit_rush  | "edit rush 'update order[1] \{ meters: it.meters + 10 }'"
-  refresh    | "refresh"
-  restack    | "restack night live"
-  promote    | "promote rush"
-  discard    | "discard rush --recursive"
-  rule       | "rule small 'o in order: o.meters <= 600'"
-  unrule     | "unrule small"
-}
-
 test "whatever fails, a command happens completely or not at all" with scenarios {
   writer = each(Writer.all)
   with_busy_mill(() => check_all_or_nothing("mill {writer.arguments}", reads: state_reads))
@@ -1453,7 +1483,7 @@ test "losing a command's output only turns exit code 0 into 4" with scenarios {
 
 test "whatever fails, init can be run again" with scenarios {
   empty_files = each(0, 2)
-  scenarios.run(main, autostart: false, () => {
+  with_empty_disk(() => {
     for n in 0..empty_files { write_file("mill/trials.{n}", "") }
     _ = simulate(() => run_command("mill init"))
     expect run_command("mill init").exit_code == 0
@@ -1516,10 +1546,6 @@ test "a query or an init neither disturbs a checkpoint nor fails for it" with sc
   with_busy_mill(() => check_concurrent(first, second, reads: state_reads))
 }
 
-fn log_files() -> List<List<u8>> {
-  [0, 1].map(n => read_file_bytes("mill/trials.{n}") else panic("the log has two files"))
-}
-
 test "a checkpoint drops what's closed, and keeps what's open" with scenarios {
   with_busy_mill(() => {
     _ = trials("open doomed") + trials("discard doomed")
@@ -1528,10 +1554,6 @@ test "a checkpoint drops what's closed, and keeps what's open" with scenarios {
     expect not log_files().any(file => file.contains("doomed"))
     expect meters("live rush night") == "8 501 1002"
   })
-}
-
-fn many_orders(count: Int) -> Text {
-  List.filled_by(count, n => "put order[{n}] \{ loom: {n % 200}, meters: 10, due: 1 }\n").join("")
 }
 
 // Each command reads the whole log, so its size stands for their cost too.
@@ -1587,7 +1609,7 @@ test "however scenarios grew and were closed, a store is about the size of a new
   history: [Bulk; 6],
   closings: [Closing; 3],
 ) with scenarios {
-  scenarios.run(main_with_checkpoints, autostart: false, () => {
+  with_frequent_checkpoints(() => {
     _ = trials("init") + trials("edit live", many_orders(300)) + trials("open v0")
     for command in history {
       expect run_command("mill {command.arguments}").exit_code <= 1
@@ -1608,7 +1630,7 @@ test "the space also comes back when open scenarios shrink" with scenarios {
     "drop rush 1",
     "restack rush live",
   )
-  scenarios.run(main_with_checkpoints, autostart: false, () => {
+  with_frequent_checkpoints(() => {
     _ = trials("init") + trials("edit live", many_orders(300))
     _ = trials("open beneath") + trials("edit beneath {put_off}") + trials("open rush --on beneath")
     _ = trials("edit rush {put_off}")
@@ -1622,15 +1644,6 @@ test "the space also comes back when open scenarios shrink" with scenarios {
     before = stored_bytes()
     _ = trials(shrinking)
     expect stored_bytes() < before / 4
-  })
-}
-
-// Closing `bulky` leaves most of the log unused, so it's rewritten.
-fn with_bulky_scenario(scene: fn()) {
-  with_busy_mill(() => {
-    _ = trials("open bulky") + trials("open left --on bulky")
-    _ = trials("edit bulky", many_orders(40) + "delete o in order where o.id > 2")
-    scene()
   })
 }
 
@@ -1710,13 +1723,17 @@ test "a damaged store is refused, and left as it is" with scenarios {
   })
 }
 
+fn restore(files: [(Str, [u8])]) {
+  for (name, contents) in files { write_file("mill/{name}", contents) }
+}
+
 // The first release wrote these files. Steps are saved as text, so a change to the parser could
 // make a store unreadable, or change what its steps do, and leave the saved types as they were.
 const first_release_log = embed "golden/"
 
 test "a store from the first release opens, and its steps still do the same" with scenarios {
-  scenarios.run(main, autostart: false, () => {
-    for (name, contents) in first_release_log { write_file("mill/{name}", contents) }
+  with_empty_disk(() => {
+    restore(first_release_log)
     night = [
       `put loom["A"] { capacity: 1000, idle: false }`,
       `put order[3] { loom: "A", low: 3, meters: 14, rank: 2 }`,
@@ -1738,15 +1755,9 @@ test "a store from the first release opens, and its steps still do the same" wit
 // A release that took any carriage return wrote these. Its texts and flags also hold raw controls.
 const log_with_controls = embed "golden_controls/"
 
-fn with_saved_controls(scene: fn()) {
-  scenarios.run(main, autostart: false, () => {
-    for (name, contents) in log_with_controls { write_file("mill/{name}", contents) }
-    scene()
-  })
-}
-
 test "a saved carriage return is still a blank, or a part of its comment" with scenarios {
-  with_saved_controls(() => {
+  with_empty_disk(() => {
+    restore(log_with_controls)
     for command in ["list", "refresh"] {
       _ = trials(command)
       expect trials("list") == "rush\ton=live\tsteps=3\tflagged=1\tbehind=0\n"
@@ -1761,7 +1772,8 @@ test "a saved carriage return is still a blank, or a part of its comment" with s
 
 test "a control that was saved in a record, a step or a flag is printed as an escape"
     with scenarios {
-  with_saved_controls(() => {
+  with_empty_disk(() => {
+    restore(log_with_controls)
     expect trials("show live").lines() == [`put order["a\u200f"] { customer: "b\u009b" }`]
     expect trials("steps rush").lines()[2].split('\t').list() == [
       "rush",
@@ -1777,8 +1789,8 @@ const log_with_dates = embed "golden_dates/"
 
 test "a date that was saved in a step or a rule is still arithmetic, and prints as it did"
     with scenarios {
-  scenarios.run(main, autostart: false, () => {
-    for (name, contents) in log_with_dates { write_file("mill/{name}", contents) }
+  with_empty_disk(() => {
+    restore(log_with_dates)
     for command in ["list", "refresh"] {
       _ = trials(command)
       expect trials("steps rush").lines() == [
@@ -1797,8 +1809,8 @@ test "a date that was saved in a step or a rule is still arithmetic, and prints 
 const log_with_promotion = embed "golden_promotion/"
 
 test "those that an earlier release's promotion left open still show what they did" with scenarios {
-  scenarios.run(main_with_checkpoints, autostart: false, () => {
-    for (name, contents) in log_with_promotion { write_file("mill/{name}", contents) }
+  with_frequent_checkpoints(() => {
+    restore(log_with_promotion)
     for command in ["list", "edit live 'put a[1] \{}'", "edit live 'delete a[1]'"] {
       _ = trials(command)
       expect meters("live late day") == "912 500123 50014"
