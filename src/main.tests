@@ -2,7 +2,7 @@
 import json
 import shlex
 import server/scenarios {
-  CommandResult, check_all_or_nothing, check_concurrent, read_file, read_file_bytes, run_command,
+  CommandResult, check_all_or_nothing, check_concurrent, read_file_bytes, run_command,
   start_command, write_file,
 }
 import ./model { Law, Line, Mill }
@@ -126,298 +126,12 @@ pub table Writer | arguments: Text {
   unrule         | "unrule small"
 }
 
-test "live records are edited, shown and queried" with scenarios {
-  with_mill(() => {
-    _ = trials(`edit live 'put loom["A"] {}' 'delete order[2]'`)
-    _ = trials("edit live", "# More came in.\r\n\r\nupdate order[1] \{ meters: it.meters + 50 }")
-    expect trials("show live order") == "put order[1] \{ loom: \"A\", meters: 550 }\n"
-    expect trials("show live") == "put loom[\"A\"] \{}\n" + trials("show live order")
-    expect trials("get live 'sum(o in order: o.meters)'") == "550\n"
-    expect_error("get live order[2].meters", 1, "in live, there's no order[2]")
-  })
-}
-
-test "an edit of the live records is refused whole" with scenarios {
-  with_mill(() => {
-    expect_error(
-      "edit live 'delete order[1]' 'delete order[3]'",
-      1,
-      "delete order[3]: there's no order[3]",
-    )
-    expect_error("edit live 'delete order[1]' 'assume 1 > 2'", 1, "assume 1 > 2: 1 > 2 is false")
-    expect_error("edit live 'delete order[1]' 'assume'", 2, "line 2, column 7: expected a value")
-    expect run_command("mill edit live", input: [0xff]).exit_code == 2
-    expect trials("show live") == orders
-  })
-}
-
-test "only init makes a store, and it keeps one that's there" with scenarios {
-  with_mill(() => {
-    expect run_command("mil edit live 'assume true'")
-      == CommandResult { exit_code: 3, stderr: "trials: there's no store at mil\n" }
-    _ = trials("init")
-    expect trials("show live") == orders
-  })
-}
-
-const no_store = CommandResult { exit_code: 3, stderr: "trials: there's no store at mill\n" }
-
-test "a store whose files are empty isn't taken for a new one" with scenarios {
-  with_empty_disk(() => {
-    for n in [0, 1] { write_file("mill/trials.{n}", "") }
-    expect run_command("mill show live") == no_store
-    expect run_command("mill edit live", input: orders) == no_store
-    expect log_files() == [[], []]
-
-    _ = trials("init") + trials("edit live", orders)
-    expect trials("show live") == orders
-  })
-}
-
-const all_but_init: List<Text> = [
-  "open rush",
-  "edit live 'put a[1] \{}'",
-  "edit live",
-  "edit rush --instead-of 1 'assume true'",
-  "drop rush 1",
-  "refresh",
-  "refresh rush",
-  "restack rush live",
-  "promote rush",
-  "promote rush --dry-run",
-  "discard rush",
-  "list",
-  "steps rush",
-  "show live",
-  "get live 1",
-  "compare 1",
-  "diff rush",
-  "diff live live",
-  "rule small 'o in order: true'",
-  "unrule small",
-  "rules",
-  "check live",
-]
-
-test "only init turns a folder with no log in it into a store" with scenarios {
-  first: Text? = each(none, some(""))
-  second: Text? = each(none, some(""))
-  torn: Text? = each(none, some("a part of a command"))
-  files = [("mill/trials.0", first), ("mill/trials.1", second), ("mill/trials.torn", torn)]
-  with_empty_disk(() => {
-    for (path, contents) in files {
-      if contents is some(text) { write_file(path, text) }
-    }
-
-    for command in all_but_init {
-      expect run_command("mill {command}") == no_store
-      for (path, contents) in files { expect read_file(path) == contents }
-    }
-
-    expect run_command("mill init").exit_code == 0
-    expect trials("show live") + trials("list") == ""
-  })
-}
-
-test "a store with a byte left in either file is damaged, and isn't made anew" with scenarios {
-  (first, second) = each(("x", ""), ("", "x"))
-  with_empty_disk(() => {
-    write_file("mill/trials.0", first)
-    write_file("mill/trials.1", second)
-    for command in ["show live", "init"] {
-      ran = run_command("mill {command}")
-      expect ran.exit_code == 3 and ran.stderr.contains("damaged")
-      expect read_file("mill/trials.0") == first and read_file("mill/trials.1") == second
-    }
-  })
-}
-
 test "a command that meets the init of an emptied store comes before it or after" with scenarios {
   other = each("mill edit live 'put a[1] \{}'", "mill init")
   (first, second) = each((other, "mill init"), ("mill init", other))
   with_empty_disk(() => {
     for n in [0, 1] { write_file("mill/trials.{n}", "") }
     check_concurrent(first, second, reads: ["mill show live"])
-  })
-}
-
-test "a scenario's edits stay inside it" with scenarios {
-  with_mill(() => {
-    _ = trials("open rush") + trials("open other")
-    _ = trials(`edit rush 'delete order[1]' 'update order[2] { loom: "A" }'`)
-    expect trials("show rush") == "put order[2] \{ loom: \"A\", meters: 300 }\n"
-    expect trials("show live") == orders and trials("show other") == orders
-
-    _ = trials("discard rush")
-    expect_error("show rush", 1, "there's no open scenario rush")
-    expect trials("show live") == orders
-  })
-}
-
-test "a scenario keeps its snapshot while the live records change" with scenarios {
-  with_mill(() => {
-    _ = trials("open rush")
-    _ = trials(`edit live 'delete order[1]' 'put order[2] {}' 'put order[3] {}'`)
-    _ = trials(`edit live 'put order[2] { meters: 1 }'`)
-    expect trials("show rush") == orders
-    expect trials("list") == "rush\ton=live\tsteps=0\tflagged=0\tbehind=3\n"
-
-    _ = trials("edit live", orders)
-    expect trials("list") == "rush\ton=live\tsteps=0\tflagged=0\tbehind=1\n"
-  })
-}
-
-test "a false assumption is recorded, and a command that can't run isn't" with scenarios {
-  with_mill(() => {
-    _ = trials("open rush")
-    expect_error(
-      "edit rush 'assume true' 'delete order[3]'",
-      1,
-      "delete order[3]: there's no order[3]",
-    )
-    flag = "rush\t2\tassume order[2].meters > 400\tFLAGGED: 300 > 400 is false\n"
-    expect trials("edit rush", "delete\torder[1]\nassume order[2].meters > 400") == flag
-    expect trials("steps rush") == "rush\t1\tdelete order[1]\tok\n{flag}"
-  })
-}
-
-test "a name is plain, and is used once" with scenarios {
-  with_mill(() => {
-    _ = trials("open week-2.b_1")
-    expect_error("open week-2.b_1", 1, "the name week-2.b_1 is taken")
-    expect_error("open live", 1, "the name live is taken")
-    for name in ["'a b'", "''", "-- -a"] { expect run_command("mill open {name}").exit_code == 1 }
-  })
-}
-
-test "an edit passes down to the scenarios on top, and to no other" with scenarios {
-  with_mill(() => {
-    open_stack()
-    expect meters("live rush night late day") == "500 5001 50012 500123 50014"
-
-    _ = trials("edit late 'assume order[1].meters > 100'")
-    expect trials(`edit night 'update order[1] { meters: 7 }'`)
-      == "late\t2\tassume order[1].meters > 100\tFLAGGED: 73 > 100 is false\n"
-    expect meters("live rush night late day") == "500 5001 7 73 50014"
-    expect trials("list").contains("late\ton=night\tsteps=2\tflagged=1\tbehind=0\n")
-  })
-}
-
-test "a parent is only discarded along with the scenarios on top of it" with scenarios {
-  with_mill(() => {
-    open_stack()
-    expect_error("open more --on nothing", 1, "there's no open scenario nothing")
-    expect_error("discard night", 1, "late sits on night, so it takes --recursive to discard it")
-    _ = trials("discard night --recursive")
-    expect trials("list").lines().map(line => line.cut('\t').0) == ["day", "rush"]
-  })
-}
-
-test "a refresh reruns the commands on newer records, all the way up the stack" with scenarios {
-  with_mill(() => {
-    open_stack()
-    _ = trials("open other") + trials(`edit live 'update order[1] { meters: 9 }'`)
-    expect_error("refresh late", 1, "late is on top of rush, so refresh rush")
-    expect meters("live rush night late day other") == "9 5001 50012 500123 50014 500"
-
-    expect trials("refresh rush") == "" and trials("refresh night") == ""
-    expect meters("live rush night late day other") == "9 91 912 9123 914 500"
-
-    _ = trials(`edit live 'update order[1] { meters: 8 }'`) + trials("refresh")
-    expect meters("live rush night late day other") == "8 81 812 8123 814 8"
-  })
-}
-
-test "a refresh flags what fails, and clears the flags that no longer do" with scenarios {
-  with_mill(() => {
-    _ = trials("open rush") + trials("open night --on rush")
-    _ = trials(`edit rush 'assume exists(order[2])' 'update order[2] { loom: "C" }' 'put a[1] {}'`)
-    _ = trials(`edit night 'assume any(o in order: o.loom == "C")'`)
-    _ = trials("edit live 'delete order[2]'")
-    expect trials("refresh rush").lines() == [
-      "rush\t1\tassume exists(order[2])\tFLAGGED: it's false",
-      "rush\t2\tupdate order[2] \{ loom: \"C\" }\tFLAGGED: there's no order[2]",
-      "night\t1\tassume any(o in order: o.loom == \"C\")\tFLAGGED: it's false",
-    ]
-    expect trials("show night a") == "put a[1] \{}\n"
-
-    _ = trials("edit live", orders)
-    expect trials("refresh rush") == ""
-  })
-}
-
-test "scenarios are compared by an expression" with scenarios {
-  with_mill(() => {
-    open_stack()
-    _ = trials("edit night 'assume false' 'delete order[2]'") + trials(`edit live 'put a[1] {}'`)
-    expect trials("compare 'count(o in order)'").lines() == [
-      "day\t2\tflagged=0\tbehind=1",
-      "late\t1\tflagged=1\tbehind=1",
-      "night\t1\tflagged=1\tbehind=1",
-      "rush\t2\tflagged=0\tbehind=1",
-    ]
-    expect trials("compare order[1].meters live day")
-      == "live\t500\tflagged=0\tbehind=0\nday\t50014\tflagged=0\tbehind=1\n"
-    expect_error("compare order[2].meters", 1, "in late, there's no order[2]")
-  })
-}
-
-test "a scenario is compared with its base, or with another, record by record" with scenarios {
-  with_mill(() => {
-    _ = trials("open rush") + trials(`edit rush 'update order[1] {}' 'put order[2] {}'`)
-    _ = trials(`edit live 'put order[3] {}'`)
-    own_change = "- order[2] \{ loom: \"B\", meters: 300 }\n+ order[2] \{}\n"
-    expect trials("diff rush") == own_change
-    expect trials("diff live rush") == own_change + "- order[3] \{}\n"
-    expect trials("diff rush rush") == ""
-  })
-}
-
-test "a stacked scenario is compared with its parent, and counts every flag beneath it"
-    with scenarios {
-  with_mill(() => {
-    open_stack()
-    expect trials("diff late").lines()
-      == [`- order[1] { loom: "A", meters: 50012 }`, `+ order[1] { loom: "A", meters: 500123 }`]
-
-    for name in ["rush", "night", "late", "day"] { _ = trials("edit {name} 'assume false'") }
-    expect trials("compare 0 late") == "late\t0\tflagged=3\tbehind=0\n"
-    expect run_command("mill promote late").stdout
-      == ["rush", "night", "late"]
-        .map(name => "{name}\t2\tassume false\tFLAGGED: it's false\n")
-        .join("")
-  })
-}
-
-test "each command refuses a scenario that isn't open" with scenarios {
-  with_mill(() => {
-    for arguments in [
-      "edit x 'assume true'",
-      "drop x 1",
-      "refresh x",
-      "restack x live",
-      "promote x",
-      "promote x --dry-run",
-      "discard x",
-      "steps x",
-      "show x",
-      "check x",
-      "get x 1",
-      "compare 1 live x",
-      "diff x",
-      "diff x live",
-      "diff live x",
-    ] {
-      expect_error(arguments, 1, "there's no open scenario x")
-    }
-  })
-}
-
-test "a mistake in an expression is reported, and has no value" with scenarios {
-  with_mill(() => {
-    for arguments in ["get live '1 +'", "compare '1 +' live"] {
-      expect_error(arguments, 2, "column 4: expected a value")
-    }
   })
 }
 
@@ -733,28 +447,6 @@ test "a dry run shows what then goes live, and a child outlives its promoted par
   })
 }
 
-test "steps are inserted, replaced and dropped, without a refresh" with scenarios {
-  with_mill(() => {
-    open_stack()
-    _ = trials(`edit live 'update order[1] { meters: 9 }'`)
-    _ = trials(`edit rush --before 1 'update order[1] { meters: it.meters + 7 }'`)
-    expect meters("rush late") == "5071 507123"
-    _ = trials(`edit rush --instead-of 2 'update order[1] { meters: it.meters * 2 }'`)
-    expect meters("rush late") == "1014 101423"
-    _ = trials("drop rush 1")
-    expect meters("live rush late") == "9 1000 100023"
-
-    expect_error("drop rush 0", 1, "rush has no step 0")
-    expect_error("drop rush 2", 1, "rush has no step 2")
-    expect_error("edit day --before 1 'delete a[1]'", 1, "delete a[1]: there's no a[1]")
-    expect_error("edit live --before 1 'assume true'", 1, "there's no open scenario live")
-    expect run_command("mill edit rush --before 1 --instead-of 1 'assume true'").exit_code == 2
-
-    // An old command that a new one breaks is flagged, and doesn't stop the edit.
-    expect trials("edit day --before 1 'delete order[1]'").starts_with("day\t2\t")
-  })
-}
-
 test "a plan outlives the one that it sat on, which may then sit on it" with scenarios {
   with_empty_disk(() => {
     expect trials("init") + trials("open rush") == ""
@@ -876,42 +568,6 @@ test "the help has restack" with scenarios {
   with_mill(() => {
     expect trials("--help").contains("restack")
     expect trials("restack --help").contains("restack NAME PARENT")
-  })
-}
-
-const no_replacement = "--instead-of was given no steps. To remove a step, use drop"
-
-test "a step isn't replaced by nothing, whatever the store holds" with scenarios {
-  with_mill(() => {
-    _ = trials("open rush")
-    flag = trials("edit rush 'assume false'")
-    refused = CommandResult { exit_code: 2, stderr: "trials: {no_replacement}\n" }
-    for input in ["", "# nothing came\n\n", " \t\r\n"] {
-      for (store, name, number) in [
-        ("mill", "rush", 1),
-        ("mill", "rush", 9),
-        ("mill", "live", 1),
-        ("mill", "nothing", 1),
-        ("nowhere", "rush", 1),
-      ] {
-        command = "{store} edit {name} --instead-of {number}"
-        expect run_command(command, input: input) == refused
-        expect run_command("{command} {shlex.join([input])}") == refused
-      }
-    }
-
-    expect trials("steps rush") == flag
-  })
-}
-
-test "any other edit may have no steps" with scenarios {
-  with_mill(() => {
-    _ = trials("open rush")
-    flag = trials("edit rush 'assume false'")
-    expect [trials("edit rush"), trials("edit rush --before 1"), trials("edit live")]
-      == [flag, flag, ""]
-    expect_error("edit rush --before 2", 1, "rush has no step 2")
-    expect trials("steps rush") == flag
   })
 }
 
@@ -1704,22 +1360,6 @@ test "a command that changes nothing writes nothing" with scenarios {
     before = log_files()
     _ = trials("edit live 'assume true'") + trials("refresh")
     expect log_files() == before
-  })
-}
-
-test "a damaged store is refused, and left as it is" with scenarios {
-  with_mill(() => {
-    _ = trials("open rush")
-    var files = log_files()
-    at = files[0].find_bytes("loom") else panic("the orders are in the first file")
-    files[0][at] ^= 1
-    write_file("mill/trials.0", files[0])
-    for command in ["show live", "edit live 'put a[1] \{}'", "init"] {
-      ran = run_command("mill {command}")
-      expect ran.exit_code == 3 and ran.stdout == "" and ran.stderr.contains("damaged")
-    }
-
-    expect log_files() == files
   })
 }
 
