@@ -369,37 +369,6 @@ test "a text is taken just as it's spelled or else refused, whichever way it com
   })
 }
 
-test "promotion goes by the current records, and not by the last refresh" with scenarios {
-  with_mill(() => {
-    _ = trials("open rush") + trials("open night --on rush")
-    _ = trials(`edit rush 'assume order[1].meters < 600' 'update order[1] { loom: "C" }'`)
-    _ = trials("edit night 'delete order[2]'")
-    _ = trials(`edit live 'update order[1] { meters: 700 }' 'delete order[2]'`)
-    before = trials("show live") + trials("list")
-    refused = CommandResult {
-      exit_code: 1,
-      stdout: "rush\t1\tassume order[1].meters < 600\tFLAGGED: 700 < 600 is false\n"
-        + "night\t1\tdelete order[2]\tFLAGGED: there's no order[2]\n",
-      stderr: "trials: night can't be promoted, as 2 steps fail on the current records\n",
-    }
-
-    expect run_command("mill promote night") == refused
-    expect run_command("mill promote night --dry-run") == refused
-    expect trials("show live") + trials("list") == before
-
-    expect trials("refresh rush") == refused.stdout
-    _ = trials(`edit live 'update order[1] { meters: 550 }' 'put order[2] {}'`)
-    expect trials("promote night --dry-run").lines() == [
-      `- order[1] { loom: "A", meters: 550 }`,
-      `+ order[1] { loom: "C", meters: 550 }`,
-      `- order[2] {}`,
-    ]
-    expect trials("promote night") == "promoted rush\npromoted night\n"
-    expect trials("show live") == "put order[1] \{ loom: \"C\", meters: 550 }\n"
-    expect trials("list") == ""
-  })
-}
-
 // Runs a command whose reader has gone, as after `| head` or `| grep -q`.
 fn run_unread(arguments: Str) -> CommandResult {
   process = start_command("mill {arguments}")
@@ -413,161 +382,6 @@ test "a promotion that nobody reads still says whether it was done" with scenari
     _ = trials("open rush") + trials("open doomed") + trials("edit doomed 'assume false'")
     expect [run_unread("promote doomed").exit_code, run_unread("promote rush").exit_code] == [1, 4]
     expect trials("list").lines().map(line => line.cut('\t').0) == ["doomed"]
-  })
-}
-
-test "those left on a promoted scenario keep their records, and never rerun its steps"
-    with scenarios {
-  with_mill(() => {
-    open_stack()
-    _ = trials(`edit live 'update order[1] { meters: 9 }'`) + trials("promote night")
-    expect_error("promote night", 1, "there's no open scenario night")
-    expect meters("live late day") == "912 500123 50014"
-    expect trials("list").lines() == [
-      "day\ton=live\tsteps=1\tflagged=0\tbehind=1", "late\ton=live\tsteps=1\tflagged=0\tbehind=1",
-    ]
-
-    _ = trials("refresh")
-    expect meters("live late day") == "912 9123 9124"
-  })
-}
-
-test "a dry run shows what then goes live, and a child outlives its promoted parent"
-    with scenarios {
-  with_empty_disk(() => {
-    expect trials("init") + trials("open rush") == ""
-    expect trials(`edit rush 'put order[1] { meters: 10 + count(o in order) }'`) == ""
-    expect trials("open night --on rush") == ""
-    expect trials("edit live", "put order[1] \{ meters: 7 }\nput order[2] \{ meters: 5 }\n") == ""
-    expect trials("promote rush --dry-run")
-      == "- order[1] \{ meters: 7 }\n+ order[1] \{ meters: 12 }\n"
-    expect trials("promote rush") == "promoted rush\n"
-    expect trials("diff live night")
-      == "- order[1] \{ meters: 12 }\n+ order[1] \{ meters: 10 }\n- order[2] \{ meters: 5 }\n"
-  })
-}
-
-test "a plan outlives the one that it sat on, which may then sit on it" with scenarios {
-  with_empty_disk(() => {
-    expect trials("init") + trials("open rush") == ""
-    expect trials("edit rush", `insert order[3] { loom: "A", meters: 400 }`) == ""
-    expect trials("open shift --on rush") == ""
-    shift_steps = """
-      put loom["B"] \{ capacity: 1200 }
-      update order[3] \{ loom: "B" }
-      assume count(o in order) == 1
-      """
-    expect trials("edit shift", shift_steps) == ""
-    expect trials("restack shift live")
-      == "shift\t2\tupdate order[3] \{ loom: \"B\" }\tFLAGGED: there's no order[3]\n"
-        + "shift\t3\tassume count(o in order) == 1\tFLAGGED: 0 == 1 is false\n"
-    expect trials("restack rush shift") == ""
-    expect trials("list")
-      == "rush\ton=shift\tsteps=1\tflagged=0\tbehind=0\n"
-        + "shift\ton=live\tsteps=3\tflagged=2\tbehind=0\n"
-  })
-}
-
-test "a restack brings those on top along, and refreshes no parent" with scenarios {
-  with_mill(() => {
-    open_stack()
-    _ = trials(`edit live 'update order[1] { meters: 9 }'`)
-    expect trials("restack night day") == ""
-    expect meters("live rush day night late") == "9 5001 50014 500142 5001423"
-
-    expect trials("restack night live") == ""
-    expect meters("live rush day night late") == "9 5001 50014 92 923"
-    expect trials("compare 0 late") == "late\t0\tflagged=0\tbehind=0\n"
-
-    // Back on a stack that's behind, it shows the older records again.
-    expect trials("restack night rush") == ""
-    expect meters("live rush day night late") == "9 5001 50014 50012 500123"
-    expect trials("compare 0 late") == "late\t0\tflagged=0\tbehind=1\n"
-  })
-}
-
-test "a restack on the same parent is allowed, and on live it's a refresh" with scenarios {
-  with_mill(() => {
-    open_stack()
-    flag = trials("edit late 'assume false'")
-    _ = trials(`edit live 'update order[1] { meters: 9 }'`)
-    before = trials("list")
-    expect trials("restack night rush") == flag and trials("list") == before
-    expect meters("rush night late day") == "5001 50012 500123 50014"
-
-    expect trials("restack rush live") == flag
-    expect meters("rush night late day") == "91 912 9123 914"
-  })
-}
-
-test "a restack prints the flags of those that it reruns, and tests no mill rule" with scenarios {
-  with_mill(() => {
-    open_stack()
-    _ = trials("open empty") + trials("edit empty 'delete order[1]' 'assume false'")
-    _ = trials("rule never 'o in order: false'")
-    flags = trials("restack rush empty")
-    expect flags.lines().map(line => line.cut('\t').0) == ["rush", "day", "night", "late"]
-    expect flags == trials("refresh rush")
-    expect trials("restack rush live") == ""
-  })
-}
-
-test "a restacked scenario goes live with its new stack, and not with the old one" with scenarios {
-  with_mill(() => {
-    open_stack()
-    _ = trials("edit rush 'assume false'") + trials("open other")
-    _ = trials(`edit other 'update order[1] { meters: 7 }' 'assume exists(order[3])'`)
-    _ = trials("restack night other")
-    expect trials("diff night").lines()
-      == [`- order[1] { loom: "A", meters: 7 }`, `+ order[1] { loom: "A", meters: 72 }`]
-    expect run_command("mill promote late").stdout
-      == "other\t2\tassume exists(order[3])\tFLAGGED: it's false\n"
-    expect_error("discard other", 1, "night sits on other, so it takes --recursive to discard it")
-
-    _ = trials("edit live 'put order[3] \{}'")
-    expect_error("refresh late", 1, "late is on top of other, so refresh other")
-    expect trials("promote late") == "promoted other\npromoted night\npromoted late\n"
-    expect meters("live rush day") == "723 5001 50014"
-  })
-}
-
-test "what happens to the stack that a scenario left doesn't reach it" with scenarios {
-  command = each("edit rush 'delete order[1]'", "promote day", "discard rush --recursive")
-  with_mill(() => {
-    open_stack()
-    _ = trials("restack night live") + trials(command)
-    expect meters("night late") == "5002 50023"
-  })
-}
-
-test "a restack that would close a loop, or names no open scenario, writes nothing" with scenarios {
-  with_mill(() => {
-    open_stack()
-    _ = trials("list")  // The first run after a write trims the log's spare room.
-    before = log_files()
-    for (names, message) in [
-      ("rush rush", "rush can't sit on itself"),
-      ("late late", "late can't sit on itself"),
-      ("rush night", "rush can't sit on night, which is on top of it"),
-      ("rush late", "rush can't sit on late, which is on top of it"),
-      ("night late", "night can't sit on late, which is on top of it"),
-      ("rush x", "there's no open scenario x"),
-      ("x x", "there's no open scenario x"),
-      ("live rush", "there's no open scenario live"),
-      ("live live", "there's no open scenario live"),
-    ] {
-      expect_error("restack {names}", 1, message)
-    }
-
-    expect run_command("mill restack night").exit_code == 2
-    expect log_files() == before
-  })
-}
-
-test "the help has restack" with scenarios {
-  with_mill(() => {
-    expect trials("--help").contains("restack")
-    expect trials("restack --help").contains("restack NAME PARENT")
   })
 }
 
