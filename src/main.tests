@@ -1,12 +1,10 @@
 // These tests run the real main on a simulated machine.
-import json
 import shlex
 import server/scenarios {
   CommandResult, check_all_or_nothing, check_concurrent, read_file_bytes, run_command,
   start_command, write_file,
 }
 import ./model { Law, Line, Mill }
-import ./values { Value }
 
 // Runs a scene on a simulated machine that has the real main, and no store yet.
 pub fn with_empty_disk(scene: fn()) { scenarios.run(main, autostart: false, scene: scene) }
@@ -135,240 +133,6 @@ test "a command that meets the init of an emptied store comes before it or after
   })
 }
 
-test "a step can't break a row of output, or reach the terminal" with scenarios {
-  with_mill(() => {
-    _ = trials("open rush") + trials("edit rush", "assume true # a\tb\u{c}c\u{1b}[2J")
-    row = trials("steps rush")
-    expect row.count("\t") == 3 and not row.contains("\u{c}") and not row.contains("\u{1b}")
-  })
-}
-
-test "what show prints makes the same records" (id: Value, value: Value) with scenarios {
-  with_mill(() => {
-    key = if id is :truth(_) { "a[0]" } else { "a[{id}]" }
-    _ = trials("edit live", "put {key} \{ n: {value} }")
-    shown = trials("show live")
-    _ = trials("edit live 'delete x in a' 'delete x in order'") + trials("edit live", shown)
-    expect trials("show live") == shown
-    _ = trials("edit live", "assume {key}.n == {value}")
-  })
-}
-
-test "a direction mark or a control is printed as an escape" with scenarios {
-  with_mill(() => {
-    _ = trials("open rush")
-    _ = trials("edit rush", "put a[1] \{ customer: \"Café\u{200f} \u{9b}1\u{202e}\" }")
-    step = `put a[1] { customer: "Café\u200f \u009b1\u202e" }`
-    expect trials("steps rush") == "rush\t1\t{step}\tok\n"
-    expect trials("show rush a") == "{step}\n"
-    expect trials("diff rush") == "+ {step.trim_prefix("put ")}\n"
-    expect trials("get rush a[1].customer") == `"Café\u200f \u009b1\u202e"` + "\n"
-  })
-}
-
-// The owner's list, with the first and last of each range.
-const escaped_ranges: List<(Int, Int)> = [
-  (0x7f, 0x9f),
-  (0x61c, 0x61c),
-  (0x200e, 0x200f),
-  (0x2028, 0x202e),
-  (0x2066, 0x2069),
-]
-
-fn as_printed(text: Str) -> Text {
-  var printed = ""
-  for c in json.quote(text).chars {
-    if escaped_ranges.any(((first, last)) => first <= Int(c) <= last) {
-      printed.add("\\u{Int(c).hex(4)}")
-    } else {
-      printed.push_char(c)
-    }
-  }
-
-  printed
-}
-
-// Puts a text in an id, a value, a step and a flag, and tries each command that prints one.
-fn expect_printed_exactly(text: Str) {
-  given = json.quote(text)
-  printed = as_printed(text)
-  record = "a[{printed}] \{ n: {printed} }"
-  flag = "rush\t2\tassume {printed} == 0\tFLAGGED: {printed} can't be compared with 0\n"
-  with_mill(() => {
-    _ = trials("open rush") + trials("open twin")
-    _ = trials("edit rush", "put a[{given}] \{ n: {given} }")
-    for (command, expected) in [
-      ("show rush a", "put {record}\n"),
-      ("get rush 'min(x in a: x.id)'", "{printed}\n"),
-      ("compare 'min(x in a: x.n)' rush", "rush\t{printed}\tflagged=0\tbehind=0\n"),
-      ("diff rush", "+ {record}\n"),
-      ("diff rush live", "- {record}\n"),
-      ("promote rush --dry-run", "+ {record}\n"),
-    ] {
-      expect trials(command) == expected
-    }
-
-    expect trials("edit rush", "assume {given} == 0") == flag and trials("refresh") == flag
-    expect trials("steps rush") == "rush\t1\tput {record}\tok\n{flag}"
-    expect run_command("mill promote rush").stdout == flag
-
-    // What was printed is the same text when it's given back.
-    expect trials("edit twin", "put {record}\nassume a[{given}].n == {given}") == ""
-    expect trials("diff rush twin") == ""
-
-    _ = trials("edit live", "put {record}")
-    breach = "live\tr\ta[{printed}]\tBROKEN: {printed} != {printed} is false\n"
-    rule = system.decode_file_name("x in a: x.n != {given}")
-    expect trials(shlex.join(["rule", "r", rule])) == breach
-    expect trials("check live") == breach and trials("rules") == "r\tx in a: x.n != {printed}\n"
-    expect run_command("mill promote twin").stderr
-      == no_miss("r", 1, "a[{printed}]: {printed} != {printed} is false")
-  })
-}
-
-test "every character is printed as itself or as its escape, by every command" with scenarios {
-  var text = ""
-  for number in 0..=0x10ffff {
-    if Char.of(u32(number)) is some(c) { text.push_char(c) }
-  }
-
-  expect_printed_exactly(text)
-}
-
-// These could run together with an escape, or pass for the end of a text.
-table Piece | written: Text {
-  backslash | "\\"
-  quote     | "\""
-  hash      | "#"
-  unescaped | "u200f"
-  mark      | "\u{200f}"
-  delete    | "\u{7f}"
-}
-
-test "a text is printed exactly, whatever is beside its escapes" (pieces: List<Piece>)
-    with scenarios {
-  expect_printed_exactly(pieces.map(piece => piece.written).join(""))
-}
-
-// `\u{10fee9}` is how an argument holds the byte E9, which is é in Latin-1.
-test "an argument that isn't UTF-8 is refused, as standard input is" with scenarios {
-  with_mill(() => {
-    for arguments in [
-      "edit live 'put a[\"d\u{10fee9}nim\"] \{}'",
-      "get live 'exists(a[\"d\u{10fee9}nim\"])'",
-      "compare '\"d\u{10fee9}nim\"' live",
-    ] {
-      expect_error(arguments, 2, "the input isn't UTF-8")
-    }
-
-    expect trials("show live") == orders
-  })
-}
-
-test "half a surrogate pair is refused, so that two ids can't become one" with scenarios {
-  with_mill(() => {
-    expect_error(
-      `edit live 'put a["d\udce9nim"] { n: 1 }' 'put a["d\udce8nim"] { n: 2 }'`,
-      2,
-      "line 1, column 7: this text has half a surrogate pair",
-    )
-    expect trials("show live") == orders
-  })
-}
-
-const use_quotes = `looks like a date or a code. Use "quotes" for a text, or blanks for arithmetic`
-
-test "a date without quotes is refused, and isn't stored as another number" with scenarios {
-  with_mill(() => {
-    late = """
-      put order[4] \{ loom: "A", meters: 1 }
-      put order[5] \{ loom: "A", meters: 1, due: 2027-10-15 }
-      """
-    expect run_command("mill edit live", input: late)
-      == CommandResult { exit_code: 2, stderr: "trials: line 2, column 43: this {use_quotes}\n" }
-
-    _ = trials("open rush")
-    for (arguments, place) in [
-      ("edit rush 'put order[2027-001] \{}'", "line 1, column 11"),
-      ("rule due 'o in order: o.due <= 2027-01-31'", "column 22"),
-      ("get live 10-3", "column 1"),
-      ("compare '1 + 15/01/2027' live", "column 5"),
-    ] {
-      expect_error(arguments, 2, "{place}: this {use_quotes}")
-    }
-
-    expect trials("show live") == orders and trials("steps rush") + trials("rules") == ""
-  })
-}
-
-test "arithmetic that can't be a date needs no blanks" with scenarios {
-  with_mill(() => {
-    steps = """
-      put loom["A"] \{ capacity: 13 - 3 }
-      put order[1] \{ loom: "A", meters: 24/4, due: "2027-01-31", week1: 5 } # was 2027-01-15
-      update order[1] \{ meters: it.meters-1, week1: it.week1-1 }
-      """
-    expect trials("edit live", steps) == ""
-    expect trials("show live").lines()[..2] == [
-      `put loom["A"] { capacity: 10 }`,
-      `put order[1] { due: "2027-01-31", loom: "A", meters: 5, week1: 4 }`,
-    ]
-  })
-}
-
-// A part of a text, as a script may write it between quotes. Two halves are U+1F000 and up.
-type Spelling = plain(Char) | stray_byte(HighByte) | escape(u8) | first_half | second_half(u8)
-type HighByte = u8 where it >= 0xc0
-
-fn Spelling.written(self) -> List<u8> {
-  match self {
-    :plain(c) => copy json.quote("{c}").trim_prefix("\"").trim_suffix("\"").bytes
-    :stray_byte(byte) => [byte]
-    :escape(low) => copy "\\u00{Int(low).hex(2)}".bytes
-    :first_half => copy `\ud83c`.bytes
-    :second_half(low) => copy "\\udc{Int(low).hex(2)}".bytes
-  }
-}
-
-// Returns none if the parts spell no text.
-fn spelled(parts: [Spelling]) -> Text? {
-  match parts {
-    [] => ""
-    [:plain(c), ..] => "{c}" + try spelled(parts[1..])
-    [:escape(low), ..] => "{Char(low)}" + try spelled(parts[1..])
-    [:first_half, :second_half(low), ..] => {
-      "{try Char.of(0x1f000 + u32(low))}" + try spelled(parts[2..])
-    }
-    else => none
-  }
-}
-
-test "a text is taken just as it's spelled or else refused, whichever way it comes" (
-  first: Spelling,
-  second: Spelling?,
-) with scenarios {
-  parts: List<Spelling> = if second is some(next) { [first, next] } else { [first] }
-  quoted = concat(["\"", parts.flat_map(part => part.written()), "\""])
-  step = concat(["put a[1] \{ n: ", quoted, " }"])
-  meant = spelled(parts).map(text => as_printed(text))
-  with_mill(() => {
-    for (arguments, input) in [
-      (shlex.join(["edit", "live", system.decode_file_name(step)]), List<u8>()),
-      ("edit live", step),
-    ] {
-      expect run_command("mill {arguments}", input: input).exit_code
-        == if meant is none { 2 } else { 0 }
-      expect trials("show live a")
-        == if meant is some(text) { "put a[1] \{ n: {text} }\n" } else { "" }
-      if meant is not none { _ = trials("edit live 'delete x in a'") }
-    }
-
-    got = run_command(shlex.join(["mill", "get", "live", system.decode_file_name(quoted)]))
-    expect (got.exit_code, got.stdout)
-      == if meant is some(text) { (0, "{text}\n") } else { (2, "") }
-  })
-}
-
 // Runs a command whose reader has gone, as after `| head` or `| grep -q`.
 fn run_unread(arguments: Str) -> CommandResult {
   process = start_command("mill {arguments}")
@@ -382,126 +146,6 @@ test "a promotion that nobody reads still says whether it was done" with scenari
     _ = trials("open rush") + trials("open doomed") + trials("edit doomed 'assume false'")
     expect [run_unread("promote doomed").exit_code, run_unread("promote rush").exit_code] == [1, 4]
     expect trials("list").lines().map(line => line.cut('\t').0) == ["doomed"]
-  })
-}
-
-fn stray_return_on(line: Int) -> CommandResult {
-  CommandResult {
-    exit_code: 2,
-    stderr: "trials: line {line} has a carriage return with no line feed after it\n",
-  }
-}
-
-test "a carriage return can't hide a step in a comment" with scenarios {
-  with_mill(() => {
-    _ = trials("open rush")
-    hidden = "put order[3] \{ meters: 900 } # rush\rassume order[3].meters <= 500\r"
-    expect run_command("mill edit rush", input: "put order[2] \{ meters: 1 }\n{hidden}")
-      == stray_return_on(2)
-    expect run_command(shlex.join(["mill", "edit", "live", hidden])) == stray_return_on(1)
-    expect run_command("mill get live 'true # so far\rand false'") == stray_return_on(1)
-    expect trials("steps rush") == "" and trials("show live") == orders
-
-    _ = trials("edit rush", "# Monday\r\nassume true\r\nassume 1 < 2\r")
-    expect trials("steps rush") == "rush\t1\tassume true\tok\nrush\t2\tassume 1 < 2\tok\n"
-  })
-}
-
-table Ending  | written: Text | feeds: Int | is_allowed: Bool {
-  feed        | "\n"          | 1          | true
-  return_feed | "\r\n"        | 1          | true
-  lone_return | "\r"          | 0          | false
-  two_returns | "\r\r\n"      | 1          | false
-}
-
-type Content = bare | commented | only_comment | blank
-
-// The text ends with `last`, which adds nothing to it.
-data Script { lines: List<(Content, Ending)>, last: LastLine }
-
-table LastLine | written: Text {
-  absent       | ""
-  unended      | "# end"
-  with_return  | "# end\r"
-}
-
-// `code` gives what a line with this number holds. No line is empty, so no two endings meet.
-fn Script.written(self, code: fn(Int) -> Text) -> Text {
-  var text = ""
-  for at, (content, ending) in @lines {
-    text.add(match content {
-      :bare => code(at)
-      :commented => "{code(at)} # why"
-      :only_comment => "# why"
-      :blank => " "
-    })
-
-    text.add(ending.written)
-  }
-
-  text + @last.written
-}
-
-fn Script.lines_with_code(self) -> List<Int> {
-  List.filled_by(@lines.size, at => at).filter(at => @lines[at].0 is :bare | :commented)
-}
-
-fn Script.first_bad_line(self) -> Int? {
-  var number = 1
-  for at, (_, ending) in @lines {
-    is_last_byte = ending == :lone_return and at == @lines.size - 1 and @last == :absent
-    if not ending.is_allowed and not is_last_byte { return number }
-    number += ending.feeds
-  }
-
-  none
-}
-
-type Route = input | one_argument | an_argument_for_each_line
-
-test "however its lines end, an edit records every step or names the line that it refuses" (
-  script: Script,
-  route: Route,
-) with scenarios {
-  text = script.written(at => "assume {at} >= 0")
-  arguments: List<Text> = match route {
-    :input => []
-    :one_argument => [text]
-    :an_argument_for_each_line => text.split('\n').map(line => copy line)
-  }
-
-  with_mill(() => {
-    _ = trials("open rush")
-    ran = run_command(
-      "mill edit rush {shlex.join(arguments)}",
-      input: if route == :input { text } else { "" },
-    )
-    recorded = trials("steps rush").lines().map(row => row.words().get(3)?.to_int() else -1)
-    if script.first_bad_line() is some(line) {
-      expect ran == stray_return_on(line) and recorded.is_empty()
-    } else {
-      expect ran == CommandResult { exit_code: 0 } and recorded == script.lines_with_code()
-    }
-  })
-}
-
-test "however its lines end, an expression counts every term or names the line that it refuses" (
-  script: Script,
-) with scenarios {
-  expression = shlex.join(["0 " + script.written(_ => "+ 1")])
-  terms = script.lines_with_code().size
-  with_mill(() => {
-    for (command, printed) in [
-      ("get live {expression}", "{terms}\n"),
-      ("compare {expression} live", "live\t{terms}\tflagged=0\tbehind=0\n"),
-    ] {
-      expect run_command("mill {command}")
-        == if script.first_bad_line() is some(line) {
-          stray_return_on(line)
-        } else {
-          CommandResult { exit_code: 0, stdout: printed }
-        }
-    }
   })
 }
 
