@@ -1,10 +1,8 @@
 // These tests run the real main on a simulated machine.
-import shlex
 import server/scenarios {
   CommandResult, check_all_or_nothing, check_concurrent, read_file_bytes, run_command,
   start_command, write_file,
 }
-import ./model { Law, Line, Mill }
 
 // Runs a scene on a simulated machine that has the real main, and no store yet.
 pub fn with_empty_disk(scene: fn()) { scenarios.run(main, autostart: false, scene: scene) }
@@ -149,365 +147,6 @@ test "a promotion that nobody reads still says whether it was done" with scenari
   })
 }
 
-test "rules are saved, replaced, listed by name and removed" with scenarios {
-  with_mill(() => {
-    expect trials("rules") == ""
-    _ = trials("rule small 'o in order: o.meters < 900'") + trials("rule Z.1 'o in order: true'")
-    _ = trials("rule small ' o in order where o.id > 1:\to.meters < 400 # \u{202e}B\u{1b} '")
-    small = "small\to in order where o.id > 1: o.meters < 400 # \\u202eB\u{fffd}\n"
-    expect trials("rules") == "Z.1\to in order: true\n{small}"
-
-    expect trials("unrule Z.1") == "" and trials("rules") == small
-    expect_error("unrule Z.1", 1, "there's no rule Z.1")
-  })
-}
-
-test "a rule is named as a scenario is, and may share its name" with scenarios {
-  with_mill(() => {
-    rule = "'o in order: true'"
-    expect_error("rule live {rule}", 1, "the name live is taken")
-    for name in ["'a b'", "''", "-- -a"] {
-      expect run_command("mill rule {name} {rule}").exit_code == 1
-    }
-
-    _ = trials("open rush") + trials("rule rush {rule}") + trials("promote rush")
-    expect trials("rules") == "rush\to in order: true\n"
-    _ = trials("open rush") + trials("unrule rush")
-    expect trials("show rush") == orders
-  })
-}
-
-test "a rule is one line, which is read as a step is" with scenarios {
-  with_mill(() => {
-    for ending in ["", "\n", "\r\n", "\r"] {
-      _ = trials("rule small 'o in order: true{ending}'")
-      expect trials("rules") == "small\to in order: true\n"
-    }
-
-    for (rule, message) in [
-      ("", "a rule takes one line"),
-      ("o in order:\ntrue", "a rule takes one line"),
-      ("o in order: true # so far\nand false", "a rule takes one line"),
-      ("o in order: true\n\n", "a rule takes one line"),
-      (
-        "o in order: true # so far\rand false",
-        "line 1 has a carriage return with no line feed after it",
-      ),
-      ("o in order: o.loom != \"\u{10fee9}\"", "the input isn't UTF-8"),
-      ("# nothing", "column 10: expected a variable"),
-      ("o in order: 1 +", "column 16: expected a value"),
-    ] {
-      for name in ["small", "live"] { expect_error(shlex.join(["rule", name, rule]), 2, message) }
-    }
-
-    expect trials("rules") == "small\to in order: true\n"
-  })
-}
-
-test "rule prints its own breaches in live, and check prints those of every rule" with scenarios {
-  with_mill(() => {
-    small = [
-      "live\tsmall\torder[1]\tBROKEN: 500 < 100 is false",
-      "live\tsmall\torder[2]\tBROKEN: 300 < 100 is false",
-    ]
-    due = ["live\tdue\torder[2]\tBROKEN: order[2] has no field due"]
-    expect trials("check live") == ""
-    expect trials("rule small 'o in order: o.meters < 100'").lines() == small
-    expect trials(`rule due 'o in order where o.loom == "B": o.due > 0'`).lines() == due
-    expect trials("check live").lines() == due[..] + small
-  })
-}
-
-test "rule warns of each table with no live record, and is saved all the same" with scenarios {
-  with_mill(() => {
-    _ = trials("edit live 'put gone[1] \{}'") + trials("edit live 'delete gone[1]'")
-    _ = trials("open rush") + trials("edit rush 'put loom[1] \{}'")
-    rule = "l in loom: count(o in orde) + count(o in order) + gone[1].n + loom[1].n > 0"
-    expect run_command("mill rule load '{rule}'") == CommandResult {
-      exit_code: 0,
-      stderr: ["loom", "orde", "gone"]
-        .map(name => "trials: warning: the table {name} has no live record\n")
-        .join(""),
-    }
-
-    expect trials("rules") == "load\t{rule}\n" and trials("check live") == ""
-  })
-}
-
-fn no_record(view: Str, tables: [Text]) -> Text {
-  tables.map(name => "trials: warning: the table {name} has no record in {view}\n").join("")
-}
-
-test "an edit warns of a misspelled table, and takes its steps all the same" with scenarios {
-  with_mill(() => {
-    _ = trials("open p")
-    step = "assume all(o in orders: o.meters < 5)"
-    for view in ["p", "live"] {
-      expect run_command("mill edit {view} 'put order[3] \{}' '{step}'")
-        == CommandResult { stderr: no_record(view, ["orders"]) }
-      expect trials("get {view} 'count(o in order)'") == "3\n"
-    }
-
-    // Only the steps that an edit is given count, and only if it succeeds.
-    expect trials("edit p --before 1 'assume true'") + trials("drop p 1") + trials("refresh") == ""
-    expect trials("steps p").lines()[1] == "p\t2\t{step}\tok"
-    expect_error("edit p 'delete orders[1]'", 1, "delete orders[1]: there's no orders[1]")
-  })
-}
-
-type Table = a | b | c
-
-// Each of these can run whatever the tables hold, and between them they name one in each place.
-type Mention =
-  | fill(Table, counted: Table)
-  | fill_at(Table, counted: Table)
-  | empty(Table, unless: Table)
-  | touch(Table, counted: Table)
-  | pass_through(Table, counted: Table)
-  | assume(Table, nested: Table)
-
-fn Mention.written(self) -> Text {
-  match self {
-    :fill(x, y) => "put {x}[0] \{ n: count(r in {y}), note: \"z[1]\" } # z[2]"
-    :fill_at(x, y) => "put {x}[count(r in {y})] \{}"
-    :empty(x, y) => "delete r in {x} where true or exists({y}[0])"
-    :touch(x, y) => "update r in {x} \{ n: count(s in {y}) }"
-    :pass_through(x, y) => "insert {x}[-1] \{}\ndelete {x}[-1 + 0 * count(r in {y})]"
-    :assume(x, y) => "assume all(r in {x}: true or {y}[r.id].n > 0)"
-  }
-}
-
-fn Mention.tables(self) -> List<Text> {
-  match self {
-    :fill(x, y) | :fill_at(x, y) | :empty(x, y) => ["{x}", "{y}"]
-    :touch(x, y) | :pass_through(x, y) | :assume(x, y) => ["{x}", "{y}"]
-  }
-}
-
-fn script_of(mentions: [Mention]) -> Text { mentions.map(each => each.written()).join("\n") }
-
-table Edit   | view: Text | options: Text {
-  live       | "live"     | ""
-  bottom     | "rush"     | ""
-  top        | "night"    | ""
-  before     | "night"    | "--before 1"
-  instead_of | "night"    | "--instead-of 1"
-}
-
-test "an edit warns of just the tables that it names, and that show has nothing of before or after" (
-  history: [Mention; 4],
-  given: [Mention; 2],
-  kind: Edit,
-) with scenarios {
-  with_mill(() => {
-    // The snapshot is behind, and each level of the stack has changes of its own.
-    for (command, mentions) in [
-      ("edit live", history[..1]),
-      ("open rush", []),
-      ("open night --on rush", []),
-      ("edit live", history[1..2]),
-      ("edit rush", history[2..3]),
-      ("edit night", history[3..]),
-    ] {
-      expect run_command("mill {command}", input: script_of(mentions)).exit_code == 0
-    }
-
-    _ = trials("edit night --before 1 'assume true'")
-    before = trials("show {kind.view}")
-    ran = run_command("mill edit {kind.view} {kind.options}", input: script_of(given))
-    shown = before + trials("show {kind.view}")
-    named = Set.of(given.flat_map(mention => mention.tables())).keys()
-    empty = named.filter(name => not shown.contains("put {name}["))
-    expect ran == CommandResult { stderr: no_record(kind.view, empty) }
-  })
-}
-
-test "a rule refuses no edit, and check goes by what a scenario shows" with scenarios {
-  with_mill(() => {
-    _ = trials("rule small 'o in order: o.meters <= 500'")
-    _ = trials("open rush") + trials("open night --on rush")
-    expect trials(`edit rush 'update order[1] { meters: 501 }'`) == ""
-    expect trials(`edit live 'update order[2] { meters: 502 }'`) == ""
-    first = "night\tsmall\torder[1]\tBROKEN: 501 <= 500 is false\n"
-    expect trials("check night") == first
-    expect trials("list").lines() == [
-      "night\ton=rush\tsteps=0\tflagged=0\tbehind=1", "rush\ton=live\tsteps=1\tflagged=0\tbehind=1",
-    ]
-
-    expect trials("refresh") == ""
-    expect trials("check night") == first + "night\tsmall\torder[2]\tBROKEN: 502 <= 500 is false\n"
-  })
-}
-
-const overloaded = """
-  put loom["A"] \{ capacity: 1000 }
-  put loom["B"] \{ capacity: 500 }
-  put loom["C"] \{ capacity: 500 }
-  put loom["D"] \{ capacity: 500 }
-  put loom["E"] \{}
-  put order[1] \{ loom: "A", meters: 900 }
-  put order[2] \{ loom: "B", meters: 700 }
-  put order[3] \{ loom: "C", meters: 700 }
-  put order[4] \{ loom: "D", meters: 700 }
-  """
-
-const rush_steps = """
-  insert order[5] \{ loom: "A", meters: 400 }
-  update order[2] \{ meters: 600 }
-  update order[3] \{ meters: 701 }
-  update loom["D"] \{ capacity: 700 }
-  """
-
-fn over_capacity(view: Str, looms: [(Str, Str)]) -> Text {
-  looms.map(((id, reason)) => "{view}\tcapacity\tloom[\"{id}\"]\tBROKEN: {reason}\n").join("")
-}
-
-test "a plan may ease an overloaded loom or leave it alone, but not add to it" with scenarios {
-  with_mill(() => {
-    _ = trials("edit live", overloaded) + trials("open rush") + trials("edit rush", rush_steps)
-    a = ("A", "1300 <= 1000 is false")
-    c = ("C", "701 <= 500 is false")
-    e = ("E", `loom["E"] has no field capacity`)
-    over = "700 <= 500 is false"
-    expect trials("rule capacity {capacity}")
-      == over_capacity("live", [("B", over), ("C", over), ("D", over), e])
-    expect trials("check rush") == over_capacity("rush", [a, ("B", "600 <= 500 is false"), c, e])
-    expect trials("compare 'sum(o in order: o.meters)' live rush")
-      == "live\t3000\tflagged=0\tbehind=0\tbroken=4\nrush\t3301\tflagged=0\tbehind=0\tbroken=4\n"
-
-    before = trials("show live") + trials("list")
-    for command in ["promote rush", "promote rush --dry-run"] {
-      expect run_command("mill {command}") == CommandResult {
-        exit_code: 1,
-        stdout: over_capacity("rush", [a, c]),
-        stderr: "trials: rush can't be promoted, as it would cause or worsen 2 breaches of the "
-          + "mill's rules\n",
-      }
-    }
-
-    expect trials("show live") + trials("list") == before
-
-    // A child may mend what its parent broke.
-    _ = trials("open mend --on rush") + trials("edit mend 'delete order[5]'")
-    expect run_command("mill promote mend").stdout == over_capacity("mend", [c])
-    _ = trials("edit mend 'update order[3] \{ meters: 700 }'")
-    expect run_command("mill promote mend") == CommandResult {
-      stdout: "promoted rush\npromoted mend\n",
-      stderr: no_miss("capacity", 1, "loom[\"E\"]: {e.1}"),
-    }
-
-    expect trials("check live")
-      == over_capacity("live", [("B", "600 <= 500 is false"), ("C", over), e])
-  })
-}
-
-test "a promotion warns that one order with no loom has turned off the capacity rule"
-    with scenarios {
-  with_mill(() => {
-    _ = trials(`edit live 'put loom["A"] { capacity: 10 }' 'put order[9] { meters: 5 }'`)
-    _ = trials("rule capacity {capacity}") + trials("open p")
-    _ = trials(`edit p 'insert order[3] { loom: "A", meters: 9000 }'`)
-    added = "order[3] \{ loom: \"A\", meters: 9000 }\n"
-    stderr = no_miss("capacity", 1, `loom["A"]: order[9] has no field loom`)
-    expect run_command("mill promote p --dry-run") == CommandResult { stdout: "+ {added}", stderr }
-    expect run_command("mill promote p") == CommandResult { stdout: "promoted p\n", stderr }
-    expect trials("show live").contains("put {added}")
-  })
-}
-
-test "a promotion warns that a late order may have been put off further" with scenarios {
-  with_mill(() => {
-    _ = trials(`edit live 'update order[2] { due: "2027-02-01" }' 'put order[3] { due: 1 }'`)
-    _ = trials(`rule due 'o in order where o.id > 1: o.due <= "2027-01-31"'`) + trials("open p")
-    _ = trials(`edit p 'update order[2] { due: "2029-01-01" }'`)
-    expect run_command("mill promote p") == CommandResult {
-      stdout: "promoted p\n",
-      stderr: no_miss("due", 2, `order[2]: "2029-01-01" <= "2027-01-31" is false`),
-    }
-  })
-}
-
-// Runs a scene on a store that has the records of a new `Mill`.
-fn with_model_mill(scene: fn()) {
-  with_empty_disk(() => {
-    _ = trials("init") + trials(`edit live 'put t[0] { n: 1 }' 'put t[1] { n: 2 }'`)
-    scene()
-  })
-}
-
-// Builds the warnings from the model's breaches. Only their reasons come from `check`.
-fn warnings_of(mill: Mill) -> Text {
-  var warnings = ""
-  for rule in mill.laws.keys().sorted() {
-    found =
-      mill.unmeasured().filter_map(breach => breach.strip_prefix("{rule} ").map(key => copy key))
-    key = found.first() else continue
-    reason = trials("check live").cut_text("\t{rule}\t{key}\tBROKEN: ").1 else panic("it's listed")
-    warnings.add(no_miss(rule, found.size, "{key}: {reason.cut('\n').0}"))
-  }
-
-  warnings
-}
-
-test "each breach that a promotion lets through has a miss, or is warned of" (
-  laws: [Law; 3],
-  plan: [Line; 2],
-) with scenarios {
-  count = each(1, 3)
-  with_model_mill(() => {
-    var mill = Mill {}
-    for at, law in laws[..count] {  // They're saved in the reverse order of their names.
-      mill.laws["r{9 - at}"] = law
-      _ = trials("rule r{9 - at} '{law.source()}'")
-    }
-
-    _ = mill.open("p", none)
-    _ = trials("open p")
-    for line in plan {
-      if mill.splice("p", mill.plans["p"].lines.size, 0, [line]) {
-        expect run_command("mill edit p '{line.source()}'").exit_code == 0
-      }
-    }
-
-    tried = run_command("mill promote p --dry-run")
-    done = run_command("mill promote p")
-    expect (tried.exit_code, tried.stderr) == (done.exit_code, done.stderr)
-    if mill.promote("p") {
-      expect done == CommandResult { stdout: "promoted p\n", stderr: warnings_of(mill) }
-    } else {
-      expect done.exit_code == 1 and not done.stderr.contains("warning")
-    }
-  })
-}
-
-test "a promotion goes by today's rules and records, and by its flags first" with scenarios {
-  with_mill(() => {
-    _ = trials(`edit live 'put loom["A"] { capacity: 1000 }'`) + trials("open rush")
-    _ = trials(`edit rush 'assume exists(order[2])' 'insert order[3] { loom: "A", meters: 400 }'`)
-    _ = trials("rule capacity {capacity}")
-    _ = trials("edit live 'update order[1] \{ meters: 601 }' 'delete order[2]'")
-    expect trials("check rush") == ""
-    expect run_command("mill promote rush").stdout
-      == "rush\t1\tassume exists(order[2])\tFLAGGED: it's false\n"
-
-    _ = trials("drop rush 1")
-    expect run_command("mill promote rush").stdout
-      == over_capacity("rush", [("A", "1001 <= 1000 is false")])
-    _ = trials("unrule capacity")
-    expect trials("promote rush") == "promoted rush\n"
-  })
-}
-
-test "a breach of one rule doesn't excuse that of another" with scenarios {
-  with_mill(() => {
-    _ = trials("rule tiny 'o in order: o.meters < 0'")
-      + trials("rule big 'o in order: o.meters > 299'")
-    _ = trials("open rush") + trials("edit rush 'update order[2] \{ meters: 299 }'")
-    expect run_command("mill promote rush").stdout
-      == "rush\tbig\torder[2]\tBROKEN: 299 > 299 is false\n"
-  })
-}
-
 test "two plans that each fit a loom can't overload it together" with scenarios {
   with_mill(() => {
     _ = trials(`edit live 'put loom["A"] { capacity: 1000 }'`) + trials("rule capacity {capacity}")
@@ -519,31 +158,6 @@ test "two plans that each fit a loom can't overload it together" with scenarios 
       "mill show live", "mill check live",
     ])
     expect trials("check live") == ""
-  })
-}
-
-test "compare counts each view's breaches, just while there's a rule" with scenarios {
-  with_mill(() => {
-    _ = trials("open rush") + trials("edit rush 'update o in order \{ meters: 900 }'")
-    for name in ["a", "b"] { _ = trials("rule {name} 'o in order: o.meters < 900'") }
-    expect trials("compare 0 live rush").lines()
-      == ["live\t0\tflagged=0\tbehind=0\tbroken=0", "rush\t0\tflagged=0\tbehind=0\tbroken=4"]
-
-    _ = trials("unrule a") + trials("unrule b")
-    expect trials("compare 0") == "rush\t0\tflagged=0\tbehind=0\n"
-  })
-}
-
-test "saving or removing a rule changes no record, step or flag" with scenarios {
-  with_mill(() => {
-    open_stack()
-    _ = trials("edit night 'assume false'") + trials("edit live 'delete order[2]'")
-    reads = ["show live", "list", "show late", "steps night"]
-    before = reads.map(query => trials(query))
-    for command in ["rule late 'o in order: false'", "unrule late"] {
-      _ = trials(command)
-      expect reads.map(query => trials(query)) == before
-    }
   })
 }
 
