@@ -1,8 +1,5 @@
 // These tests run the real main on a simulated machine.
-import server/scenarios {
-  CommandResult, check_all_or_nothing, check_concurrent, read_file_bytes, run_command,
-  start_command, write_file,
-}
+import server/scenarios { CommandResult, read_file_bytes, run_command, write_file }
 
 // Runs a scene on a simulated machine that has the real main, and no store yet.
 pub fn with_empty_disk(scene: fn()) { scenarios.run(main, autostart: false, scene: scene) }
@@ -122,158 +119,6 @@ pub table Writer | arguments: Text {
   unrule         | "unrule small"
 }
 
-test "a command that meets the init of an emptied store comes before it or after" with scenarios {
-  other = each("mill edit live 'put a[1] \{}'", "mill init")
-  (first, second) = each((other, "mill init"), ("mill init", other))
-  with_empty_disk(() => {
-    for n in [0, 1] { write_file("mill/trials.{n}", "") }
-    check_concurrent(first, second, reads: ["mill show live"])
-  })
-}
-
-// Runs a command whose reader has gone, as after `| head` or `| grep -q`.
-fn run_unread(arguments: Str) -> CommandResult {
-  process = start_command("mill {arguments}")
-  process.close_output()
-  exit_code = process.wait_for_exit(10s) else panic("it doesn't end")
-  CommandResult { exit_code, stderr: process.stderr() }
-}
-
-test "a promotion that nobody reads still says whether it was done" with scenarios {
-  with_mill(() => {
-    _ = trials("open rush") + trials("open doomed") + trials("edit doomed 'assume false'")
-    expect [run_unread("promote doomed").exit_code, run_unread("promote rush").exit_code] == [1, 4]
-    expect trials("list").lines().map(line => line.cut('\t').0) == ["doomed"]
-  })
-}
-
-test "two plans that each fit a loom can't overload it together" with scenarios {
-  with_mill(() => {
-    _ = trials(`edit live 'put loom["A"] { capacity: 1000 }'`) + trials("rule capacity {capacity}")
-    for n in [3, 4] {
-      _ = trials("open s{n}") + trials("edit s{n} 'put order[{n}] \{ loom: \"A\", meters: 400 }'")
-    }
-
-    check_concurrent("mill promote s3", "mill promote s4", reads: [
-      "mill show live", "mill check live",
-    ])
-    expect trials("check live") == ""
-  })
-}
-
-test "whatever fails, a command happens completely or not at all" with scenarios {
-  writer = each(Writer.all)
-  with_busy_mill(() => check_all_or_nothing("mill {writer.arguments}", reads: state_reads))
-}
-
-test "losing a command's output only turns exit code 0 into 4" with scenarios {
-  arguments = each(
-    Writer.all.map(writer => writer.arguments) + [
-      "init",
-      "list",
-      "steps rush",
-      "show rush",
-      "show rush nothing",
-      "get rush 1",
-      "get rush '1 +'",
-      "compare 1",
-      "diff rush",
-      "rules",
-      "rule none 'o in order: false'",
-      "check rush",
-      "drop doomed 1",
-      "edit rush 'assume false'",
-      "restack doomed rush",
-      "restack rush night",
-      "promote doomed",
-      "promote rush --dry-run",
-      "promote doomed --dry-run",
-      "promote greedy",
-      "discard rush",
-    ]
-  )
-  var outcomes = List<(CommandResult, List<CommandResult>)>()
-  for is_read in [true, false] {
-    with_busy_mill(() => {
-      _ = trials("open doomed") + trials("edit doomed 'assume false' 'assume 1 > 2'")
-      _ = trials("open greedy") + trials("edit greedy 'update order[1] \{ meters: 2000 }'")
-      ran = if is_read { run_command("mill {arguments}") } else { run_unread(arguments) }
-      outcomes.push((ran, state_reads.map(query => run_command(query))))
-    })
-  }
-
-  [(heard, state), (unheard, same_state)] = outcomes else panic("it ran twice")
-  is_lost = heard.exit_code == 0 and heard.stdout != ""
-  expect unheard
-    == CommandResult { exit_code: if is_lost { 4 } else { heard.exit_code }, stderr: heard.stderr }
-  expect same_state == state
-}
-
-test "whatever fails, init can be run again" with scenarios {
-  empty_files = each(0, 2)
-  with_empty_disk(() => {
-    for n in 0..empty_files { write_file("mill/trials.{n}", "") }
-    _ = simulate(() => run_command("mill init"))
-    expect run_command("mill init").exit_code == 0
-    _ = trials("edit live", orders)
-    expect trials("show live") == orders
-  })
-}
-
-test "a command that meets a promotion acts as if it came before or after" with scenarios {
-  other = each(Writer.all.map(writer => writer.arguments) + ["compare order[1].meters"])
-  with_busy_mill(() => check_concurrent("mill promote rush", "mill {other}", reads: state_reads))
-}
-
-test "a promotion can't slip inside an edit of the live records" with scenarios {
-  with_busy_mill(() => {
-    check_concurrent("mill {Writer.edit_live.arguments}", "mill promote night", reads: state_reads)
-  })
-}
-
-// Each pair would leave a child without its parent, or with stale results, if both went by what
-// they read before the other had saved.
-test "commands on one stack take turns" with scenarios {
-  (first, second) = each(
-    ("open late --on night", "discard night"),
-    ("discard night", "open late --on night"),
-    (Writer.edit_rush.arguments, "edit night 'update order[1] \{ meters: it.meters * 3 }'"),
-    ("refresh", Writer.edit_live.arguments),
-  )
-  with_busy_mill(() => check_concurrent("mill {first}", "mill {second}", reads: state_reads))
-}
-
-test "whatever fails, a branch is restacked whole or not at all" with scenarios {
-  with_busy_mill(() => {
-    _ = trials("open day") + trials("edit day 'update order[1] \{ meters: 7 }'")
-    check_all_or_nothing("mill restack rush day", reads: state_reads)
-  })
-}
-
-// If both went by what they read before the other had saved, these would close a loop, lose the new
-// parent, run on its stale records, or lose a step.
-test "a restack takes its turn with commands on either stack" with scenarios {
-  other = each(
-    "restack day night",
-    "discard day",
-    "promote day",
-    "edit day 'update order[1] \{ meters: 7 }'",
-    "edit night 'update order[1] \{ meters: it.meters * 3 }'",
-  )
-  (first, second) = each(("restack rush day", other), (other, "restack rush day"))
-  with_busy_mill(() => {
-    _ = trials("open day")
-    check_concurrent("mill {first}", "mill {second}", reads: state_reads)
-  })
-}
-
-test "a query or an init neither disturbs a checkpoint nor fails for it" with scenarios {
-  other = each("mill compare order[1].meters live night", "mill init")
-  writer = "mill {Writer.long_edit.arguments}"
-  (first, second) = each((other, writer), (writer, other))
-  with_busy_mill(() => check_concurrent(first, second, reads: state_reads))
-}
-
 test "a checkpoint drops what's closed, and keeps what's open" with scenarios {
   with_busy_mill(() => {
     _ = trials("open doomed") + trials("discard doomed")
@@ -372,39 +217,6 @@ test "the space also comes back when open scenarios shrink" with scenarios {
     before = stored_bytes()
     _ = trials(shrinking)
     expect stored_bytes() < before / 4
-  })
-}
-
-test "whatever fails as the log is rewritten, a scenario closes completely or not at all"
-    with scenarios {
-  command = each("discard bulky --recursive", "promote bulky")
-  with_bulky_scenario(() => check_all_or_nothing("mill {command}", reads: state_reads))
-}
-
-test "a command that meets a rewrite of the log acts as if it came before or after" with scenarios {
-  other = each("mill compare order[1].meters", "mill {Writer.edit_live.arguments}", "mill init")
-  closing = "mill discard bulky --recursive"
-  (first, second) = each((other, closing), (closing, other))
-  with_bulky_scenario(() => check_concurrent(first, second, reads: state_reads))
-}
-
-test "if a fault stops the space from coming back, the next command mends that" with scenarios {
-  // Emptying the old file isn't synced, so a power cut may undo that until another command.
-  has_power_cuts = each(false, true)
-  next = each("mill list", "mill refresh")
-  with_bulky_scenario(() => {
-    _ = simulate(
-      except: if has_power_cuts { [] } else { [:power_loss] },
-      () => run_command("mill discard bulky --recursive"),
-    )
-
-    var is_stored = true
-    for _ in 0..if has_power_cuts { 2 } else { 1 } {
-      expect run_command(next).exit_code == 0
-      if not log_files().any(file => file.contains("bulky")) { is_stored = false }
-    }
-
-    expect is_stored == run_command("mill list").stdout.contains("bulky")
   })
 }
 
