@@ -1,5 +1,6 @@
-// These tests run the real main on a simulated machine.
-import server/scenarios { CommandResult, read_file_bytes, run_command, write_file }
+// The helpers that the tests in end_to_end/ share. Those run the real main on a simulated machine,
+// and only this file can reach it.
+import server/scenarios { CommandResult, read_file_bytes, run_command }
 
 // Runs a scene on a simulated machine that has the real main, and no store yet.
 pub fn with_empty_disk(scene: fn()) { scenarios.run(main, autostart: false, scene: scene) }
@@ -117,232 +118,4 @@ pub table Writer | arguments: Text {
   discard        | "discard rush --recursive"
   rule           | "rule small 'o in order: o.meters <= 600'"
   unrule         | "unrule small"
-}
-
-test "a checkpoint drops what's closed, and keeps what's open" with scenarios {
-  with_busy_mill(() => {
-    _ = trials("open doomed") + trials("discard doomed")
-    expect log_files().any(file => file.contains("doomed"))
-    _ = trials(Writer.long_edit.arguments)
-    expect not log_files().any(file => file.contains("doomed"))
-    expect meters("live rush night") == "8 501 1002"
-  })
-}
-
-// Each command reads the whole log, so its size stands for their cost too.
-fn stored_bytes(store: Str = "mill") -> Int {
-  _ = run_command("{store} list")  // The first run after a write trims the log's spare room.
-  [0, 1].sum(n => read_file_bytes("{store}/trials.{n}")?.size else panic("the log has two files"))
-}
-
-// Returns the size of a new store with the same live records. The log is kept in 4 KB pages.
-fn bytes_if_new() -> Int {
-  expect run_command("new init").exit_code == 0
-  expect run_command("new edit live", input: trials("show live")).exit_code == 0
-  stored_bytes("new") + 4096
-}
-
-const put_off = "'update o in order \{ due: o.due + 1 }'"
-
-test "the space comes back once the alternatives are discarded, or one is promoted" with scenarios {
-  closing: List<Text> =
-    each(["discard week --recursive"], ["promote v0", "discard v1", "discard v2"])
-  with_mill(() => {
-    _ = trials("edit live", many_orders(6000)) + trials("open week")
-    for n in 0..3 {
-      _ = trials("open v{n} --on week") + trials("edit v{n} {put_off}")
-    }
-
-    for command in closing { _ = trials(command) }
-    expect trials("list") == "" and stored_bytes() <= bytes_if_new()
-  })
-}
-
-// Ways in which a scenario, or the snapshot that it keeps, can come to take room.
-table Bulk    | arguments: Text {
-  open        | "open v2"
-  stack       | "open v1 --on v0"
-  update      | "edit v0 {put_off}"
-  update_top  | "edit v1 {put_off}"
-  update_live | "edit live {put_off}"
-  delete      | "edit v0 'delete o in order where o.id > 9'"
-  long_text   | "edit v2 'put note[1] \{ text: \"{"x".repeat(30000)}\" }'"
-  long_live   | "edit live 'put note[2] \{ text: \"{"x".repeat(30000)}\" }'"
-  delete_text | "edit v0 'delete n in note'"
-  long_steps  | "edit v0 {"'assume true' ".repeat(1000)}"
-  refresh     | "refresh"
-}
-
-table Closing | arguments: Text {
-  promote     | "promote"
-  discard     | "discard --recursive"
-}
-
-test "however scenarios grew and were closed, a store is about the size of a new one" (
-  history: [Bulk; 6],
-  closings: [Closing; 3],
-) with scenarios {
-  with_frequent_checkpoints(() => {
-    _ = trials("init") + trials("edit live", many_orders(300)) + trials("open v0")
-    for command in history {
-      expect run_command("mill {command.arguments}").exit_code <= 1
-    }
-
-    for n, closing in closings {
-      expect run_command("mill {closing.arguments} v{n}").exit_code <= 1
-    }
-
-    expect trials("list") == "" and stored_bytes() <= bytes_if_new() * 5 / 4
-  })
-}
-
-test "the space also comes back when open scenarios shrink" with scenarios {
-  shrinking = each(
-    "edit rush 'delete o in order where o.id > 0'",
-    "edit rush --instead-of 1 'assume true'",
-    "drop rush 1",
-    "restack rush live",
-  )
-  with_frequent_checkpoints(() => {
-    _ = trials("init") + trials("edit live", many_orders(300))
-    _ = trials("open beneath") + trials("edit beneath {put_off}") + trials("open rush --on beneath")
-    _ = trials("edit rush {put_off}")
-
-    // These change every order, but only while it has been put off twice.
-    for n in 0..20 {
-      _ = trials("open v{n} --on rush")
-      _ = trials("edit v{n} 'update o in order where o.due == 3 \{ loom: {n} }'")
-    }
-
-    before = stored_bytes()
-    _ = trials(shrinking)
-    expect stored_bytes() < before / 4
-  })
-}
-
-test "closing a small scenario doesn't rewrite a large store" with scenarios {
-  command = each("discard rush", "promote rush")
-  with_mill(() => {
-    _ = trials("edit live", many_orders(6000)) + trials("open rush")
-    _ = trials("edit rush 'delete order[1]'") + trials(command)
-    expect log_files().any(file => file.contains("delete order[1]"))
-  })
-}
-
-test "a checkpoint has the rules as they are, and none that was removed" with scenarios {
-  with_busy_mill(() => {
-    _ = trials("rule doomed 'o in order: true'") + trials("unrule doomed")
-    _ = trials(Writer.long_edit.arguments)
-    expect not log_files().any(file => file.contains("doomed"))
-    expect trials("rules") == "small\to in order: o.meters < 2000\n"
-  })
-}
-
-test "a command that changes nothing writes nothing" with scenarios {
-  with_mill(() => {
-    _ = trials("list")  // The first run after a write trims the log's spare room.
-    before = log_files()
-    _ = trials("edit live 'assume true'") + trials("refresh")
-    expect log_files() == before
-  })
-}
-
-fn restore(files: [(Str, [u8])]) {
-  for (name, contents) in files { write_file("mill/{name}", contents) }
-}
-
-// The first release wrote these files. Steps are saved as text, so a change to the parser could
-// make a store unreadable, or change what its steps do, and leave the saved types as they were.
-const first_release_log = embed "golden/"
-
-test "a store from the first release opens, and its steps still do the same" with scenarios {
-  with_empty_disk(() => {
-    restore(first_release_log)
-    night = [
-      `put loom["A"] { capacity: 1000, idle: false }`,
-      `put order[3] { loom: "A", low: 3, meters: 14, rank: 2 }`,
-      `put shift["n"] { ok: true, top: 601 }`,
-    ]
-    expect trials("show night").lines() == night and trials("rules") == ""
-    expect trials("get live order[2].loom") == "\"é\"\n"
-    expect trials("list").lines() == [
-      "night\ton=rush\tsteps=4\tflagged=0\tbehind=1", "rush\ton=live\tsteps=4\tflagged=1\tbehind=1",
-    ]
-
-    _ = trials("edit live 'delete order[4]'")
-    expect trials("refresh")
-      == "rush\t4\tassume sum(o in order: o.meters) < 100\tFLAGGED: 612 < 100 is false\n"
-    expect trials("show night").lines() == night
-  })
-}
-
-// A release that took any carriage return wrote these. Its texts and flags also hold raw controls.
-const log_with_controls = embed "golden_controls/"
-
-test "a saved carriage return is still a blank, or a part of its comment" with scenarios {
-  with_empty_disk(() => {
-    restore(log_with_controls)
-    for command in ["list", "refresh"] {
-      _ = trials(command)
-      expect trials("list") == "rush\ton=live\tsteps=3\tflagged=1\tbehind=0\n"
-      expect trials("steps rush").lines()[..2] == [
-        "rush\t1\tput order[1] \{ meters: 600 } # rush\u{fffd}assume order[1].meters <= 500\tok",
-        "rush\t2\tassume\u{fffd}exists(order[1])\tok",
-      ]
-      expect trials("get rush order[1].meters") == "600\n"
-    }
-  })
-}
-
-test "a control that was saved in a record, a step or a flag is printed as an escape"
-    with scenarios {
-  with_empty_disk(() => {
-    restore(log_with_controls)
-    expect trials("show live").lines() == [`put order["a\u200f"] { customer: "b\u009b" }`]
-    expect trials("steps rush").lines()[2].split('\t').list() == [
-      "rush",
-      "3",
-      `assume order["a\u200f"].customer == "b\u202e"`,
-      `FLAGGED: "b\u009b" == "b\u202e" is false`,
-    ]
-  })
-}
-
-// A release that took any date for arithmetic wrote these.
-const log_with_dates = embed "golden_dates/"
-
-test "a date that was saved in a step or a rule is still arithmetic, and prints as it did"
-    with scenarios {
-  with_empty_disk(() => {
-    restore(log_with_dates)
-    for command in ["list", "refresh"] {
-      _ = trials(command)
-      expect trials("steps rush").lines() == [
-        "rush\t1\tupdate order[1] \{ due: 2027-03-31, week: 30/3/2 }\tok",
-        "rush\t2\tassume order[1].due <= 2027-01-31\tok",
-      ]
-      expect trials("show rush") == "put order[1] \{ due: 1993, week: 5 }\n"
-      expect trials("rules") == "due\to in order: o.due <= 2027-01-31\n"
-      expect trials("check live") == "live\tdue\torder[1]\tBROKEN: 2011 <= 1995 is false\n"
-    }
-  })
-}
-
-// A release that gave each scenario left by a promotion a whole snapshot wrote these. `rush` was
-// behind when `night` was promoted, and `day` and `late` sat on them.
-const log_with_promotion = embed "golden_promotion/"
-
-test "those that an earlier release's promotion left open still show what they did" with scenarios {
-  with_frequent_checkpoints(() => {
-    restore(log_with_promotion)
-    for command in ["list", "edit live 'put a[1] \{}'", "edit live 'delete a[1]'"] {
-      _ = trials(command)
-      expect meters("live late day") == "912 500123 50014"
-    }
-
-    expect trials("list").lines() == [
-      "day\ton=live\tsteps=1\tflagged=0\tbehind=1", "late\ton=live\tsteps=1\tflagged=0\tbehind=1",
-    ]
-    expect trials("refresh") == "" and meters("live late day") == "912 9123 9124"
-  })
 }
