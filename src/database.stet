@@ -22,13 +22,6 @@ pub data Scenario { base: Base, steps: List<Step>, outcome: Outcome }
 
 pub fn Scenario.sits_on(self, name: Str) -> Bool { @base is :parent(parent) and parent == name }
 
-// An item is a record, a step, a scenario or a rule. Loading takes time and memory for each. A
-// snapshot's count twice, since a `dump` takes the live records there and back.
-fn Scenario.items(self) -> Int {
-  behind = if @base is :snapshot(snapshot) { snapshot.size() } else { 0 }
-  1 + 2 * behind + @steps.size + @outcome.changes.size()
-}
-
 pub type Database {
   pub readonly live: Records,
   pub readonly scenarios: Map<Name, Scenario>,
@@ -55,13 +48,6 @@ pub fn Commit.is_empty(self) -> Bool {
 
 pub fn Commit.closes_a_scenario(self) -> Bool { @scenarios.any((_, changed) => changed is none) }
 
-pub fn Commit.items(self) -> Int {
-  @records.size()
-    + @rules.size
-    + @scenarios.map((_, changed) => changed?.items() else 1).sum()
-    + @handed_down.map((_, snapshot) => snapshot.size()).sum()
-}
-
 // Returns the snapshot that a scenario gets in place of its parent, if it does.
 pub fn Commit.handed_to(self, scenario: Scenario) -> read Frozen<Patch>? {
   :parent(parent) = scenario.base else return none
@@ -82,11 +68,6 @@ pub fn Database.new() -> Database {
   claim result.is_sound() and result.rules.is_empty()
 
   Database { live: Records.new(), scenarios: Map(), rules: Map() }
-}
-
-// A `dump` never has more.
-pub fn Database.items(self) -> Int {
-  @live.size() + @rules.size + @scenarios.map((_, scenario) => scenario.items()).sum()
 }
 
 // Says that a scenario is the same one, and sits on the same records once `coming` is live.
