@@ -12,6 +12,21 @@
 // itself. It knows nothing of waste, so `rewrite_log` forces the others.
 part of store
 
+// However small the store is, its log is allowed this much before it's rewritten, so that a small
+// store isn't rewritten every few commands. Tests lower these, to meet checkpoints sooner.
+pub data Allowances {
+  // The log may grow by this, or by the size of its last checkpoint if that's more.
+  growth_bytes: Size = 1 << 20,
+  // At a usual 64 bytes each, this many items are as much as `growth_bytes`.
+  wasted_items: Size = 16_384,
+  // This is much less, since a user who closes a scenario expects to see its room come back.
+  wasted_bytes: Size = 64 << 10,
+}
+
+// Once a scenario has closed, the log may also waste a quarter of what the database needs. That
+// keeps it near the size of a new store, yet closing a small scenario doesn't rewrite a large one.
+fn spare_after_closing(needed: Int) -> Int { needed / 4 }
+
 // Every command ends with this, while it still has the lock. A query's commit is empty.
 fn Store.checkpoint_if_needed(
   self,
@@ -25,26 +40,24 @@ fn Store.checkpoint_if_needed(
     _ = take log
     @rewrite_log(logged, database)
   } else if not commit.is_empty() {
-    log.set_checkpoint_size(@checkpoint_bytes)
+    log.set_checkpoint_size(@allowances.growth_bytes)
     log.checkpoint_if_due(put => database.dump(part => put(bytes.encode(part))))
   }
 }
 
-const usual_item_bytes = 64
-
-// It's never true of a log that was just rewritten. Until a scenario closes, it allows as much
-// waste as growth does.
+// Until a scenario closes, the log may double, as it may by growth. This is never true of a log
+// that was just rewritten, or every query would rewrite it again.
 fn Store.has_wasted_items(self, logged: Logged, database: Database) -> Bool {
   needed = items_in_database(database)
-  spare = if logged.has_closing { needed / 4 } else { needed }
-  logged.items > needed + spare + @checkpoint_bytes / usual_item_bytes
+  spare = if logged.has_closing { spare_after_closing(needed) } else { needed }
+  logged.items > needed + spare + @allowances.wasted_items
 }
 
 // This is exact, but it encodes the whole database, which takes a third as long as loading it.
 fn Store.has_wasted_bytes(self, logged: Logged, database: Database) -> Bool {
   var needed = 0
   database.dump(part => { needed += bytes.encode(part).size })
-  logged.size > needed + needed / 4 + @checkpoint_bytes / 16
+  logged.size > needed + spare_after_closing(needed) + @allowances.wasted_bytes
 }
 
 // How much the log holds, including what later commits have replaced.

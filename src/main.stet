@@ -13,7 +13,7 @@ import ./meaning { played }
 import ./planning { Refusal }
 import ./records { Patch }
 import ./report
-import ./store { NoStore, Store }
+import ./store { Allowances, NoStore, Store }
 import ./syntax { Expression, Rule, Step }
 
 // Whatever any command saves keeps the database sound, and there's no other way to add to the log.
@@ -330,9 +330,9 @@ fn stop(exit: Exit, message: Str) -> u8 {
   io.report(exit.code, "trials: {system.unquoted_line(message)}")
 }
 
-fn run(checkpoint_bytes: Size) -> u8 {
+fn run(allowances: Allowances) -> u8 {
   options = cli.read<Options>("trials") catch e { return cli.report(e) }
-  store = Store { folder: options.store.path(), checkpoint_bytes }
+  store = Store { folder: options.store.path(), allowances }
   output = perform(store, options.action) catch e {
     return match e {
       Refusal(refusal) => {
@@ -362,4 +362,4 @@ fn run(checkpoint_bytes: Size) -> u8 {
   0
 }
 
-fn main() -> u8 { run(checkpoint_bytes: 1 << 20) }
+fn main() -> u8 { run(Allowances {}) }

@@ -10,7 +10,7 @@ pub fn with_frequent_checkpoints(scene: fn()) {
   scenarios.run(main_with_checkpoints, autostart: false, scene: scene)
 }
 
-fn main_with_checkpoints() -> u8 { run(checkpoint_bytes: 1) }
+fn main_with_checkpoints() -> u8 { run(store.least_allowances) }
 
 // Runs a command on the store `mill`, expects it to succeed, and returns what it printed.
 pub fn trials(arguments: Str, input: Str = "") -> Text {

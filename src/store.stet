@@ -1,4 +1,5 @@
 // Keeps a database in a folder, as a write-ahead log of commits that begins with a checkpoint.
+// checkpoints.stet says when the log is rewritten.
 import bytes
 import io
 import tasks
@@ -11,7 +12,7 @@ const log_name = "trials"
 
 pub data NoStore {}
 
-pub data Store { folder: Path, checkpoint_bytes: Size }
+pub data Store { folder: Path, allowances: Allowances = Allowances {} }
 
 // Makes an empty store, unless there's one already.
 pub fn Store.create(self) {

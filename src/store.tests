@@ -7,9 +7,12 @@ import ./values { Field, Id, Key, Row }
 
 with Fs, Disk, FileInfo, FileControl = FakeDisk.new()
 
+// With these, the log is rewritten whenever it has doubled.
+pub const least_allowances = Allowances { growth_bytes: 1, wasted_items: 0, wasted_bytes: 0 }
+
 // The log's checksums pass here. Skipping the record would silently lose a confirmed command.
 test "a store is refused if it has a commit that can't be read" {
-  store = Store { folder: "mill", checkpoint_bytes: 1 << 20 }
+  store = Store { folder: "mill" }
   store.create()
   var commit = Commit {}
   commit.scenarios["rush"] = Scenario {
@@ -27,7 +30,7 @@ test "a store is refused if it has a commit that can't be read" {
 }
 
 test "a log that has changed since it was loaded isn't rewritten" {
-  store = Store { folder: "mill", checkpoint_bytes: 1 << 20 }
+  store = Store { folder: "mill" }
   store.create()
   _ = store.change(_ => fresh_scenarios(0, 1))
   store.rewrite_log(Logged {}, Database.new())
@@ -67,6 +70,20 @@ fn fresh_scenarios(first: Int, end: Int) -> Commit {
   commit
 }
 
+test "the log may waste just as much as README.md and NOTES.md say" {
+  store = Store { folder: "mill" }
+  var database = Database.new(), size = 0
+  database.apply(update_of_every_order(0))
+  for (has_closing, allowed) in [(false, orders * 2 + 16_384), (true, orders * 5 / 4 + 16_384)] {
+    expect not store.has_wasted_items(Logged { items: allowed, has_closing }, database)
+    expect store.has_wasted_items(Logged { items: allowed + 1, has_closing }, database)
+  }
+
+  database.dump(part => { size += bytes.encode(part).size })
+  expect not store.has_wasted_bytes(Logged { size: size * 5 / 4 + 65_536 }, database)
+  expect store.has_wasted_bytes(Logged { size: size * 5 / 4 + 65_537 }, database)
+}
+
 const nights = 800
 const planners = 400
 
@@ -76,7 +93,7 @@ type Habit = everybody | nobody | one_each_night
 // The log has 320,000 changes. Taking each through every scenario would outlast the time limit.
 test "a store loads in the time that its log takes, however its scenarios are refreshed" {
   habit = each(Habit.all)
-  store = Store { folder: "mill", checkpoint_bytes: 1 << 20 }
+  store = Store { folder: "mill" }
   var log = wal.open_blocking("mill", log_name, _ => true)
   log.append(bytes.encode(fresh_scenarios(0, planners)))
   for night in 0..nights {
@@ -109,7 +126,7 @@ fn patch_of(writes: [Write]) -> Patch {
 test "a store loads as its commits left it, before and after a checkpoint" (
   history: List<(List<(Few, Saving)>, List<Write>, List<(Few, List<Write>)>)>,
 ) {
-  store = Store { folder: "mill", checkpoint_bytes: each(1, 1 << 20) }
+  store = Store { folder: "mill", allowances: each(least_allowances, Allowances {}) }
   store.create()
   var expected = Database.new()
   for (savings, writes, handed_down) in history {
