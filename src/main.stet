@@ -9,12 +9,13 @@ import ./database { Commit, Database }
 import ./guarantees {
   changes_no_step, harms_no_record, keeps_sound, shortens_no_plan, stays_within, will_show,
 }
+import ./input { BadInput, read_expression, read_rule, read_steps }
 import ./meaning { played }
 import ./planning { Refusal }
 import ./records { Patch }
 import ./report
 import ./store { Allowances, NoStore, Store }
-import ./syntax { Expression, Rule, Step }
+import ./syntax { Step }
 
 // Whatever any command saves keeps the database sound, and there's no other way to add to the log.
 claim before Store.save(_, _, database, commit) {
@@ -83,8 +84,6 @@ table Exit    | code: u8 {
   store_error | 3
   output_lost | 4
 }
-
-data BadInput { message: Text }
 
 spec fn may_change_live(action: Action) -> Bool {
   action is :promote(_, _) or (action is :change(name, _, _) and name == planning.live_name)
@@ -264,55 +263,6 @@ fn replan(store: Store, decide: fn(Database) -> Commit fails Refusal) -> Text {
   })
 
   flags
-}
-
-// Call this before the store is locked, since standard input may be slow.
-fn read_steps(commands: [Text]) -> List<Step> {
-  script = if commands.is_empty() { read_input() } else { read_argument(commands.join("\n")) }
-  var parsed = List<Step>()
-  for at, line in script.lines() {
-    if line.is_blank() or line.trim_start().starts_with("#") { continue }
-    step = syntax.parse_step(line) catch e { fail BadInput { message: "line {at + 1}, {e}" } }
-    parsed.push(step)
-  }
-
-  parsed
-}
-
-fn read_input() -> Text {
-  as_text(io.read_stdin() catch e { fail BadInput { message: "{e}" } })
-}
-
-// An argument comes with its stray bytes escaped, as characters that nobody typed.
-fn read_argument(argument: Str) -> Text { as_text(system.raw_name_bytes(argument)) }
-
-// All new steps, rules and expressions come through here, and saved ones don't.
-fn as_text(take input: List<u8>) -> Text {
-  text = input.into_text() else fail BadInput { message: "the input isn't UTF-8" }
-
-  // A carriage return looks like the end of a line, but a comment would run on past it.
-  var number = 1
-  for line in text.split('\n') {
-    if line.trim_suffix("\r").has('\r') {
-      fail BadInput { message: "line {number} has a carriage return with no line feed after it" }
-    }
-
-    number += 1
-  }
-
-  text
-}
-
-fn read_expression(argument: Str) -> Expression {
-  text = read_argument(argument)
-  syntax.parse_expression(text) catch e { fail BadInput { message: "{e}" } }
-}
-
-// The parser would take a line feed for a blank, but `rules` has to print each rule on one line.
-fn read_rule(argument: Str) -> Rule {
-  text = read_argument(argument)
-  [line] = text.lines() else fail BadInput { message: "a rule takes one line" }
-  syntax.parse_rule(line) catch e { fail BadInput { message: "{e}" } }
 }
 
 fn print(take output: Text) { io.write_stdout(report.escaped(output)) }
