@@ -163,16 +163,17 @@ fn perform(store: Store, action: Action) -> Text {
         fail BadInput { message: "--instead-of was given no steps. To remove a step, use drop" }
       }
 
-      var flags = "", empty = syntax.tables_of(added)
-      edited = store.change(database => {
+      // An edit may well fill a new table, or empty an old one. Only a table that's empty both
+      // before and after it is likely to be misspelled.
+      named = syntax.tables_of(added)
+      ((flags, empty_before), edited) = store.change(database => {
         commit = add_steps(database, name, added, placing)
-        flags = report.flags(commit)
-        empty = planning.empty_tables(database, name, empty)
-        commit
+        answer = (report.flags(commit), planning.empty_tables(database, name, named))
+        (commit, answer)
       })
 
-      empty = planning.empty_tables(edited, name, empty)
-      warn(empty.map(table_name => "the table {table_name} has no record in {name}"))
+      empty_throughout = planning.empty_tables(edited, name, empty_before)
+      warn(report.empty_for_edit(name, empty_throughout))
       flags
     }
     :drop(name, number) => {
@@ -188,12 +189,10 @@ fn perform(store: Store, action: Action) -> Text {
       report.differences(database.view(Patch.new()), database.view(promotion.commit.records))
     }
     :promote(name, _) => {
-      var promoted = "", warnings = List<Text>()
-      _ = store.change(database => {
+      ((promoted, warnings), _) = store.change(database => {
         promotion = planning.promote(database, name)
-        promoted = report.promoted(database.lineage(name))
-        warnings = report.unmeasured(promotion.unmeasured)
-        promotion.commit
+        answer = (report.promoted(database.lineage(name)), report.unmeasured(promotion.unmeasured))
+        (promotion.commit, answer)
       })
 
       warn(warnings)
@@ -232,9 +231,9 @@ fn perform(store: Store, action: Action) -> Text {
     }
     :rule(name, text) => {
       rule = read_rule(text)
-      database = store.change(_ => planning.save_rule(name, rule))
+      (_, database) = store.change(_ => (planning.save_rule(name, rule), ()))
       empty = planning.empty_tables(database, planning.live_name, rule.tables())
-      warn(empty.map(table_name => "the table {table_name} has no live record"))
+      warn(report.empty_for_rule(empty))
       report.broken(planning.live_name, breaches.of_rule(name, rule, database.view(Patch.new())))
     }
     :unrule(name) => replan(store, database => planning.remove_rule(database, name))
@@ -255,11 +254,10 @@ fn add_steps(database: Database, name: Str, added: [Step], placing: Placing) -> 
 
 // Saves a commit, and returns the flags of the scenarios that it changed.
 fn replan(store: Store, decide: fn(Database) -> Commit fails Refusal) -> Text {
-  var flags = ""
-  _ = store.change(database => {
+  (flags, _) = store.change(database => {
     commit = decide(database)
-    flags = report.flags(commit)
-    commit
+    flagged = report.flags(commit)
+    (commit, flagged)
   })
 
   flags

@@ -106,6 +106,14 @@ pub fn broken(view_name: Str, found: [Breach]) -> Text {
   lines
 }
 
+pub fn empty_for_edit(view_name: Str, tables: [Text]) -> List<Text> {
+  tables.map(table_name => "the table {table_name} has no record in {view_name}")
+}
+
+pub fn empty_for_rule(tables: [Text]) -> List<Text> {
+  tables.map(table_name => "the table {table_name} has no live record")
+}
+
 // Gives a warning for each rule that has breaches with no miss. They come in order of rule.
 pub fn unmeasured(found: [Breach]) -> List<Text> {
   found.chunks_by(breach => breach.rule[..]).map(alike => {

@@ -30,20 +30,24 @@ pub fn Store.read(self) -> Database {
 }
 
 // Saves the commit that `decide` returns. No other run can change the store in between. Returns
-// the database as that left it, which can be read without the lock.
-pub fn Store.change<E>(self, decide: fn(Database) -> Commit fails E) -> Database {
+// whatever came with the commit, and the database as that left it, which can be read without the
+// lock.
+pub fn Store.change<T: Owned, E>(
+  self,
+  decide: fn(Database) -> (Commit, T) fails E,
+) -> (T, Database) {
   claim if succeeds { Store.save returned _ or Commit.is_empty returned true }
 
   _lock = @lock()
   var (log, logged, database) = @load()
-  commit = decide(database)
+  (commit, answer) = decide(database)
   if not commit.is_empty() {
     logged.add(commit, @save(edit log, database, commit))
     database.apply(commit)
   }
 
   @checkpoint_if_needed(log, logged, database, commit)
-  database
+  (answer, database)
 }
 
 // The claims in main.stet are about this call. They need the database that the commit is for.

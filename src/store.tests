@@ -32,7 +32,7 @@ test "a store is refused if it has a commit that can't be read" {
 test "a log that has changed since it was loaded isn't rewritten" {
   store = Store { folder: "mill" }
   store.create()
-  _ = store.change(_ => fresh_scenarios(0, 1))
+  _ = store.change(_ => (fresh_scenarios(0, 1), ()))
   store.rewrite_log(Logged {}, Database.new())
   expect store.read().scenarios.has("s0")
 }
@@ -146,7 +146,7 @@ test "a store loads as its commits left it, before and after a checkpoint" (
       commit.handed_down["s{parent}"] = Frozen.of(snapshot)
     }
 
-    _ = store.change(_ => commit)
+    _ = store.change(_ => (commit, ()))
     expected.apply(commit)
     loaded = store.read()
     expect loaded.scenarios == expected.scenarios
