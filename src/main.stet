@@ -17,6 +17,8 @@ import ./report
 import ./store { Allowances, NoStore, Store }
 import ./syntax { Step }
 
+part commands
+
 // Whatever any command saves keeps the database sound, and there's no other way to add to the log.
 claim before Store.save(_, _, database, commit) {
   if database.is_sound() { keeps_sound(database, commit) }
@@ -95,7 +97,7 @@ spec fn is_query(action: Action) -> Bool {
     or (action is :promote(_, promoting) and promoting.dry_run)
 }
 
-// Returns what to print.
+// Does a command, and returns what to print. These claims cover all of commands.stet.
 fn perform(store: Store, action: Action) -> Text {
   // Only a promotion, or an edit of the live records, changes them.
   claim before Store.save(_, _, _, commit) { commit.records.is_empty() or may_change_live(action) }
@@ -151,116 +153,7 @@ fn perform(store: Store, action: Action) -> Text {
   claim if is_query(action) { Store.change never called and Store.save never called }
   claim if fails Refusal(_) | BadInput(_) { Store.save never called }
 
-  match action {
-    :init => {
-      store.create()
-      ""
-    }
-    :open(name, opening) => replan(store, database => planning.open(database, name, opening.on))
-    :change(name, commands, placing) => {
-      added = read_steps(commands)
-      if added.is_empty() and placing.instead_of is not none {
-        fail BadInput { message: "--instead-of was given no steps. To remove a step, use drop" }
-      }
-
-      // An edit may well fill a new table, or empty an old one. Only a table that's empty both
-      // before and after it is likely to be misspelled.
-      named = syntax.tables_of(added)
-      ((flags, empty_before), edited) = store.change(database => {
-        commit = add_steps(database, name, added, placing)
-        answer = (report.flags(commit), planning.empty_tables(database, name, named))
-        (commit, answer)
-      })
-
-      empty_throughout = planning.empty_tables(edited, name, empty_before)
-      warn(report.empty_for_edit(name, empty_throughout))
-      flags
-    }
-    :drop(name, number) => {
-      replan(store, database => planning.revise(database, name, number, [], replaces: true))
-    }
-    :refresh(some(name)) => replan(store, database => planning.refresh(database, name))
-    :refresh(none) => replan(store, database => planning.refresh_all(database))
-    :restack(name, parent) => replan(store, database => planning.restack(database, name, parent))
-    :promote(name, promoting) if promoting.dry_run => {
-      database = store.read()
-      promotion = planning.promote(database, name)
-      warn(report.unmeasured(promotion.unmeasured))
-      report.differences(database.view(Patch.new()), database.view(promotion.commit.records))
-    }
-    :promote(name, _) => {
-      ((promoted, warnings), _) = store.change(database => {
-        promotion = planning.promote(database, name)
-        answer = (report.promoted(database.lineage(name)), report.unmeasured(promotion.unmeasured))
-        (promotion.commit, answer)
-      })
-
-      warn(warnings)
-      promoted
-    }
-    :discard(name, discarding) => {
-      replan(store, database => planning.discard(database, name, discarding.recursive))
-    }
-    :list => report.scenarios(store.read())
-    :steps(name) => report.steps(name, planning.find(store.read(), name))
-    :show(name, table_name) => {
-      database = store.read()
-      report.records(database.view(planning.patch_named(database, name)), table_name)
-    }
-    :get(name, text) => {
-      expression = read_expression(text)
-      "{planning.value_in(store.read(), name, expression)}\n"
-    }
-    :compare(text, names) => {
-      expression = read_expression(text)
-      database = store.read()
-      every_name = database.scenarios.keys().sorted()
-      report.comparison(database, expression, if names.is_empty() { every_name } else { names })
-    }
-    :diff(name, none) => {
-      database = store.read()
-      base = database.patch_of_base(planning.find(database, name).base)
-      report.differences(database.view(base), database.view(database.patch_of(name)))
-    }
-    :diff(name, some(other)) => {
-      database = store.read()
-      report.differences(
-        database.view(planning.patch_named(database, name)),
-        database.view(planning.patch_named(database, other)),
-      )
-    }
-    :rule(name, text) => {
-      rule = read_rule(text)
-      (_, database) = store.change(_ => (planning.save_rule(name, rule), ()))
-      empty = planning.empty_tables(database, planning.live_name, rule.tables())
-      warn(report.empty_for_rule(empty))
-      report.broken(planning.live_name, breaches.of_rule(name, rule, database.view(Patch.new())))
-    }
-    :unrule(name) => replan(store, database => planning.remove_rule(database, name))
-    :rules => report.mill_rules(store.read())
-    :check(name) => report.broken(name, planning.breaches_in(store.read(), name))
-  }
-}
-
-fn add_steps(database: Database, name: Str, added: [Step], placing: Placing) -> Commit {
-  if (placing.before else placing.instead_of) is some(number) {
-    planning.revise(database, name, number, added, replaces: placing.instead_of is not none)
-  } else if name == planning.live_name {
-    planning.edit_live(database, added)
-  } else {
-    planning.append(database, name, added)
-  }
-}
-
-// Saves a commit, and returns the flags of the scenarios that it changed.
-fn replan(store: Store, decide: fn(Database) -> Commit fails Refusal) -> Text {
-  (flags, _) = store.change(database => {
-    commit = decide(database)
-    flagged = report.flags(commit)
-    (commit, flagged)
-  })
-
-  flags
+  dispatch(store, action)
 }
 
 fn print(take output: Text) { io.write_stdout(report.escaped(output)) }

@@ -1,0 +1,133 @@
+// The work of each command, which joins its input, the store, a decision and a report. The text
+// that each returns is what to print.
+part of main
+
+// Only `perform` should call this, since it has the claims.
+fn dispatch(store: Store, action: Action) -> Text {
+  match action {
+    :init => init(store)
+    :open(name, opening) => replan(store, database => planning.open(database, name, opening.on))
+    :change(name, commands, placing) => edit_view(store, name, commands, placing)
+    :drop(name, number) => {
+      replan(store, database => planning.revise(database, name, number, [], replaces: true))
+    }
+    :refresh(some(name)) => replan(store, database => planning.refresh(database, name))
+    :refresh(none) => replan(store, database => planning.refresh_all(database))
+    :restack(name, parent) => replan(store, database => planning.restack(database, name, parent))
+    :promote(name, promoting) if promoting.dry_run => preview_promotion(store.read(), name)
+    :promote(name, _) => promote(store, name)
+    :discard(name, discarding) => {
+      replan(store, database => planning.discard(database, name, discarding.recursive))
+    }
+    :list => report.scenarios(store.read())
+    :steps(name) => report.steps(name, planning.find(store.read(), name))
+    :show(name, table_name) => show(store.read(), name, table_name)
+    :get(name, expression) => get(store, name, expression)
+    :compare(expression, names) => compare(store, expression, names)
+    :diff(name, none) => diff_from_base(store.read(), name)
+    :diff(name, some(other)) => diff_views(store.read(), name, other)
+    :rule(name, rule) => set_rule(store, name, rule)
+    :unrule(name) => replan(store, database => planning.remove_rule(database, name))
+    :rules => report.mill_rules(store.read())
+    :check(name) => report.broken(name, planning.breaches_in(store.read(), name))
+  }
+}
+
+fn init(store: Store) -> Text {
+  store.create()
+  ""
+}
+
+// Saves a commit, and returns the flags of the scenarios that it changed.
+fn replan(store: Store, decide: fn(Database) -> Commit fails Refusal) -> Text {
+  (flags, _) = store.change(database => {
+    commit = decide(database)
+    answer = report.flags(commit)
+    (commit, answer)
+  })
+
+  flags
+}
+
+fn edit_view(store: Store, name: Str, commands: [Text], placing: Placing) -> Text {
+  added = read_steps(commands)
+  if added.is_empty() and placing.instead_of is not none {
+    fail BadInput { message: "--instead-of was given no steps. To remove a step, use drop" }
+  }
+
+  // An edit may well fill a new table, or empty an old one. Only a table that's empty both before
+  // and after it is likely to be misspelled.
+  named = syntax.tables_of(added)
+  ((flags, empty_before), edited) = store.change(database => {
+    commit = add_steps(database, name, added, placing)
+    answer = (report.flags(commit), planning.empty_tables(database, name, named))
+    (commit, answer)
+  })
+
+  empty_throughout = planning.empty_tables(edited, name, empty_before)
+  warn(report.empty_for_edit(name, empty_throughout))
+  flags
+}
+
+fn add_steps(database: Database, name: Str, added: [Step], placing: Placing) -> Commit {
+  if (placing.before else placing.instead_of) is some(number) {
+    planning.revise(database, name, number, added, replaces: placing.instead_of is not none)
+  } else if name == planning.live_name {
+    planning.edit_live(database, added)
+  } else {
+    planning.append(database, name, added)
+  }
+}
+
+fn preview_promotion(database: Database, name: Str) -> Text {
+  promotion = planning.promote(database, name)
+  warn(report.unmeasured(promotion.unmeasured))
+  report.differences(database.view(Patch.new()), database.view(promotion.commit.records))
+}
+
+fn promote(store: Store, name: Str) -> Text {
+  ((promoted, warnings), _) = store.change(database => {
+    promotion = planning.promote(database, name)
+    answer = (report.promoted(database.lineage(name)), report.unmeasured(promotion.unmeasured))
+    (promotion.commit, answer)
+  })
+
+  warn(warnings)
+  promoted
+}
+
+fn show(database: Database, name: Str, table_name: Text?) -> Text {
+  report.records(database.view(planning.patch_named(database, name)), table_name)
+}
+
+fn get(store: Store, name: Str, text: Str) -> Text {
+  expression = read_expression(text)
+  "{planning.value_in(store.read(), name, expression)}\n"
+}
+
+fn compare(store: Store, text: Str, names: List<Text>) -> Text {
+  expression = read_expression(text)
+  database = store.read()
+  every_name = database.scenarios.keys().sorted()
+  report.comparison(database, expression, if names.is_empty() { every_name } else { names })
+}
+
+fn diff_from_base(database: Database, name: Str) -> Text {
+  base = database.patch_of_base(planning.find(database, name).base)
+  report.differences(database.view(base), database.view(database.patch_of(name)))
+}
+
+fn diff_views(database: Database, name: Str, other: Str) -> Text {
+  report.differences(
+    database.view(planning.patch_named(database, name)),
+    database.view(planning.patch_named(database, other)),
+  )
+}
+
+// The records are tested once the store is unlocked, so that a slow rule holds up no edit.
+fn set_rule(store: Store, name: Text, text: Str) -> Text {
+  rule = read_rule(text)
+  (_, database) = store.change(_ => (planning.save_rule(name, rule), ()))
+  warn(report.empty_for_rule(planning.empty_tables(database, planning.live_name, rule.tables())))
+  report.broken(planning.live_name, breaches.of_rule(name, rule, database.view(Patch.new())))
+}
