@@ -46,6 +46,18 @@ pub fn Commit.is_empty(self) -> Bool {
   @scenarios.is_empty() and @records.is_empty() and @rules.is_empty() and @handed_down.is_empty()
 }
 
+pub type Subject = scenarios | records | rules
+
+// Says that a commit changes nothing else, as is true of every command but a promotion. The pattern
+// names each field, so that a new one can't be forgotten. `is_empty` will need it too.
+pub spec fn Commit.changes_only(self, subject: Subject) -> Bool {
+  Commit { scenarios, records, rules, handed_down } = self
+  (subject == :scenarios or scenarios.is_empty())
+    and (subject == :records or records.is_empty())
+    and (subject == :rules or rules.is_empty())
+    and handed_down.is_empty()
+}
+
 pub fn Commit.closes_a_scenario(self) -> Bool { @scenarios.any((_, changed) => changed is none) }
 
 // Returns the snapshot that a scenario gets in place of its parent, if it does.

@@ -48,17 +48,13 @@ pub spec fn spares_all_but(
 
 // Says that a commit changes nothing but this scenario and those on top of it, in any database.
 pub spec fn stays_within(database: Database, name: Name, commit: Commit) -> Bool {
-  commit.records.is_empty()
-    and commit.rules.is_empty()
-    and commit.handed_down.is_empty()
+  commit.changes_only(:scenarios)
     and every changed, _ in commit.scenarios { database.rests_on(changed, name) }
 }
 
 // Says that a commit saves this rule, or removes the one of this name, and does nothing else.
 pub spec fn only_sets_rule(commit: Commit, name: Name, rule: Rule?) -> Bool {
-  commit.records.is_empty()
-    and commit.scenarios.is_empty()
-    and commit.handed_down.is_empty()
+  commit.changes_only(:rules)
     and commit.rules.get(name) == some(rule)
     and every changed, _ in commit.rules { changed == name }
 }
@@ -79,14 +75,11 @@ pub spec fn changes_no_step(database: Database, commit: Commit) -> Bool {
 
 // Says that a commit has all that it had, and perhaps more scenarios.
 pub spec fn only_adds(before: Commit, after: Commit) -> Bool {
-  identical(after.records, before.records)
-    and identical(after.rules, before.rules)
-    and identical(after.handed_down, before.handed_down)
-    and every name: Name {
-      if before.scenarios.has(name) {
-        identical(after.scenarios.get(name), before.scenarios.get(name))
-      }
+  identical(after, Commit { ..before, scenarios: after.scenarios }) and every name: Name {
+    if before.scenarios.has(name) {
+      identical(after.scenarios.get(name), before.scenarios.get(name))
     }
+  }
 }
 
 pub spec fn is_within_any(database: Database, member: Name, names: [Name]) -> Bool {

@@ -115,7 +115,7 @@ fn perform(store: Store, action: Action) -> Text {
   // Only `rule` and `unrule` change the rules, and they change nothing else.
   claim before Store.save(_, _, _, commit) {
     if action is :rule(_, _) | :unrule(_) {
-      commit.records.is_empty() and commit.scenarios.is_empty()
+      commit.changes_only(:rules)
     } else {
       commit.rules.is_empty()
     }

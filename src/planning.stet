@@ -124,10 +124,7 @@ pub fn edit_live(database: Database, added: [Step]) -> Commit {
   spec edited = played(added, database.live.listed())
   claim succeeds == edited.flags.all(flag => flag is none)
   claim if succeeds {
-    result.scenarios.is_empty()
-      and result.rules.is_empty()
-      and result.handed_down.is_empty()
-      and database.view(result.records).records() == edited.records
+    result.changes_only(:records) and database.view(result.records).records() == edited.records
   }
 
   claim if succeeds and database.is_sound() { spares_all_but(database, result, _ => false) } by {
@@ -160,7 +157,7 @@ fn base_named(database: Database, name: Str) -> Base {
 pub fn open(database: Database, name: Str, on: Str) -> Commit {
   claim succeeds == (is_name(name) and not is_view(database, name) and is_view(database, on))
   claim if succeeds {
-    result.records.is_empty() and result.handed_down.is_empty() and not database.scenarios.has(name)
+    result.changes_only(:scenarios) and not database.scenarios.has(name)
   }
 
   claim if succeeds {
@@ -330,10 +327,7 @@ pub fn refresh(database: Database, name: Str) -> Commit {
 }
 
 pub fn refresh_all(database: Database) -> Commit {
-  claim if succeeds {
-    result.records.is_empty() and result.rules.is_empty() and result.handed_down.is_empty()
-  }
-
+  claim if succeeds { result.changes_only(:scenarios) }
   claim if database.is_sound() {
     succeeds
       and keeps_sound(database, result)
@@ -347,9 +341,7 @@ pub fn refresh_all(database: Database) -> Commit {
   var commit = Commit {}
   names = database.scenarios.keys().sorted()
   for at, name in names {
-    invariant commit.records.is_empty()
-      and commit.rules.is_empty()
-      and commit.handed_down.is_empty()
+    invariant commit.changes_only(:scenarios)
     invariant every other, _ in commit.scenarios {
       not database.is_sound() or is_refreshed(database, commit, other)
     }
@@ -366,9 +358,7 @@ pub fn refresh_all(database: Database) -> Commit {
     refreshed = refresh(database, name)
     spec earlier = commit
     for member, scenario in refreshed.scenarios {
-      invariant commit.records.is_empty()
-        and commit.rules.is_empty()
-        and commit.handed_down.is_empty()
+      invariant commit.changes_only(:scenarios)
       invariant every other: Name {
         identical(
           commit.scenarios.get(other),

@@ -149,7 +149,7 @@ pub spec fn is_last_shown(
 }
 
 pub proof fn only_opens(database: Database, commit: Commit, name: Name, base: Base) {
-  require database.is_sound(), not database.scenarios.has(name), commit.handed_down.is_empty()
+  require database.is_sound(), not database.scenarios.has(name), commit.changes_only(:scenarios)
   require every changed, _ in commit.scenarios { changed == name }
   require commit.scenarios.get(name) is some(some(scenario))
     and identical(scenario.base, base)
@@ -174,7 +174,7 @@ pub proof fn only_opens(database: Database, commit: Commit, name: Name, base: Ba
 
 pub proof fn only_discards(database: Database, commit: Commit, name: Name) {
   require database.is_sound(), every _, changed in commit.scenarios { changed is none }
-  require commit.handed_down.is_empty()
+  require commit.changes_only(:scenarios)
   require every other: Name {
     commit.scenarios.has(other) == database.is_within(other, name)
   }
@@ -201,7 +201,7 @@ pub proof fn only_reruns(database: Database, commit: Commit, name: Name, scenari
 
   require database.is_sound(), can_replace(database, name, scenario)
   require identical(commit.scenarios.get(name), some(some(scenario)))
-  require is_passed_down(database, commit, name, shown), commit.handed_down.is_empty()
+  require is_passed_down(database, commit, name, shown), commit.changes_only(:scenarios)
 
   claim is_replanned(database, commit, name, scenario.steps, base)
 
@@ -312,7 +312,7 @@ pub proof fn refreshes_family(
 }
 
 pub proof fn refreshes_all(database: Database, commit: Commit) {
-  require database.is_stacked(), commit.handed_down.is_empty()
+  require database.is_stacked(), commit.changes_only(:scenarios)
   require every name, _ in commit.scenarios { is_refreshed(database, commit, name) }
   require every name, _ in database.scenarios { commit.scenarios.has(name) }
   claim keeps_sound(database, commit)
@@ -400,7 +400,7 @@ proof fn skips_promoted(
 
 // Says that a commit moves this scenario onto these steps, and changes no other's parent.
 pub spec fn moves_onto(database: Database, commit: Commit, name: Name, beneath: [Step]) -> Bool {
-  changes_no_step(database, commit) and commit.handed_down.is_empty() and every other: Name {
+  changes_no_step(database, commit) and commit.changes_only(:scenarios) and every other: Name {
     if commit.over(other, database.scenarios.get(other)) is some(scenario) {
       database.scenarios.has(other) and match scenario.base {
         :snapshot(_) => if other == name {
