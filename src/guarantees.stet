@@ -93,8 +93,8 @@ pub spec fn keeps_base(database: Database, name: Name, commit: Commit) -> Bool {
     and identical(after.base, before.base)
 }
 
-// Says that a commit saves a scenario that's exactly these steps run on `base`, and passes that
-// down.
+// Says that a commit saves a scenario that's exactly these steps run on `base`, and reruns those on
+// top of it.
 pub spec fn is_replanned(
   database: Database,
   commit: Commit,
@@ -106,7 +106,7 @@ pub spec fn is_replanned(
   commit.scenarios.get(name) is some(some(after))
     and after.steps == all_steps
     and steps.is_run(all_steps, base, after.outcome)
-    and is_passed_down(database, commit, name, shown)
+    and has_rerun_above(database, commit, name, shown)
     and spares_all_but(database, commit, other => database.is_within(other, name))
     and every member: Name {
       if database.is_within(member, name) {
@@ -116,7 +116,7 @@ pub spec fn is_replanned(
 }
 
 // Says that a commit has rerun just those on top of a scenario, which now shows these records.
-pub spec fn is_passed_down(
+pub spec fn has_rerun_above(
   database: Database,
   commit: Commit,
   name: Name,

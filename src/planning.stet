@@ -4,7 +4,7 @@ import ./breaches { Breach }
 import ./database { Base, Commit, Database, Name, Scenario, child_rests_on, stack_has_plan }
 import ./evaluate { Problem, Scope }
 import ./guarantees {
-  assumptions_hold, can_replace, commands_ran, fresh, is_last_shown, is_passed_down, is_refreshed,
+  assumptions_hold, can_replace, commands_ran, fresh, is_last_shown, has_rerun_above, is_refreshed,
   is_replanned, is_rerun, keeps_base, keeps_sound, only_adds, only_sets_rule, rules_allow,
   harms_no_record, is_within_any, spares_all_but, stays_within, will_follow_restack, will_show,
   will_skip_promoted,
@@ -128,7 +128,7 @@ pub fn edit_live(database: Database, added: [Step]) -> Commit {
   }
 
   claim if succeeds and database.is_sound() { spares_all_but(database, result, _ => false) } by {
-    guarantees.only_closes(database, result)
+    guarantees.saves_no_scenario(database, result)
   }
 
   outcome = steps.run(added, database.view(Patch.new()))
@@ -225,7 +225,7 @@ pub fn append(database: Database, name: Str, added: [Step]) -> Commit {
   scenario.outcome.flags.extend(outcome.flags)
   scenario.outcome.changes.merge(outcome.changes)
   proof meaning.plays_on(before.steps, added, database.view(base).records())
-  pass_down(database, name, scenario, base)
+  save_and_rerun_above(database, name, scenario, base)
 }
 
 // Puts steps before the one with this number, or in its place, and reruns the scenario on the base
@@ -262,7 +262,7 @@ pub fn revise(database: Database, name: Str, number: Int, added: [Step], replace
   base = database.patch_of_base(scenario.base)
   outcome = steps.run(revised, database.view(base))
   check_commands_ran(added, outcome.flags[at..at + added.size])
-  pass_down(database, name, Scenario { ..scenario, steps: revised, outcome }, base)
+  save_and_rerun_above(database, name, Scenario { ..scenario, steps: revised, outcome }, base)
 }
 
 // A new command that can't run is a mistake. A new assumption may be one that's yet to come true.
@@ -312,7 +312,8 @@ pub fn refresh(database: Database, name: Str) -> Commit {
 
   patch = database.patch_of_base(base)
   outcome = steps.run(scenario.steps, database.view(patch))
-  commit = pass_down(database, name, Scenario { base, steps: scenario.steps, outcome }, patch)
+  commit =
+    save_and_rerun_above(database, name, Scenario { base, steps: scenario.steps, outcome }, patch)
   proof if database.is_sound() {
     guarantees.refreshes_family(
       database,
@@ -427,15 +428,20 @@ pub fn restack(database: Database, name: Str, on: Str) -> Commit {
 
   patch = database.patch_of_base(base)
   outcome = steps.run(scenario.steps, database.view(patch))
-  pass_down(database, name, Scenario { base, steps: scenario.steps, outcome }, patch)
+  save_and_rerun_above(database, name, Scenario { base, steps: scenario.steps, outcome }, patch)
 }
 
 // Saves a scenario that has just run on `base`, and reruns all those on top of it.
-fn pass_down(database: Database, name: Str, take scenario: Scenario, base: Patch) -> Commit {
+fn save_and_rerun_above(
+  database: Database,
+  name: Str,
+  take scenario: Scenario,
+  base: Patch,
+) -> Commit {
   spec shown_here = (old scenario).outcome.changes.applied_to(database.view(base).records())
   claim stays_within(database, name, result)
     and identical(result.scenarios.get(name), some(some(old scenario)))
-  claim if database.is_stacked() { is_passed_down(database, result, name, shown_here) }
+  claim if database.is_stacked() { has_rerun_above(database, result, name, shown_here) }
   claim if database.is_sound()
       and can_replace(database, name, old scenario)
       and database.view(base).records() == database.records_of_base((old scenario).base) {
@@ -722,7 +728,7 @@ pub fn save_rule(name: Str, rule: Rule) -> Commit {
   claim every database: Database {
     if succeeds and database.is_sound() { spares_all_but(database, result, _ => false) }
   } by {
-    guarantees.only_closes(database, result)
+    guarantees.saves_no_scenario(database, result)
   }
 
   if not is_name(name) { fail Refusal.bad_name(name) }
@@ -737,7 +743,7 @@ pub fn remove_rule(database: Database, name: Str) -> Commit {
   claim succeeds == database.rules.has(name)
   claim if succeeds { only_sets_rule(result, name, none) }
   claim if succeeds and database.is_sound() { spares_all_but(database, result, _ => false) } by {
-    guarantees.only_closes(database, result)
+    guarantees.saves_no_scenario(database, result)
   }
 
   if not database.rules.has(name) { fail Refusal.no_rule(name) }

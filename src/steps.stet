@@ -86,8 +86,8 @@ fn changes_of(command: Command, scope: Scope) -> Patch {
         scope.view,
       )
     }
-    :update(target, fields) => return changes_to(target, fields, scope)
-    :delete(target) => return changes_to(target, none, scope)
+    :update(target, fields) => return update_or_delete(target, fields, scope)
+    :delete(target) => return update_or_delete(target, none, scope)
     :assume(assumption) => scope.check(assumption)
   }
 
@@ -95,7 +95,7 @@ fn changes_of(command: Command, scope: Scope) -> Patch {
 }
 
 // Sets these fields in each record that's targeted. If there's no list of them, it deletes each.
-fn changes_to(target: Target, fields: read List<Assignment>?, scope: Scope) -> Patch {
+fn update_or_delete(target: Target, fields: read List<Assignment>?, scope: Scope) -> Patch {
   spec context = scope.context()
   spec meant = context.edited(target, fields)
   claim if succeeds { result.applied_to(context.records) == meant }
@@ -107,7 +107,7 @@ fn changes_to(target: Target, fields: read List<Assignment>?, scope: Scope) -> P
       key = scope.key(address)
       record = Record { key, row: scope.view.get(key) else fail Problem.no_record(key) }
       inner.bind(scope, record)
-      put(edit changes, key, change_to(record.row, fields, inner), scope.view)
+      put(edit changes, key, update_or_delete_row(record.row, fields, inner), scope.view)
     }
     :selected(selection) => for record in scope.view.scan(selection.table_name) {
       spec so_far = changes.applied_to(context.records)
@@ -118,7 +118,7 @@ fn changes_to(target: Target, fields: read List<Assignment>?, scope: Scope) -> P
 
       inner.bind(scope, record)
       if inner.truth(selection.filter) {
-        put(edit changes, record.key, change_to(record.row, fields, inner), scope.view)
+        put(edit changes, record.key, update_or_delete_row(record.row, fields, inner), scope.view)
       }
     }
   }
@@ -136,7 +136,7 @@ fn put(edit changes: Patch, take key: Key, take change: Change, _view: View) {
   changes.put(key, change)
 }
 
-fn change_to(row: Row, fields: read List<Assignment>?, scope: Scope) -> Change {
+fn update_or_delete_row(row: Row, fields: read List<Assignment>?, scope: Scope) -> Change {
   if fields is some(list) { :written(assigned(row, list, scope)) } else { :deleted }
 }
 

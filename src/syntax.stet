@@ -180,11 +180,11 @@ pub fn parse_expression(text: Str) -> Expression {
 fn parse_whole<T: Owned>(
   text: Str,
   origin: Origin,
-  rule: fn(edit Parser) -> T fails scan.ParseError | TooDeep,
+  parse: fn(edit Parser) -> T fails scan.ParseError | TooDeep,
 ) -> T {
   var parser = Parser { input: scan.new(text, scan.Comments { line: "#" }), origin }
   {
-    parsed = rule(edit parser)
+    parsed = parse(edit parser)
     parser.input.expect_end()
     parsed
   } catch e {

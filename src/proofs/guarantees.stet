@@ -108,17 +108,9 @@ proof fn one_fits(
   }
 }
 
-// A sound scenario fits as it is.
-pub proof fn runs_to_its_records(database: Database, name: Name) {
-  require database.is_sound()
-  claim if database.scenarios.get(name) is some(scenario) {
-    runs_to(scenario, database.records_of_base(scenario.base), database.records_of(name))
-  }
-}
-
-// A commit keeps the database sound if all that it does to scenarios is close some, and move those
-// that sat on them to snapshots of the same records.
-pub proof fn only_closes(database: Database, commit: Commit) {
+// A commit keeps the database sound if it saves no scenario, whatever it does to the live records
+// or the rules. It may close some, if each child that stays open is handed what it sat on.
+pub proof fn saves_no_scenario(database: Database, commit: Commit) {
   require database.is_sound(), every name: Name { is_closed_or_kept(database, commit, name) }
   claim spares_all_but(database, commit, name => commit.scenarios.get(name) is some(none))
 
@@ -181,7 +173,7 @@ pub proof fn only_discards(database: Database, commit: Commit, name: Name) {
 
   claim spares_all_but(database, commit, other => database.is_within(other, name))
 
-  only_closes(database, commit)
+  saves_no_scenario(database, commit)
 }
 
 // Says that a scenario may take the place of this one: it has a snapshot, or a parent that's
@@ -201,7 +193,7 @@ pub proof fn only_reruns(database: Database, commit: Commit, name: Name, scenari
 
   require database.is_sound(), can_replace(database, name, scenario)
   require identical(commit.scenarios.get(name), some(some(scenario)))
-  require is_passed_down(database, commit, name, shown), commit.changes_only(:scenarios)
+  require has_rerun_above(database, commit, name, shown), commit.changes_only(:scenarios)
 
   claim is_replanned(database, commit, name, scenario.steps, base)
 
@@ -366,14 +358,15 @@ pub proof fn only_promotes(database: Database, commit: Commit, name: Name) {
   claim spares_all_but(database, commit, other => database.is_within(name, other))
   claim every other: Name { will_skip_promoted(database, commit, name, other) }
 
-  only_closes(database, commit)
+  saves_no_scenario(database, commit)
   prove every other: Name { will_skip_promoted(database, commit, name, other) } by {
     prove every after: Database {
       if database.becomes(commit, after) {
         after.plan(other) == unpromoted_steps(database, name, other)
       }
     } by {
-      prove after.is_sound()  // `only_closes` gave this, and with it that no stack has a cycle.
+      // `saves_no_scenario` gave this, and with it that no stack has a cycle.
+      prove after.is_sound()
       skips_promoted(database, commit, after, name, other)
     }
   }
