@@ -20,7 +20,7 @@ fn dispatch(store: Store, action: Action) -> Text {
       replan(store, database => planning.discard(database, name, discarding.recursive))
     }
     :list => report.scenarios(store.read())
-    :steps(name) => report.steps(name, planning.find(store.read(), name))
+    :steps(name) => report.steps(name, lookups.find(store.read(), name))
     :show(name, table_name) => show(store.read(), name, table_name)
     :get(name, expression) => get(store, name, expression)
     :compare(expression, names) => compare(store, expression, names)
@@ -29,7 +29,7 @@ fn dispatch(store: Store, action: Action) -> Text {
     :rule(name, rule) => set_rule(store, name, rule)
     :unrule(name) => replan(store, database => planning.remove_rule(database, name))
     :rules => report.mill_rules(store.read())
-    :check(name) => report.broken(name, planning.breaches_in(store.read(), name))
+    :check(name) => report.broken(name, queries.breaches_in(store.read(), name))
   }
 }
 
@@ -60,11 +60,11 @@ fn edit_view(store: Store, name: Str, commands: [Text], placing: Placing) -> Tex
   named = syntax.tables_of(added)
   ((flags, empty_before), edited) = store.change(database => {
     commit = add_steps(database, name, added, placing)
-    answer = (report.flags(commit), planning.empty_tables(database, name, named))
+    answer = (report.flags(commit), queries.empty_tables(database, name, named))
     (commit, answer)
   })
 
-  empty_throughout = planning.empty_tables(edited, name, empty_before)
+  empty_throughout = queries.empty_tables(edited, name, empty_before)
   warn(report.empty_for_edit(name, empty_throughout))
   flags
 }
@@ -72,7 +72,7 @@ fn edit_view(store: Store, name: Str, commands: [Text], placing: Placing) -> Tex
 fn add_steps(database: Database, name: Str, added: [Step], placing: Placing) -> Commit {
   if (placing.before else placing.instead_of) is some(number) {
     planning.revise(database, name, number, added, replaces: placing.instead_of is not none)
-  } else if name == planning.live_name {
+  } else if name == lookups.live_name {
     planning.edit_live(database, added)
   } else {
     planning.append(database, name, added)
@@ -97,12 +97,12 @@ fn promote(store: Store, name: Str) -> Text {
 }
 
 fn show(database: Database, name: Str, table_name: Text?) -> Text {
-  report.records(database.view(planning.patch_named(database, name)), table_name)
+  report.records(database.view(lookups.patch_named(database, name)), table_name)
 }
 
 fn get(store: Store, name: Str, text: Str) -> Text {
   expression = read_expression(text)
-  "{planning.value_in(store.read(), name, expression)}\n"
+  "{queries.value_in(store.read(), name, expression)}\n"
 }
 
 fn compare(store: Store, text: Str, names: List<Text>) -> Text {
@@ -113,14 +113,14 @@ fn compare(store: Store, text: Str, names: List<Text>) -> Text {
 }
 
 fn diff_from_base(database: Database, name: Str) -> Text {
-  base = database.patch_of_base(planning.find(database, name).base)
+  base = database.patch_of_base(lookups.find(database, name).base)
   report.differences(database.view(base), database.view(database.patch_of(name)))
 }
 
 fn diff_views(database: Database, name: Str, other: Str) -> Text {
   report.differences(
-    database.view(planning.patch_named(database, name)),
-    database.view(planning.patch_named(database, other)),
+    database.view(lookups.patch_named(database, name)),
+    database.view(lookups.patch_named(database, other)),
   )
 }
 
@@ -128,6 +128,6 @@ fn diff_views(database: Database, name: Str, other: Str) -> Text {
 fn set_rule(store: Store, name: Text, text: Str) -> Text {
   rule = read_rule(text)
   (_, database) = store.change(_ => (planning.save_rule(name, rule), ()))
-  warn(report.empty_for_rule(planning.empty_tables(database, planning.live_name, rule.tables())))
-  report.broken(planning.live_name, breaches.of_rule(name, rule, database.view(Patch.new())))
+  warn(report.empty_for_rule(queries.empty_tables(database, lookups.live_name, rule.tables())))
+  report.broken(lookups.live_name, breaches.of_rule(name, rule, database.view(Patch.new())))
 }

@@ -11,7 +11,10 @@ import ./guarantees {
 }
 import ./input { BadInput, read_expression, read_rule, read_steps }
 import ./meaning { played }
-import ./planning { Refusal }
+import ./planning
+import ./planning/lookups
+import ./planning/queries
+import ./planning/refusals { Refusal }
 import ./records { Patch }
 import ./report
 import ./store { Allowances, NoStore, Store }
@@ -60,7 +63,7 @@ type Action =
   | check(name: Text)  // print the records of NAME or live that breach a mill rule
 
 data Opening {
-  on: Text = planning.live_name,  // the scenario to stack it on
+  on: Text = lookups.live_name,  // the scenario to stack it on
 }
 
 data Placing {
@@ -88,7 +91,7 @@ table Exit    | code: u8 {
 }
 
 spec fn may_change_live(action: Action) -> Bool {
-  action is :promote(_, _) or (action is :change(name, _, _) and name == planning.live_name)
+  action is :promote(_, _) or (action is :change(name, _, _) and name == lookups.live_name)
 }
 
 spec fn is_query(action: Action) -> Bool {
@@ -139,7 +142,7 @@ fn perform(store: Store, action: Action) -> Text {
           database,
           commit,
           name,
-          played(moved.steps, planning.records_named(database, parent)).records,
+          played(moved.steps, lookups.records_named(database, parent)).records,
         )
     }
   }

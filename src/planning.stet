@@ -2,122 +2,18 @@
 // carry it out, so one that's refused has changed nothing.
 import ./breaches { Breach }
 import ./database { Base, Commit, Database, Name, Scenario, child_rests_on, stack_has_plan }
-import ./evaluate { Problem, Scope }
 import ./guarantees {
-  assumptions_hold, can_replace, commands_ran, fresh, is_last_shown, has_rerun_above, is_refreshed,
-  is_replanned, is_rerun, keeps_base, keeps_sound, only_adds, only_sets_rule, rules_allow,
-  harms_no_record, is_within_any, spares_all_but, stays_within, will_follow_restack, will_show,
-  will_skip_promoted,
+  assumptions_hold, can_replace, commands_ran, fresh, harms_no_record, has_rerun_above,
+  is_last_shown, is_refreshed, is_replanned, is_rerun, is_within_any, keeps_base, keeps_sound,
+  only_adds, only_sets_rule, rules_allow, spares_all_but, stays_within, will_follow_restack,
+  will_show, will_skip_promoted,
 }
-import ./meaning { Context, played }
-import ./records { Patch, Record }
+import ./meaning { played }
+import ./planning/lookups { base_named, find, is_name, is_view, live_name, records_named }
+import ./planning/refusals { FlaggedStep, Refusal }
+import ./records { Patch }
 import ./steps { Outcome }
-import ./syntax { Expression, Rule, Step }
-import ./values { Value }
-
-// Commands take this in place of a scenario's name, to mean the live records.
-pub const live_name = "live"
-
-pub type Refusal =
-  | bad_name(Text)
-  | name_taken(Name)
-  | no_scenario(Name)
-  | no_step(Name, number: Int)
-  | no_rule(Name)
-  | has_child(Name, child: Name)
-  | parent_is_behind(Name, bottom: Name)
-  | parent_is_on_top(Name, parent: Name)
-  | plan_fails(Name, List<FlaggedStep>)
-  | plan_breaches(Name, List<Breach>)
-  | no_value(Name, Problem)
-  | step_failed(step: Text, reason: Text)
-
-pub data FlaggedStep { scenario: Name, at: Size, step: Step, reason: Text }
-
-pub Refusal is Shown {
-  fn text(self) -> Text {
-    match self {
-      :bad_name(name) => "\"{name}\" isn't a name of letters, digits, '_', '-' and '.'"
-      :name_taken(name) => "the name {name} is taken"
-      :no_scenario(name) => "there's no open scenario {name}"
-      :no_step(name, number) => "{name} has no step {number}"
-      :no_rule(name) => "there's no rule {name}"
-      :has_child(name, child) => "{child} sits on {name}, so it takes --recursive to discard it"
-      :parent_is_behind(name, bottom) => "{name} is on top of {bottom}, so refresh {bottom}"
-      :parent_is_on_top(name, parent) if parent == name => "{name} can't sit on itself"
-      :parent_is_on_top(name, parent) => "{name} can't sit on {parent}, which is on top of it"
-      :plan_fails(name, flagged) => {
-        failures = flagged.size.with_noun("step fails", "steps fail")
-        "{name} can't be promoted, as {failures} on the current records"
-      }
-      :plan_breaches(name, worse) => {
-        count = worse.size.with_noun("breach", "breaches")
-        "{name} can't be promoted, as it would cause or worsen {count} of the mill's rules"
-      }
-      :no_value(name, problem) => "in {name}, {problem}"
-      :step_failed(step, reason) => "{step}: {reason}"
-    }
-  }
-}
-
-pub fn find(database: Database, name: Str) -> read Scenario {
-  database.scenarios.get(name) else fail Refusal.no_scenario(name)
-}
-
-spec fn is_view(database: Database, name: Name) -> Bool {
-  name == live_name or database.scenarios.has(name)
-}
-
-pub spec fn records_named(database: Database, name: Name) -> [Record] {
-  if name == live_name { database.live.listed() } else { database.records_of(name) }
-}
-
-// Returns the patch that shows a scenario's records, or the live ones.
-pub fn patch_named(database: Database, name: Str) -> Patch {
-  claim succeeds == is_view(database, name)
-  claim if succeeds and database.is_stacked() {
-    database.view(result).records() == records_named(database, name)
-  }
-
-  if name == live_name { return Patch.new() }
-  _ = find(database, name)
-  database.patch_of(name)
-}
-
-pub fn value_in(database: Database, name: Str, expression: Expression) -> Value {
-  spec meant = Context { records: records_named(database, name) }.value(expression)
-  claim if database.is_stacked() and is_view(database, name) {
-    succeeds == (meant succeeds) and if succeeds { result == meant }
-  }
-
-  patch = patch_named(database, name)
-  Scope { view: database.view(patch) }.value(expression) catch problem {
-    fail Refusal.no_value(name, problem)
-  }
-}
-
-// Returns those of these tables that have no record in a view. They aren't declared, so a step or a
-// rule that misspells one could pass for ever.
-pub fn empty_tables(database: Database, name: Str, tables: [Text]) -> List<Text> {
-  require name == live_name or database.scenarios.has(name)
-
-  tables.filter(table_name => if name == live_name {
-    database.view(Patch.new()).scan(table_name).first() is none
-  } else {
-    not database.shows_table(name, table_name)
-  })
-}
-
-// A scenario is tested as it stands, however far behind it is.
-pub fn breaches_in(database: Database, name: Str) -> List<Breach> {
-  claim succeeds == is_view(database, name)
-  claim if succeeds and database.is_stacked() {
-    breaches.are_all(result, database.rules, records_named(database, name))
-  }
-
-  patch = patch_named(database, name)
-  breaches.of_all(database.rules, database.view(patch))
-}
+import ./syntax { Rule, Step }
 
 // Here an assumption is a precondition: if it fails, so does the whole edit.
 pub fn edit_live(database: Database, added: [Step]) -> Commit {
@@ -137,20 +33,6 @@ pub fn edit_live(database: Database, added: [Step]) -> Commit {
   }
 
   Commit { records: outcome.changes }
-}
-
-const name_bytes = ascii_set_where(c => c is 'a'..='z' | 'A'..='Z' | '0'..='9' | '_' | '-' | '.')
-
-// A name has to be safe as a column of output and as an argument.
-fn is_name(name: Str) -> Bool {
-  not name.is_empty() and not name.starts_with("-") and name.bytes.all(c => name_bytes.has(c))
-}
-
-// Returns the base of a scenario that's put on this parent now, or on the live records.
-fn base_named(database: Database, name: Str) -> Base {
-  if name == live_name { return Base.current() }
-  _ = find(database, name)
-  :parent(name)
 }
 
 // `on` names the parent, or the live records.

@@ -2,6 +2,9 @@ import bytes
 import tasks
 import ./database { Replay }
 import ./model { Law, Line, Mill, World }
+import ./planning/lookups { patch_named }
+import ./planning/queries { breaches_in }
+import ./planning/refusals { Refusal }
 import ./syntax
 
 // Chooses among the open scenarios, or among a scenario's steps.

@@ -1,7 +1,9 @@
 // What the commands print. Tables have a line for each row, and tabs between their columns.
 import ./breaches { Breach }
 import ./database { Commit, Database, Name, Scenario }
-import ./planning { FlaggedStep }
+import ./planning/lookups
+import ./planning/queries
+import ./planning/refusals { FlaggedStep }
 import ./records { View }
 import ./syntax { Expression, Step }
 
@@ -32,16 +34,16 @@ pub fn differences(before: View, after: View) -> Text {
 pub fn comparison(database: Database, expression: Expression, names: [Name]) -> Text {
   var lines = ""
   for name in names {
-    value = planning.value_in(database, name, expression)
+    value = queries.value_in(database, name, expression)
     var flagged = 0, behind = 0
-    if name != planning.live_name {
+    if name != lookups.live_name {
       flagged = database.lineage(name).sum(member => database.scenarios[member].outcome.flagged())
       behind = database.behind(name)
     }
 
     lines.add("{name}\t{value}\tflagged={flagged}\tbehind={behind}")
     if not database.rules.is_empty() {
-      lines.add("\tbroken={planning.breaches_in(database, name).size}")
+      lines.add("\tbroken={queries.breaches_in(database, name).size}")
     }
 
     lines.add("\n")
@@ -54,7 +56,7 @@ pub fn scenarios(database: Database) -> Text {
   var lines = ""
   for name in database.scenarios.keys().sorted() {
     scenario = database.scenarios[name]
-    parent = if scenario.base is :parent(on) { on[..] } else { planning.live_name }
+    parent = if scenario.base is :parent(on) { on[..] } else { lookups.live_name }
     lines.add(row([
       name,
       "on={parent}",
