@@ -27,7 +27,7 @@ fn dispatch(store: Store, action: Action) -> Text {
     :diff(name, none) => diff_from_base(store.read(), name)
     :diff(name, some(other)) => diff_views(store.read(), name, other)
     :rule(name, rule) => set_rule(store, name, rule)
-    :unrule(name) => replan(store, database => planning.remove_rule(database, name))
+    :unrule(name) => replan(store, database => mill_rules.remove_rule(database, name))
     :rules => report.mill_rules(store.read())
     :check(name) => report.broken(name, queries.breaches_in(store.read(), name))
   }
@@ -80,14 +80,14 @@ fn add_steps(database: Database, name: Str, added: [Step], placing: Placing) -> 
 }
 
 fn preview_promotion(database: Database, name: Str) -> Text {
-  promotion = planning.promote(database, name)
+  promotion = promotions.promote(database, name)
   warn(report.unmeasured(promotion.unmeasured))
   report.differences(database.view(Patch.new()), database.view(promotion.commit.records))
 }
 
 fn promote(store: Store, name: Str) -> Text {
   ((promoted, warnings), _) = store.change(database => {
-    promotion = planning.promote(database, name)
+    promotion = promotions.promote(database, name)
     answer = (report.promoted(database.lineage(name)), report.unmeasured(promotion.unmeasured))
     (promotion.commit, answer)
   })
@@ -127,7 +127,7 @@ fn diff_views(database: Database, name: Str, other: Str) -> Text {
 // The records are tested once the store is unlocked, so that a slow rule holds up no edit.
 fn set_rule(store: Store, name: Text, text: Str) -> Text {
   rule = read_rule(text)
-  (_, database) = store.change(_ => (planning.save_rule(name, rule), ()))
+  (_, database) = store.change(_ => (mill_rules.save_rule(name, rule), ()))
   warn(report.empty_for_rule(queries.empty_tables(database, lookups.live_name, rule.tables())))
   report.broken(lookups.live_name, breaches.of_rule(name, rule, database.view(Patch.new())))
 }

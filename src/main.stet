@@ -13,6 +13,8 @@ import ./input { BadInput, read_expression, read_rule, read_steps }
 import ./meaning { played }
 import ./planning
 import ./planning/lookups
+import ./planning/mill_rules
+import ./planning/promotions
 import ./planning/queries
 import ./planning/refusals { Refusal }
 import ./records { Patch }
