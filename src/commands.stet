@@ -6,18 +6,18 @@ part of main
 fn dispatch(store: Store, action: Action) -> Text {
   match action {
     :init => init(store)
-    :open(name, opening) => replan(store, database => planning.open(database, name, opening.on))
+    :open(name, opening) => replan(store, database => editing.open(database, name, opening.on))
     :change(name, commands, placing) => edit_view(store, name, commands, placing)
     :drop(name, number) => {
-      replan(store, database => planning.revise(database, name, number, [], replaces: true))
+      replan(store, database => editing.revise(database, name, number, [], replaces: true))
     }
-    :refresh(some(name)) => replan(store, database => planning.refresh(database, name))
-    :refresh(none) => replan(store, database => planning.refresh_all(database))
-    :restack(name, parent) => replan(store, database => planning.restack(database, name, parent))
+    :refresh(some(name)) => replan(store, database => rerunning.refresh(database, name))
+    :refresh(none) => replan(store, database => rerunning.refresh_all(database))
+    :restack(name, parent) => replan(store, database => rerunning.restack(database, name, parent))
     :promote(name, promoting) if promoting.dry_run => preview_promotion(store.read(), name)
     :promote(name, _) => promote(store, name)
     :discard(name, discarding) => {
-      replan(store, database => planning.discard(database, name, discarding.recursive))
+      replan(store, database => editing.discard(database, name, discarding.recursive))
     }
     :list => report.scenarios(store.read())
     :steps(name) => report.steps(name, lookups.find(store.read(), name))
@@ -71,11 +71,11 @@ fn edit_view(store: Store, name: Str, commands: [Text], placing: Placing) -> Tex
 
 fn add_steps(database: Database, name: Str, added: [Step], placing: Placing) -> Commit {
   if (placing.before else placing.instead_of) is some(number) {
-    planning.revise(database, name, number, added, replaces: placing.instead_of is not none)
+    editing.revise(database, name, number, added, replaces: placing.instead_of is not none)
   } else if name == lookups.live_name {
-    planning.edit_live(database, added)
+    editing.edit_live(database, added)
   } else {
-    planning.append(database, name, added)
+    editing.append(database, name, added)
   }
 }
 

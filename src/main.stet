@@ -11,12 +11,13 @@ import ./guarantees {
 }
 import ./input { BadInput, read_expression, read_rule, read_steps }
 import ./meaning { played }
-import ./planning
+import ./planning/editing
 import ./planning/lookups
 import ./planning/mill_rules
 import ./planning/promotions
 import ./planning/queries
 import ./planning/refusals { Refusal }
+import ./planning/rerunning
 import ./records { Patch }
 import ./report
 import ./store { Allowances, NoStore, Store }

@@ -1,14 +1,18 @@
+// Tries the actions in planning/ together: against the model, and for what they cost.
 import bytes
 import tasks
-import ./database { Replay }
+import ./breaches { Breach }
+import ./database { Commit, Database, Replay, Scenario }
 import ./model { Law, Line, Mill, World }
+import ./planning/editing { append, discard, edit_live, open, revise }
 import ./planning/lookups { patch_named }
 import ./planning/mill_rules { remove_rule, save_rule }
 import ./planning/promotions { promote }
 import ./planning/queries { breaches_in }
 import ./planning/refusals { Refusal }
-import ./syntax
-import ./breaches
+import ./planning/rerunning { refresh, refresh_all, restack }
+import ./steps { Outcome }
+import ./syntax { Step }
 
 // Chooses among the open scenarios, or among a scenario's steps.
 type Pick = Int where 0 <= it <= 5
@@ -128,9 +132,7 @@ fn expect_shows(database: Database, name: Str, world: World) {
   expect database.view(patch).scan_all().map(record => "{record.key} {record.row}") == expected
 }
 
-fn named(found: [breaches.Breach]) -> List<Text> {
-  found.map(breach => "{breach.rule} {breach.key}")
-}
+fn named(found: [Breach]) -> List<Text> { found.map(breach => "{breach.rule} {breach.key}") }
 
 fn objections(database: Database, name: Str) -> List<Text> {
   _ = promote(database, name) catch e {
