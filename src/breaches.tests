@@ -1,9 +1,9 @@
+import ./helpers { rule_of, step_of }
 import ./records { Patch, Records }
 import ./steps
-import ./syntax
 
 fn records_after(lines: [Text]) -> Records {
-  parsed = lines.map(line => syntax.parse_step(line) catch e { panic("{e}") })
+  parsed = lines.map(line => step_of(line))
   var live = Records.new()
   outcome = steps.run(parsed, View { live, patch: Patch.new() })
   expect outcome.flagged() == 0
@@ -11,9 +11,7 @@ fn records_after(lines: [Text]) -> Records {
   live
 }
 
-fn rules_of(text: Str) -> Map<Name, Rule> {
-  Map.of_pairs([("r", syntax.parse_rule(text) catch e { panic("{e}") })])
-}
+fn rules_of(text: Str) -> Map<Name, Rule> { Map.of_pairs([("r", rule_of(text))]) }
 
 fn breaches_of(rule: Str) -> List<Text> {
   live = records_after([

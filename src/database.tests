@@ -1,24 +1,12 @@
 // The proofs stop at a commit in memory. These tests cover the way to the log and back.
-import ./records { Change }
-import ./values { Field, Id, Row, Value }
+import ./helpers { patch_of, printed_records, read_back }
+import ./values { Id, Value }
 
-fn read_back(commit: Commit) -> Commit {
-  bytes.try_decode<Commit>(bytes.encode(commit)) else panic("it doesn't read back")
-}
-
-fn change_of(value: Value?) -> Change {
-  held = value else return :deleted
-  :written(Row.empty().with_fields([Field { name: "n", value: held }]))
-}
-
-// A write with no value is a deletion.
-fn patch_of(writes: [(Value, Value?)]) -> Patch {
-  var patch = Patch.new()
-  for (id, value) in writes {
-    patch.put(Key { table_name: "t", id: Id.of_value(id) else continue }, change_of(value))
-  }
-
-  patch
+// Writes to the table `t`, and skips a value that can't be an id.
+fn patch_by_id(writes: [(Value, Value?)]) -> Patch {
+  patch_of(writes.filter_map(((id, value)) => {
+    Id.of_value(id).map(valid => (Key { table_name: "t", id: valid }, value))
+  }))
 }
 
 test "a commit reads back as it was saved" (
@@ -29,10 +17,10 @@ test "a commit reads back as it was saved" (
   flag: Text?,
 ) {
   steps: List<Step> = [syntax.parse_step("put t[1] \{ n: {value} }")]
-  outcome = Outcome { changes: patch_of(own), flags: [flag] }
-  var commit = Commit { records: patch_of(live) }
+  outcome = Outcome { changes: patch_by_id(own), flags: [flag] }
+  var commit = Commit { records: patch_by_id(live) }
   commit.scenarios["bottom"] = Scenario {
-    base: :snapshot(Frozen.of(patch_of(snapshot))),
+    base: :snapshot(Frozen.of(patch_by_id(snapshot))),
     steps,
     outcome,
   }
@@ -41,15 +29,11 @@ test "a commit reads back as it was saved" (
   commit.scenarios["closed"] = none
   commit.rules["kept"] = syntax.parse_rule("r in t where r.id != {value}: r.n == {value}")
   commit.rules["removed"] = none
-  commit.handed_down["closed"] = Frozen.of(patch_of(snapshot))
+  commit.handed_down["closed"] = Frozen.of(patch_by_id(snapshot))
 
   saved = read_back(commit)
   expect saved.scenarios == commit.scenarios and saved.records == commit.records
   expect saved.rules == commit.rules and saved.handed_down == commit.handed_down
-}
-
-fn listed(database: Database, patch: Patch) -> List<Text> {
-  database.view(patch).scan_all().map(record => "{record.key} {record.row}")
 }
 
 test "a checkpoint has every record, and children that come before their parents" {
@@ -57,11 +41,11 @@ test "a checkpoint has every record, and children that come before their parents
   size = each(0, 1, batch - 1, batch, batch + 1, 2 * batch + 1)
   var database = Database.new()
   database.apply(Commit {
-    records: patch_of(List.filled_by(size, n => (Value.number(n), some(Value.number(n))))),
+    records: patch_by_id(List.filled_by(size, n => (Value.number(n), some(Value.number(n))))),
   })
 
-  snapshot = patch_of([(:number(0), :text("earlier")), (:number(size), :text("gone since"))])
-  outcome = Outcome { changes: patch_of([(:number(1), none)]), flags: [] }
+  snapshot = patch_by_id([(:number(0), :text("earlier")), (:number(size), :text("gone since"))])
+  outcome = Outcome { changes: patch_by_id([(:number(1), none)]), flags: [] }
   var commit = Commit {}
   commit.scenarios["top"] = Scenario { base: :parent("bottom"), steps: [], outcome }
   commit.scenarios["bottom"] = Scenario {
@@ -74,15 +58,16 @@ test "a checkpoint has every record, and children that come before their parents
 
   var rebuilt = Database.new()
   database.dump(part => rebuilt.apply(read_back(part)))
-  expect listed(rebuilt, Patch.new()).size == size
-  expect listed(rebuilt, Patch.new()) == listed(database, Patch.new())
+  expect printed_records(rebuilt.view(Patch.new())).size == size
+  expect printed_records(rebuilt.view(Patch.new())) == printed_records(database.view(Patch.new()))
   expect rebuilt.scenarios == database.scenarios
-  expect listed(rebuilt, rebuilt.patch_of("top")) == listed(database, database.patch_of("top"))
+  expect printed_records(rebuilt.view(rebuilt.patch_of("top")))
+    == printed_records(database.view(database.patch_of("top")))
 }
 
 fn orders_of_night(night: Int) -> Commit {
   Commit {
-    records: patch_of(List.filled_by(100, n => (Value.number(n), some(Value.number(night))))),
+    records: patch_by_id(List.filled_by(100, n => (Value.number(n), some(Value.number(night))))),
   }
 }
 

@@ -1,10 +1,11 @@
+import ./helpers { key_of }
 import ./records { Patch, Records }
 import ./syntax
 import ./values { Field }
 
 fn add(edit patch: Patch, table_name: Str, id: Value, fields: [(Str, Value)]) {
   row = Row.empty().with_fields(fields.map(((name, value)) => Field { name, value }))
-  patch.put(Key { table_name, id: Id.of_value(id) else panic("it's an id") }, :written(row))
+  patch.put(key_of(table_name, id), :written(row))
 }
 
 // Returns an expression's value, or its problem, in a mill with two looms and three jobs.

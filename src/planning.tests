@@ -3,6 +3,7 @@ import bytes
 import tasks
 import ./breaches { Breach }
 import ./database { Commit, Database, Replay, Scenario }
+import ./helpers { printed_records, read_back, rule_of, step_of }
 import ./model { Law, Line, Mill, World }
 import ./planning/editing { append, discard, edit_live, open, revise }
 import ./planning/lookups { patch_named }
@@ -31,17 +32,10 @@ type Move =
   | unrule(name: Pick)
   | checkpoint
 
-fn parsed(lines: [Line]) -> List<Step> {
-  lines.map(line => syntax.parse_step(line.source()) catch e { panic("{e}") })
-}
+fn steps_of(lines: [Line]) -> List<Step> { lines.map(line => step_of(line.source())) }
 
-fn listed(line: Line?) -> List<Line> {
+fn one_or_none(line: Line?) -> List<Line> {
   if line is some(one) { [one] } else { [] }
-}
-
-// Applies a commit as a later run would, from its saved bytes.
-fn replay(edit database: Database, commit: Commit) {
-  database.apply(bytes.try_decode<Commit>(bytes.encode(commit)) else panic("it doesn't read back"))
 }
 
 // Expects the program to allow just what the model allowed, and applies that.
@@ -52,7 +46,7 @@ fn follow(edit database: Database, is_allowed: Bool, act: fn(Database) -> Commit
   }
 
   expect is_allowed
-  replay(edit database, commit)
+  database.apply(read_back(commit))
 }
 
 fn play(edit database: Database, edit mill: Mill, move: Move) {
@@ -60,7 +54,7 @@ fn play(edit database: Database, edit mill: Mill, move: Move) {
   match move {
     :edit_live(first, second) => {
       lines = [first, second]
-      follow(edit database, mill.edit_live(lines), db => edit_live(db, parsed(lines)))
+      follow(edit database, mill.edit_live(lines), db => edit_live(db, steps_of(lines)))
     }
     :open(number, pick) => {
       parent = names.get(pick else -1).map(name => copy name)
@@ -73,7 +67,7 @@ fn play(edit database: Database, edit mill: Mill, move: Move) {
     }
     :rule(number, law) => {
       mill.laws["s{number}"] = law
-      rule = syntax.parse_rule(law.source()) catch e { panic("{e}") }
+      rule = rule_of(law.source())
       follow(edit database, true, _ => save_rule("s{number}", rule))
     }
     :unrule(number) => {
@@ -82,24 +76,24 @@ fn play(edit database: Database, edit mill: Mill, move: Move) {
     }
     :checkpoint => {
       var rebuilt = Database.new()
-      database.dump(commit => replay(edit rebuilt, commit))
+      database.dump(commit => rebuilt.apply(read_back(commit)))
       database = rebuilt
     }
     _ if names.is_empty() => {}
     :append(pick, first, second) => {
       name = names[pick % names.size]
-      lines = [first] + listed(second)
+      lines = [first] + one_or_none(second)
       is_allowed = mill.splice(name, mill.plans[name].lines.size, 0, lines)
-      follow(edit database, is_allowed, db => append(db, name, parsed(lines)))
+      follow(edit database, is_allowed, db => append(db, name, steps_of(lines)))
     }
     :revise(pick, at, line, replaces) => {
       name = names[pick % names.size]
       is_allowed = at < mill.plans[name].lines.size
-        and mill.splice(name, at, if replaces { 1 } else { 0 }, listed(line))
+        and mill.splice(name, at, if replaces { 1 } else { 0 }, one_or_none(line))
       follow(
         edit database,
         is_allowed,
-        db => revise(db, name, at + 1, parsed(listed(line)), replaces),
+        db => revise(db, name, at + 1, steps_of(one_or_none(line)), replaces),
       )
     }
     :refresh(pick) => {
@@ -129,7 +123,7 @@ fn expect_shows(database: Database, name: Str, world: World) {
     if number is some(n) { expected.push("t[{slot}] \{ n: {n} }") }
   }
 
-  expect database.view(patch).scan_all().map(record => "{record.key} {record.row}") == expected
+  expect printed_records(database.view(patch)) == expected
 }
 
 fn named(found: [Breach]) -> List<Text> { found.map(breach => "{breach.rule} {breach.key}") }
@@ -182,7 +176,7 @@ test "every record, flag, breach and refusal matches the model's" (
   late: List<Move>,
 ) {
   var database = Database.new(), mill = Mill {}
-  follow(edit database, true, db => edit_live(db, parsed([:put(0, 1), :put(1, 2)])))
+  follow(edit database, true, db => edit_live(db, steps_of([:put(0, 1), :put(1, 2)])))
   for move in opening + early + opening + late {
     play(edit database, edit mill, move)
     expect_agreement(database, mill)
@@ -198,7 +192,7 @@ test "a scenario changes only those on top of it, beside a lost parent and a cyc
   }
 
   database.apply(damage)
-  added = parsed([:put(0, 1)])
+  added = steps_of([:put(0, 1)])
   follow(edit database, true, db => append(db, "rush", added))
   for commit in [
     append(database, "rush", added),
@@ -216,8 +210,7 @@ test "a scenario changes only those on top of it, beside a lost parent and a cyc
 // Opens `s0` on 5,000 orders, and then `s1` and so on, each on the scenario that's given for it.
 fn tree_over_orders(parents: [Int]) -> Database {
   var database = Database.new()
-  orders =
-    List.filled_by(5000, n => syntax.parse_step("put order[{n}] \{}") catch e { panic("{e}") })
+  orders = List.filled_by(5000, n => step_of("put order[{n}] \{}"))
   follow(edit database, true, db => edit_live(db, orders))
   follow(edit database, true, db => open(db, "s0", "live"))
   for at, parent in parents {
@@ -229,7 +222,7 @@ fn tree_over_orders(parents: [Int]) -> Database {
 
 // The changes take under 1 MB, so the limit has room for a few copies, but not one per scenario.
 fn expect_edit_fits(database: Database) {
-  step = syntax.parse_step("update o in order \{ loom: 1 }")
+  step = step_of("update o in order \{ loom: 1 }")
   rerun = tasks.isolated(
     limits: tasks.Limits { memory: 8 << 20 },
     () => append(database, "s0", [step]).scenarios.size,
@@ -260,16 +253,14 @@ fn promotion_bytes(database: Database, name: Str) -> Size {
     var applied = copy database, loading = Replay.new()
     applied.apply(commit)
     database.dump(part => loading.add(part))
-    saved = bytes.encode(commit)
-    loading.add(bytes.try_decode<Commit>(saved) else panic("it doesn't read back"))
+    loading.add(read_back(commit))
     if loading.finish().scenarios != applied.scenarios { panic("it doesn't load as it was left") }
-    saved.size
+    bytes.encode(commit).size
   })
 }
 
 fn add_step(edit database: Database, name: Str, line: Str) {
-  step = syntax.parse_step(line) catch e { panic("{e}") }
-  follow(edit database, true, db => append(db, name, [step]))
+  follow(edit database, true, db => append(db, name, [step_of(line)]))
 }
 
 test "a promotion doesn't copy a parent's changes for each alternative that stays open" {
@@ -295,7 +286,7 @@ test "whatever tree is left open adds only how far it's behind to a promotion" (
   for n in 1..=60 { add_step(edit database, "s{n}", "put shift[{n}] \{}") }
   add_step(edit database, "s0", "update o in order \{ loom: 1 }")
   if is_stale {
-    follow(edit database, true, db => edit_live(db, parsed([:put(0, 1)])))
+    follow(edit database, true, db => edit_live(db, steps_of([:put(0, 1)])))
   }
 
   name = "s{promoted}"

@@ -1,4 +1,5 @@
-import ./values { Field }
+import ./helpers { key_of, patch_of, row_of }
+import ./values { Value }
 
 // There are few keys, so that writes often meet, and one table's name starts with another's.
 type TableName = loom | looms | order
@@ -6,27 +7,22 @@ type Small = Int where 0 <= it <= 3
 data Write { table_name: TableName, id: Small, value: Small? }
 
 fn Write.key(self) -> Key {
-  id = Id.of_value(if @id == 3 { :text("x") } else { :number(@id - 1) }) else panic("it's an id")
-  Key { table_name: @table_name.name, id }
+  key_of(@table_name.name, if @id == 3 { :text("x") } else { :number(@id - 1) })
 }
 
-fn Write.row(self) -> Row? {
-  Row.empty().with_fields([Field { name: "n", value: :number(try @value) }])
-}
+fn Write.row(self) -> Row? { row_of(:number(try @value)) }
 
-fn patch_of(writes: [Write]) -> Patch {
-  var patch = Patch.new()
-  for write in writes { patch.put(write.key(), Change.of_row(write.row())) }
-  patch
+fn as_patch(writes: [Write]) -> Patch {
+  patch_of(writes.map(write => (write.key(), write.value.map(n => Value.number(n)))))
 }
 
 fn records_of(writes: [Write]) -> Records {
   var records = Records.new()
-  records.apply(patch_of(writes))
+  records.apply(as_patch(writes))
   records
 }
 
-fn listed(scan: Scan) -> List<(Key, Row)> {
+fn pairs_in(scan: Scan) -> List<(Key, Row)> {
   var found = List<(Key, Row)>()
   for record in copy scan { found.push((record.key, record.row)) }
   found
@@ -38,9 +34,9 @@ test "a view shows the last write to each key, in order" (
   third: List<Write>,
   fourth: List<Write>,
 ) {
-  var live = records_of(first), patch = patch_of(third)
-  live.apply(patch_of(second))
-  patch.merge(patch_of(fourth))
+  var live = records_of(first), patch = as_patch(third)
+  live.apply(as_patch(second))
+  patch.merge(as_patch(fourth))
   view = View { live, patch }
 
   writes = first + second + third + fourth
@@ -52,9 +48,9 @@ test "a view shows the last write to each key, in order" (
   }
 
   expected.sort_by(pair => pair.0)
-  expect listed(view.scan_all()) == expected
+  expect pairs_in(view.scan_all()) == expected
   for name in TableName.all {
-    expect listed(view.scan(name.name)) == expected.filter(pair => pair.0.table_name == name.name)
+    expect pairs_in(view.scan(name.name)) == expected.filter(pair => pair.0.table_name == name.name)
   }
 }
 
@@ -63,9 +59,9 @@ test "a preserved patch shows the same records after the live ones change" (
   own: List<Write>,
   later: List<Write>,
 ) {
-  var live = records_of(first), patch = patch_of(own)
-  before = listed(View { live, patch }.scan_all())
-  patch.preserve(live, patch_of(later))
-  live.apply(patch_of(later))
-  expect listed(View { live, patch }.scan_all()) == before
+  var live = records_of(first), patch = as_patch(own)
+  before = pairs_in(View { live, patch }.scan_all())
+  patch.preserve(live, as_patch(later))
+  live.apply(as_patch(later))
+  expect pairs_in(View { live, patch }.scan_all()) == before
 }

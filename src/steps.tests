@@ -1,13 +1,12 @@
+import ./helpers { printed_records, step_of }
 import ./records { Records }
-import ./syntax
 
 // Runs the lines on empty records. Returns the records that are left, and then the flags.
 fn after(lines: [Str]) -> List<Text> {
   live = Records.new()
-  steps = lines.map(line => syntax.parse_step(line) catch e { panic("{line}: {e}") })
+  steps = lines.map(line => step_of(line))
   outcome = run(steps, View { live, patch: Patch.new() })
-  view = View { live, patch: outcome.changes }
-  var shown = view.scan_all().map(record => "{record.key} {record.row}")
+  var shown = printed_records(View { live, patch: outcome.changes })
   for at, flag in outcome.flags {
     if flag is some(reason) { shown.push("{at + 1}: {reason}") }
   }

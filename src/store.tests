@@ -1,9 +1,10 @@
 import system { FakeDisk }
 import ./database { Base, Scenario }
+import ./helpers { key_of, patch_of, row_of }
 import ./records { Patch }
 import ./steps { Outcome }
 import ./syntax
-import ./values { Field, Id, Key, Row }
+import ./values { Key, Value }
 
 with Fs, Disk, FileInfo, FileControl = FakeDisk.new()
 
@@ -44,13 +45,7 @@ fn add_to_log(record: [u8]) {
 
 const orders = 400
 
-fn order(number: Int) -> Key {
-  Key { table_name: "order", id: Id.of_value(:number(number)) else panic("a number is an id") }
-}
-
-fn row_of(n: Int) -> Row {
-  Row.empty().with_fields([Field { name: "n", value: :number(n) }])
-}
+fn order(number: Int) -> Key { key_of("order", :number(number)) }
 
 fn scenario_on(take base: Base) -> Scenario {
   Scenario { base, steps: [], outcome: Outcome.empty() }
@@ -58,7 +53,7 @@ fn scenario_on(take base: Base) -> Scenario {
 
 fn update_of_every_order(night: Int) -> Commit {
   var records = Patch.new()
-  for number in 0..orders { records.put(order(number), :written(row_of(night))) }
+  for number in 0..orders { records.put(order(number), :written(row_of(:number(night)))) }
   Commit { records }
 }
 
@@ -114,13 +109,8 @@ type Few = Int where 0 <= it <= 2
 type Write = (Few, Few?)
 type Saving = closed | on_snapshot(List<Write>) | on_parent(Few)
 
-fn patch_of(writes: [Write]) -> Patch {
-  var patch = Patch.new()
-  for (number, value) in writes {
-    patch.put(order(number), if value is some(n) { :written(row_of(n)) } else { :deleted })
-  }
-
-  patch
+fn patch_of_orders(writes: [Write]) -> Patch {
+  patch_of(writes.map(((number, value)) => (order(number), value.map(n => Value.number(n)))))
 }
 
 test "a store loads as its commits left it, before and after a checkpoint" (
@@ -130,19 +120,19 @@ test "a store loads as its commits left it, before and after a checkpoint" (
   store.create()
   var expected = Database.new()
   for (savings, writes, handed_down) in history {
-    var commit = Commit { records: patch_of(writes) }
+    var commit = Commit { records: patch_of_orders(writes) }
     for (number, saving) in savings {
       commit.scenarios["s{number}"] = match saving {
         :closed => none
         :on_snapshot(held) =>
-          scenario_on(:snapshot(Frozen.of(patch_of(held).trimmed(expected.live))))
+          scenario_on(:snapshot(Frozen.of(patch_of_orders(held).trimmed(expected.live))))
         :on_parent(parent) => scenario_on(:parent("s{parent}"))
       }
     }
 
     for (parent, held) in handed_down {
       var snapshot = Patch.new()
-      snapshot.merge_over(patch_of(held), expected.view(commit.records))
+      snapshot.merge_over(patch_of_orders(held), expected.view(commit.records))
       commit.handed_down["s{parent}"] = Frozen.of(snapshot)
     }
 
