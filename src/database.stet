@@ -46,7 +46,7 @@ pub fn Commit.is_empty(self) -> Bool {
   @scenarios.is_empty() and @records.is_empty() and @rules.is_empty() and @handed_down.is_empty()
 }
 
-pub type Subject = scenarios | records | rules
+pub spec type Subject = scenarios | records | rules
 
 // Says that a commit changes nothing else, as is true of every command but a promotion. The pattern
 // names each field, so that a new one can't be forgotten. `is_empty` will need it too.
