@@ -43,10 +43,6 @@ None.
 - A scenario's flags are printed first, and then each child's whole branch, in order of name.
 - A scenario that's restacked on another loses any snapshot that it had, and restacking it back
   doesn't restore that.
-- An assumption doesn't bind later steps or children. So a child can undo what its parent assumed,
-  and still be promoted.
-- A scenario whose parent is promoted keeps what it sat on as its snapshot. The parent's assumptions
-  no longer bind it.
 - With `--instead-of`, input that's empty or has only blanks and comments exits with 2, whatever the
   store holds, and the message points to `drop`. Any other edit may have no steps.
 - `edit` judges an empty table by all that the view shows, even if the steps go before others. So it
