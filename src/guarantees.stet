@@ -1,4 +1,4 @@
-// The terms in which the planning module's claims are stated. None of this runs.
+// The terms in which the claims in planning/ and main.stet are stated. None of this runs.
 import ./database { Base, Commit, Database, Name, Scenario, carries_snapshots, older_parents_stack }
 import ./meaning { Context, played, standing, worsens }
 import ./records { Patch, Record }
